@@ -1,0 +1,136 @@
+// The layouts: which entries each one stores, where it puts them, and how much room that takes.
+//
+// Rows and columns count from 0. Diagonal d holds the entries whose column - row is d, so the main
+// diagonal is 0, and those above it are positive.
+
+pub data Shape { rows: Size, columns: Size }
+
+// A number of diagonals on each side of the main one.
+pub data Band { below: Size, above: Size }
+
+pub type Half = lower | upper
+
+// Which entries are next to each other in memory.
+pub type Order = by_rows | by_columns
+pub type BandOrder = by_rows | by_columns | by_diagonals
+
+// By columns, the first five are LAPACK's GE, TP, SP, GB and SB.
+pub type Layout =
+  | full(Order)
+  | triangular(Half, Order)
+  | symmetric(Half, Order)
+  | banded(Band, BandOrder)
+  | symmetric_banded(Half, Size, BandOrder)  // The Size counts the diagonals beside the main one.
+  | diagonal
+
+Shape is Shown {
+  fn text(self) -> Text { "{@rows} x {@columns}" }
+}
+
+// Whether the half that's left out reads as a mirror of the stored one, and not as zeros.
+pub fn Layout.is_mirrored(self) -> Bool { self is :symmetric(_, _) | :symmetric_banded(_, _, _) }
+
+// Triangular and symmetric layouts are only for square matrices.
+pub fn Layout.suits(self, shape: Shape) -> Bool {
+  shape.rows == shape.columns or not (@is_mirrored() or self is :triangular(_, _))
+}
+
+// Returns how many values the layout takes, counting a band's padding. Returns none if it doesn't
+// suit the shape, or if the number is too large to be a Size.
+pub fn Layout.size(self, shape: Shape) -> Size? {
+  if @suits(shape) { Size.of(value_count(self, shape)) } else { none }
+}
+
+pub fn value_count(layout: Layout, shape: Shape) -> i128 {
+  rows = i128(shape.rows)
+  columns = i128(shape.columns)
+  match layout {
+    :full(_) => rows * columns
+    :triangular(_, _) | :symmetric(_, _) => rows * (rows + 1) / 2
+    :banded(band, order) => band.width() * if order is :by_rows { rows } else { columns }
+    :symmetric_banded(_, reach, _) => (reach + 1) * rows
+    :diagonal => min(rows, columns)
+  }
+}
+
+// Returns the index of an entry among the layout's values, or none if the layout leaves it out.
+pub fn Layout.position(self, shape: Shape, row: Size, column: Size) -> Int? {
+  require @size(shape) is not none, row < shape.rows, column < shape.columns
+
+  if not stored_band(self, shape).has(column - row) { return none }
+  lines_of(self, shape).position(row, column)
+}
+
+fn Band.width(self) -> Int { @below + 1 + @above }
+pub fn Band.has(self, diagonal: Int) -> Bool { -@below <= diagonal <= @above }
+
+fn Half.band(self, reach: Size) -> Band {
+  match self {
+    :lower => Band { below: reach, above: 0 }
+    :upper => Band { below: 0, above: reach }
+  }
+}
+
+// Returns the diagonals that a layout stores. The band may reach past the matrix's corners.
+pub fn stored_band(layout: Layout, shape: Shape) -> Band {
+  match layout {
+    :full(_) => Band { below: shape.rows, above: shape.columns }
+    :triangular(half, _) | :symmetric(half, _) => half.band(shape.rows)
+    :banded(band, _) => band
+    :symmetric_banded(half, reach, _) => half.band(reach)
+    :diagonal => Band { below: 0, above: 0 }
+  }
+}
+
+// Every layout is a series of lines, which are rows, columns or diagonals, and each line's entries
+// are next to each other. An entry's place on a column is its row, and on other lines its column.
+pub data Lines { order: BandOrder, starts: Starts }
+
+// Where each line's place 0 is, or would be if the line stored it. The distance from one line to
+// the next grows by `growth` each time, which is 1 or -1 in a packed triangle, and otherwise 0.
+pub data Starts { origin: Int = 0, stride: Int = 0, growth: Int = 0 }
+
+pub fn Starts.of_line(self, line: Int) -> Int {
+  @origin + @stride * line + @growth * line * (line + 1) / 2
+}
+
+pub fn Lines.position(self, row: Int, column: Int) -> Int {
+  match @order {
+    :by_rows => @starts.of_line(row) + column
+    :by_columns => @starts.of_line(column) + row
+    :by_diagonals => @starts.of_line(column - row) + column
+  }
+}
+
+pub fn lines_of(layout: Layout, shape: Shape) -> Lines {
+  match layout {
+    :full(:by_rows) => Lines { order: :by_rows, starts: Starts { stride: shape.columns } }
+    :full(:by_columns) => Lines { order: :by_columns, starts: Starts { stride: shape.rows } }
+    :triangular(half, order) | :symmetric(half, order) => packed_lines(half, order, shape.rows)
+    :banded(band, order) => band_lines(band, order, shape.columns)
+    :symmetric_banded(half, reach, order) => band_lines(half.band(reach), order, shape.columns)
+    :diagonal => Lines { order: :by_diagonals, starts: Starts {} }
+  }
+}
+
+fn packed_lines(half: Half, order: Order, side: Size) -> Lines {
+  growing = Starts { growth: 1 }
+  shrinking = Starts { stride: side, growth: -1 }
+  match order {
+    :by_rows => Lines { order: :by_rows, starts: if half is :lower { growing } else { shrinking } }
+    :by_columns => Lines {
+      order: :by_columns,
+      starts: if half is :upper { growing } else { shrinking },
+    }
+  }
+}
+
+fn band_lines(band: Band, order: BandOrder, columns: Size) -> Lines {
+  starts = match order {
+    :by_rows => Starts { origin: band.below, stride: band.width() - 1 }
+    :by_columns => Starts { origin: band.above, stride: band.width() - 1 }
+    :by_diagonals => Starts { origin: band.above * columns, stride: -columns }
+  }
+
+  Lines { order, starts }
+}

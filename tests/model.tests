@@ -1,0 +1,74 @@
+// The plain version that the package is tested against. It uses the package's types, but none of
+// its functions.
+import matrixstore { Band, BandOrder, Half, Layout, Order, Shape }
+
+// A row and a column.
+pub type Cell = (Int, Int)
+
+// Lists what each of a layout's values holds, in order. It's none for padding.
+pub fn slots(layout: Layout, shape: Shape) -> List<Cell?> {
+  match layout {
+    :full(order) => cells(shape, order).map(cell => some(cell))
+    :triangular(half, order) | :symmetric(half, order) =>
+      cells(shape, order).filter(cell => is_in_half(cell, half)).map(cell => some(cell))
+    :banded(band, order) => band_slots(shape, band.below, band.above, order)
+    :symmetric_banded(:lower, reach, order) => band_slots(shape, reach, 0, order)
+    :symmetric_banded(:upper, reach, order) => band_slots(shape, 0, reach, order)
+    :diagonal => List.filled_by(min(shape.rows, shape.columns), i => some((i, i)))
+  }
+}
+
+pub fn cells(shape: Shape, order: Order = :by_rows) -> List<Cell> {
+  List.filled_by(shape.rows * shape.columns, k => match order {
+    :by_rows => (k / shape.columns, k % shape.columns)
+    :by_columns => (k % shape.rows, k / shape.rows)
+  })
+}
+
+fn is_in_half(cell: Cell, half: Half) -> Bool {
+  if half is :lower { cell.0 >= cell.1 } else { cell.0 <= cell.1 }
+}
+
+fn band_slots(shape: Shape, below: Int, above: Int, order: BandOrder) -> List<Cell?> {
+  var all = List<Cell>()
+  match order {
+    :by_rows => for i in 0..shape.rows {
+      for j in i - below..=i + above { all.push((i, j)) }
+    }
+    :by_columns => for j in 0..shape.columns {
+      for i in j - above..=j + below { all.push((i, j)) }
+    }
+    :by_diagonals => for down in -above..=below {
+      for j in 0..shape.columns { all.push((j + down, j)) }
+    }
+  }
+
+  all.map(((i, j)) => if 0 <= i < shape.rows and 0 <= j < shape.columns {
+    some((i, j))
+  } else {
+    none
+  })
+}
+
+// Lists every layout that suits the shape, with each of the given numbers as a side of a band.
+pub fn layouts(shape: Shape, reaches: [Size]) -> List<Layout> {
+  var all: List<Layout> = [:diagonal, :full(:by_rows), :full(:by_columns)]
+  for order in BandOrder.all {
+    for below in reaches {
+      for above in reaches { all.push(:banded(Band { below, above }, order)) }
+    }
+  }
+
+  if shape.rows != shape.columns { return all }
+  for half in Half.all {
+    for order in Order.all {
+      all.extend([:triangular(half, order), :symmetric(half, order)])
+    }
+
+    for order in BandOrder.all {
+      for reach in reaches { all.push(:symmetric_banded(half, reach, order)) }
+    }
+  }
+
+  all
+}
