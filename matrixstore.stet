@@ -11,3 +11,64 @@ pub type Half = layouts.Half
 pub type Order = layouts.Order
 pub type BandOrder = layouts.BandOrder
 pub type Layout = layouts.Layout
+
+pub type Problem = not_square(Shape) | too_large(Shape) | wrong_size(Mismatch)
+
+pub data Mismatch { expected: Size, actual: Size }
+
+Problem is Shown {
+  fn text(self) -> Text {
+    match self {
+      :not_square(shape) => "that layout needs a square matrix, and this one is {shape}"
+      :too_large(shape) => "a {shape} matrix would take more than 2^56 values in that layout"
+      :wrong_size(size) => "expected {size.expected} values, but got {size.actual}"
+    }
+  }
+}
+
+// `values` is the array to pass to a routine that expects this layout.
+pub type Matrix {
+  pub readonly shape: Shape,
+  pub readonly layout: Layout,
+  pub readonly values: List<F64>,
+} where layout.size(shape) == values.size
+
+// Takes over values that are already in the layout. A band's padding may hold anything.
+pub fn Matrix.new(shape: Shape, layout: Layout, take values: List<F64>) -> Matrix fails Problem {
+  check_size(size_of(layout, shape), values.size)
+  Matrix { shape, layout, values }
+}
+
+// Copies rows of equal length into a full matrix.
+pub fn Matrix.from_rows(rows: [List<F64>]) -> Matrix fails Problem {
+  shape = Shape { rows: rows.size, columns: rows.first()?.size else 0 }
+  for row in rows { check_size(shape.columns, row.size) }
+  Matrix.new(shape, :full(:by_rows), rows.flatten())
+}
+
+// Returns any entry, whether it's stored, mirrored or left out as a zero.
+pub fn Matrix.get(self, row: Size, column: Size) -> F64 {
+  require row < @shape.rows, column < @shape.columns
+
+  if @layout.position(@shape, row, column) is some(at) { return @values[at] }
+  if @layout.is_mirrored() and @layout.position(@shape, column, row) is some(at) {
+    return @values[at]
+  }
+
+  0.0
+}
+
+// Gives up the values without copying them, for a routine that changes them in place.
+pub fn Matrix.into_values(take self) -> List<F64> {
+  Matrix { values, .. } = take self
+  values
+}
+
+fn size_of(layout: Layout, shape: Shape) -> Size fails Problem {
+  if not layout.suits(shape) { fail :not_square(shape) }
+  layout.size(shape) else fail :too_large(shape)
+}
+
+fn check_size(expected: Size, actual: Size) fails Problem {
+  if actual != expected { fail :wrong_size(Mismatch { expected, actual }) }
+}

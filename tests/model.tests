@@ -1,6 +1,6 @@
 // The plain version that the package is tested against. It uses the package's types, but none of
-// its functions.
-import matrixstore { Band, BandOrder, Half, Layout, Order, Shape }
+// its functions except for Matrix.new.
+import matrixstore { Band, BandOrder, Half, Layout, Matrix, Order, Shape }
 
 // A row and a column.
 pub type Cell = (Int, Int)
@@ -71,4 +71,45 @@ pub fn layouts(shape: Shape, reaches: [Size]) -> List<Layout> {
   }
 
   all
+}
+
+// A matrix with all of its entries written out, by rows.
+pub data Dense { shape: Shape, entries: List<F64> }
+
+pub fn Dense.at(self, i: Int, j: Int) -> F64 { @entries[i * @shape.columns + j] }
+
+pub fn dense(shape: Shape, entry: fn(Int, Int) -> F64) -> Dense {
+  Dense { shape, entries: cells(shape).map(((i, j)) => entry(i, j)) }
+}
+
+// Fills a band with whole numbers that aren't zero, and that all differ unless they're mirrored.
+pub fn numbered(shape: Shape, below: Int, above: Int, is_symmetric: Bool = false) -> Dense {
+  dense(shape, (i, j) => {
+    if i - j > below or j - i > above { return 0.0 }
+    if is_symmetric { F64(1 + min(i, j) * 1000 + max(i, j)) } else { F64(1 + i * 1000 + j) }
+  })
+}
+
+// The plain indexed copy.
+pub fn Dense.packed(self, layout: Layout, padding: F64) -> List<F64> {
+  slots(layout, @shape).map(slot => if slot is some((i, j)) { @at(i, j) } else { padding })
+}
+
+// The padding is NaN, so that code which reads it gives a wrong answer.
+pub fn Dense.stored_as(self, layout: Layout) -> Matrix {
+  Matrix.new(@shape, layout, @packed(layout, F64.nan()))
+}
+
+// Returns what the matrix would read as, if it were forced into the layout.
+pub fn Dense.read_back(self, layout: Layout) -> Dense {
+  var entries = List.filled(@entries.size, 0.0)
+  for slot in slots(layout, @shape) {
+    (i, j) = slot else continue
+    entries[i * @shape.columns + j] = @at(i, j)
+    if layout is :symmetric(_, _) | :symmetric_banded(_, _, _) {
+      entries[j * @shape.columns + i] = @at(i, j)
+    }
+  }
+
+  Dense { shape: @shape, entries }
 }
