@@ -102,6 +102,16 @@ pub fn Lines.position(self, row: Int, column: Int) -> Int {
   }
 }
 
+// Reads the same values as the matrix's transpose.
+pub fn Lines.transposed(self) -> Lines {
+  match @order {
+    :by_rows => Lines { ..self, order: :by_columns }
+    :by_columns => Lines { ..self, order: :by_rows }
+    // Diagonal d becomes -d, and its places shift by d, as rows and columns change roles.
+    :by_diagonals => Lines { ..self, starts: Starts { ..@starts, stride: -@starts.stride - 1 } }
+  }
+}
+
 pub fn lines_of(layout: Layout, shape: Shape) -> Lines {
   match layout {
     :full(:by_rows) => Lines { order: :by_rows, starts: Starts { stride: shape.columns } }

@@ -3,6 +3,9 @@
 
 pub module
 
+import ./kernels/regions { Region }
+import ./kernels/scanning
+import ./kernels/views { View }
 import ./layouts
 
 pub type Shape = layouts.Shape
@@ -62,6 +65,22 @@ pub fn Matrix.get(self, row: Size, column: Size) -> F64 {
 pub fn Matrix.into_values(take self) -> List<F64> {
   Matrix { values, .. } = take self
   values
+}
+
+// Returns how far the nonzero entries lie from the main diagonal.
+pub fn Matrix.bandwidth(self) -> Band {
+  below = scanning.reach_below(@stored())
+  above = scanning.reach_below(@stored().transposed())
+  if not @layout.is_mirrored() { return Band { below, above } }
+  Band { below: max(below, above), above: max(below, above) }
+}
+
+fn Matrix.stored(self) -> View {
+  View {
+    values: @values,
+    lines: layouts.lines_of(@layout, @shape),
+    region: Region.of_band(@shape, layouts.stored_band(@layout, @shape)),
+  }
 }
 
 fn size_of(layout: Layout, shape: Shape) -> Size fails Problem {

@@ -113,3 +113,18 @@ pub fn Dense.read_back(self, layout: Layout) -> Dense {
 
   Dense { shape: @shape, entries }
 }
+
+pub fn Dense.with_entry(self, i: Int, j: Int, value: F64) -> Dense {
+  var changed = self
+  changed.entries[i * @shape.columns + j] = value
+  changed
+}
+
+pub fn Dense.bandwidth(self) -> Band {
+  var below = 0, above = 0
+  for (i, j) in cells(@shape) {
+    if @at(i, j) != 0.0 { (below, above) = (max(below, i - j), max(above, j - i)) }
+  }
+
+  Band { below, above }
+}

@@ -1,0 +1,89 @@
+// The parts of a matrix that the kernels work on.
+import ../layouts { Band, BandOrder, Shape }
+
+// The numbers in start..end. It's empty unless start < end.
+pub data Span { start: Int, end: Int }
+
+pub fn Span.size(self) -> Int { max(@end - @start, 0) }
+pub fn Span.is_empty(self) -> Bool { @end <= @start }
+
+pub fn Span.within(self, other: Span) -> Span {
+  Span { start: max(@start, other.start), end: min(@end, other.end) }
+}
+
+pub fn Span.shifted(self, by: Int) -> Span { Span { start: @start + by, end: @end + by } }
+pub fn Span.negated(self) -> Span { Span { start: 1 - @end, end: 1 - @start } }
+
+// Returns every a - b, where a is in this span and b is in the other.
+pub fn Span.minus(self, other: Span) -> Span {
+  if @is_empty() or other.is_empty() { return Span { start: 0, end: 0 } }
+  Span { start: @start - (other.end - 1), end: @end - other.start }
+}
+
+// Returns the least number that's wanted, given a test of whether a span has any. Where a test
+// takes time in proportion to its span, all of them together take about one test of the whole.
+pub fn Span.first_wanted(self, has_wanted: fn(Span) -> Bool) -> Int? {
+  var rest = self
+  while not rest.is_empty() {
+    half = Span { start: rest.start, end: rest.start + rest.size().ceil_div(2) }
+    if not has_wanted(half) {
+      rest.start = half.end
+    } else if half.size() == 1 {
+      return half.start
+    } else {
+      rest.end = half.end
+    }
+  }
+
+  none
+}
+
+// The entries that are in all three spans. Rectangles, triangles and bands all have this form.
+pub data Region { rows: Span, columns: Span, diagonals: Span }
+
+pub fn Region.of_band(shape: Shape, band: Band) -> Region {
+  Region {
+    rows: Span { start: 0, end: shape.rows },
+    columns: Span { start: 0, end: shape.columns },
+    diagonals: Span { start: -band.below, end: band.above + 1 },
+  }.trimmed()
+}
+
+pub fn Region.within(self, other: Region) -> Region {
+  Region {
+    rows: @rows.within(other.rows),
+    columns: @columns.within(other.columns),
+    diagonals: @diagonals.within(other.diagonals),
+  }.trimmed()
+}
+
+pub fn Region.on_diagonals(self, diagonals: Span) -> Region {
+  @within(Region { ..self, diagonals })
+}
+
+pub fn Region.transposed(self) -> Region {
+  Region { rows: @columns, columns: @rows, diagonals: @diagonals.negated() }
+}
+
+// Drops the rows, columns and diagonals that have no entry, so that no loop visits them.
+fn Region.trimmed(self) -> Region {
+  Region {
+    rows: @rows.within(@columns.minus(@diagonals)),
+    columns: @columns.within(@rows.minus(@diagonals.negated())),
+    diagonals: @diagonals.within(@columns.minus(@rows)),
+  }
+}
+
+// A region as a series of lines. Each line has the places that are also in `slant`, which moves by
+// `slope` from one line to the next.
+pub data Outline { lines: Span, places: Span, slant: Span, slope: Int = 1 }
+
+pub fn Outline.places_on(self, line: Int) -> Span { @places.within(@slant.shifted(@slope * line)) }
+
+pub fn Region.along(self, order: BandOrder) -> Outline {
+  match order {
+    :by_rows => Outline { lines: @rows, places: @columns, slant: @diagonals }
+    :by_columns => Outline { lines: @columns, places: @rows, slant: @diagonals.negated() }
+    :by_diagonals => Outline { lines: @diagonals, places: @columns, slant: @rows }
+  }
+}

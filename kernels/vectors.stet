@@ -1,0 +1,11 @@
+// Eight values fill a cache line, and take one register with AVX-512 or two with AVX2.
+pub const lanes = 8
+
+pub type Vector = [F64; lanes]
+
+pub inline fn load(values: [F64], at: Int) -> Vector {
+  part = values[at..at + lanes]
+  var vector = [0.0; lanes]
+  for k in 0..lanes { vector[k] = part[k] }
+  vector
+}
