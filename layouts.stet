@@ -94,12 +94,30 @@ pub fn Starts.of_line(self, line: Int) -> Int {
   @origin + @stride * line + @growth * line * (line + 1) / 2
 }
 
+// Shifts each line's places by the line's own number.
+pub fn Starts.sheared(self) -> Starts { Starts { ..self, stride: @stride + 1 } }
+
 pub fn Lines.position(self, row: Int, column: Int) -> Int {
   match @order {
     :by_rows => @starts.of_line(row) + column
     :by_columns => @starts.of_line(column) + row
     :by_diagonals => @starts.of_line(column - row) + column
   }
+}
+
+// Gives the positions along a diagonal, with no multiplication for each.
+pub type Descent { at: Int, step: Int, growth: Int }
+
+pub fn Lines.down_from(self, row: Int, column: Int) -> Descent {
+  at = @position(row, column)
+  Descent { at, step: @position(row + 1, column + 1) - at, growth: @starts.growth }
+}
+
+pub inline fn Descent.next(edit self) -> Int {
+  at = @at
+  @at += @step
+  @step += @growth
+  at
 }
 
 // Reads the same values as the matrix's transpose.

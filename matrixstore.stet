@@ -3,7 +3,7 @@
 
 pub module
 
-import ./kernels/regions { Region }
+import ./kernels/regions { Region, Span }
 import ./kernels/scanning
 import ./kernels/views { View }
 import ./layouts
@@ -73,6 +73,14 @@ pub fn Matrix.bandwidth(self) -> Band {
   above = scanning.reach_below(@stored().transposed())
   if not @layout.is_mirrored() { return Band { below, above } }
   Band { below: max(below, above), above: max(below, above) }
+}
+
+// Whether the matrix is square, and each entry equals its mirror exactly.
+pub fn Matrix.is_symmetric(self) -> Bool {
+  if @layout.is_mirrored() { return true }
+  if @shape.rows != @shape.columns { return false }
+  above = Region.whole(@shape).on_diagonals(Span { start: 1, end: @shape.columns })
+  not scanning.has_unequal_mirror(@stored(), above)
 }
 
 fn Matrix.stored(self) -> View {

@@ -49,6 +49,10 @@ pub fn Region.of_band(shape: Shape, band: Band) -> Region {
   }.trimmed()
 }
 
+pub fn Region.whole(shape: Shape) -> Region {
+  Region.of_band(shape, Band { below: shape.rows, above: shape.columns })
+}
+
 pub fn Region.within(self, other: Region) -> Region {
   Region {
     rows: @rows.within(other.rows),
@@ -75,10 +79,17 @@ fn Region.trimmed(self) -> Region {
 }
 
 // A region as a series of lines. Each line has the places that are also in `slant`, which moves by
-// `slope` from one line to the next.
+// `slope`, 1 or -1, from one line to the next.
 pub data Outline { lines: Span, places: Span, slant: Span, slope: Int = 1 }
 
 pub fn Outline.places_on(self, line: Int) -> Span { @places.within(@slant.shifted(@slope * line)) }
+
+// Keeps only some places, and the lines that have them.
+pub fn Outline.at_places(self, kept: Span) -> Outline {
+  places = @places.within(kept)
+  lines = if @slope > 0 { places.minus(@slant) } else { @slant.minus(places) }
+  Outline { ..self, lines: @lines.within(lines), places }
+}
 
 pub fn Region.along(self, order: BandOrder) -> Outline {
   match order {

@@ -9,3 +9,16 @@ pub inline fn load(values: [F64], at: Int) -> Vector {
   for k in 0..lanes { vector[k] = part[k] }
   vector
 }
+
+pub type Tile = [Vector; lanes]
+
+// This compiles to eight loads and a network of shuffles.
+pub inline fn load_transposed(values: [F64], starts: [Int; lanes]) -> Tile {
+  var tile = [[0.0; lanes]; lanes], transposed = [[0.0; lanes]; lanes]
+  for row in 0..lanes { tile[row] = load(values, starts[row]) }
+  for row in 0..lanes {
+    for k in 0..lanes { transposed[row][k] = tile[k][row] }
+  }
+
+  transposed
+}

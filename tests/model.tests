@@ -128,3 +128,10 @@ pub fn Dense.bandwidth(self) -> Band {
 
   Band { below, above }
 }
+
+pub fn reads_the_same(a: F64, b: F64) -> Bool { a == b or (a.is_nan() and b.is_nan()) }
+
+pub fn Dense.is_symmetric(self) -> Bool {
+  @shape.rows == @shape.columns
+    and cells(@shape).all(((i, j)) => reads_the_same(@at(i, j), @at(j, i)))
+}

@@ -1,0 +1,143 @@
+// Walks a region in two layouts at once, in pieces that suit vector instructions. Copying and
+// comparing both use it.
+import ../layouts { Lines, Starts }
+import ./regions { Outline, Region, Span }
+import ./vectors { lanes }
+
+// Each case has positions in the first layout, and then those of the same entries in the second.
+pub type Piece =
+  | entry(Int, Int)
+  | run(Int, Int, Size)
+  // Where each vector of a square tile starts. One layout has the other's tile transposed.
+  | tile([Int; lanes], [Int; lanes])
+
+// A band with fewer diagonals than this has little room for runs or tiles.
+const narrow = 12
+
+// How much of each line is taken at a time, so that both layouts' parts stay in the cache.
+const panel = 64
+
+// Visits every entry of the region. Tiles overlap at the edges, so it may visit one twice.
+pub inline fn walk<E>(region: Region, first: Lines, second: Lines, visit: fn(Piece) fails E)
+    fails E {
+  // Transposing both sides keeps the same pairs, and leaves fewer cases.
+  is_flipped =
+    first.order is :by_columns or (first.order is :by_diagonals and second.order is :by_columns)
+  (area, from, to) = if is_flipped {
+    (region.transposed(), first.transposed(), second.transposed())
+  } else {
+    (region, first, second)
+  }
+
+  are_both_diagonals = from.order is :by_diagonals and to.order is :by_diagonals
+  if area.diagonals.size() < narrow and not are_both_diagonals {
+    walk_diagonals(area, from, to, visit)
+  } else if from.order == to.order {
+    walk_runs(area.along(from.order), from.starts, to.starts, visit)
+  } else {
+    walk_tiles(crossing(area, from, to), visit)
+  }
+}
+
+inline fn walk_diagonals<E>(region: Region, first: Lines, second: Lines, visit: fn(Piece) fails E)
+    fails E {
+  for top in region.rows.start..region.rows.end by panel {
+    rows = region.rows.within(Span { start: top, end: top + panel })
+    for diagonal in region.diagonals.start..region.diagonals.end {
+      part = rows.within(region.columns.shifted(-diagonal))
+      if part.is_empty() { continue }
+      var a = first.down_from(part.start, part.start + diagonal)
+      var b = second.down_from(part.start, part.start + diagonal)
+      for _ in 0..part.size() { visit(:entry(a.next(), b.next())) }
+    }
+  }
+}
+
+inline fn walk_runs<E>(outline: Outline, first: Starts, second: Starts, visit: fn(Piece) fails E)
+    fails E {
+  for line in outline.lines.start..outline.lines.end {
+    places = outline.places_on(line)
+    visit(
+      :run(first.of_line(line) + places.start, second.of_line(line) + places.start, places.size())
+    )
+  }
+}
+
+// Two layouts whose lines cross. The entry at `place` on the first's `line` is at
+// first.of_line(line) + place, and at second.of_line(place) + line.
+data Crossing { outline: Outline, first: Starts, second: Starts }
+
+// Shifting row i by i places puts each diagonal in a lane of its own, and shifting diagonal d by d
+// does the same for rows. That costs nothing, as it only moves where a vector is loaded or stored.
+fn crossing(region: Region, first: Lines, second: Lines) -> Crossing {
+  if second.order is :by_columns {
+    return Crossing { outline: region.along(:by_rows), first: first.starts, second: second.starts }
+  }
+
+  (lines, places) = if first.order is :by_rows {
+    (region.rows, region.diagonals)
+  } else {
+    (region.diagonals, region.rows)
+  }
+
+  Crossing {
+    outline: Outline { lines, places, slant: region.columns, slope: -1 },
+    first: first.starts.sheared(),
+    second: second.starts.sheared(),
+  }
+}
+
+inline fn walk_tiles<E>(crossing: Crossing, visit: fn(Piece) fails E) fails E {
+  places = crossing.outline.places
+  var second_starts = [0; panel]
+  for left in places.start..places.end by panel {
+    part = crossing.outline.at_places(Span { start: left, end: left + panel })
+    for k in 0..part.places.size() { second_starts[k] = crossing.second.of_line(left + k) }
+    for top in part.lines.start..part.lines.end by lanes {
+      strip = part.lines.within(Span { start: min(top, part.lines.end - lanes), end: top + lanes })
+      walk_strip(part, strip, crossing.first, second_starts, visit)
+    }
+  }
+}
+
+// Covers the places that all of a strip's lines have with tiles, and its ragged ends one by one.
+inline fn walk_strip<E>(
+  part: Outline,
+  strip: Span,
+  first: Starts,
+  second_starts: [Int; panel],
+  visit: fn(Piece) fails E,
+) fails E {
+  left = part.places.start
+  common = part.places_on(strip.start).within(part.places_on(strip.end - 1))
+  has_tiles = strip.size() == lanes and common.size() >= lanes
+  if has_tiles {
+    var first_starts = [0; lanes]
+    for k in 0..lanes { first_starts[k] = first.of_line(strip.start + k) }
+    for next in common.start..common.end by lanes {
+      place = min(next, common.end - lanes)
+      var a = [0; lanes], b = [0; lanes]
+      for k in 0..lanes {
+        a[k] = first_starts[k] + place
+        b[k] = second_starts[place - left + k] + strip.start
+      }
+
+      visit(:tile(a, b))
+    }
+
+    if common == part.places { return }
+  }
+
+  for line in strip.start..strip.end {
+    places = part.places_on(line)
+    start = first.of_line(line)
+    tiled = if has_tiles { common } else { Span { start: places.end, end: places.end } }
+    for place in places.start..tiled.start {
+      visit(:entry(start + place, second_starts[place - left] + line))
+    }
+
+    for place in tiled.end..places.end {
+      visit(:entry(start + place, second_starts[place - left] + line))
+    }
+  }
+}
