@@ -82,6 +82,16 @@ pub fn stored_band(layout: Layout, shape: Shape) -> Band {
   }
 }
 
+// Returns the diagonals that a layout stores or mirrors. Outside them, every entry reads as zero.
+pub fn covered_band(layout: Layout, shape: Shape) -> Band {
+  stored = stored_band(layout, shape)
+  if layout.is_mirrored() { stored.with_mirror() } else { stored }
+}
+
+pub fn Band.with_mirror(self) -> Band {
+  Band { below: max(@below, @above), above: max(@below, @above) }
+}
+
 // Every layout is a series of lines, which are rows, columns or diagonals, and each line's entries
 // are next to each other. An entry's place on a column is its row, and on other lines its column.
 pub data Lines { order: BandOrder, starts: Starts }

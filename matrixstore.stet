@@ -3,9 +3,10 @@
 
 pub module
 
+import ./kernels/losses
 import ./kernels/regions { Region, Span }
 import ./kernels/scanning
-import ./kernels/views { View }
+import ./kernels/views { Source, View }
 import ./layouts
 
 pub type Shape = layouts.Shape
@@ -15,13 +16,25 @@ pub type Order = layouts.Order
 pub type BandOrder = layouts.BandOrder
 pub type Layout = layouts.Layout
 
-pub type Problem = not_square(Shape) | too_large(Shape) | wrong_size(Mismatch)
+pub type Problem =
+  | nonzero(Entry)
+  | unequal_mirror(Entry, Entry)  // The one that would be discarded, and then its mirror.
+  | not_square(Shape)
+  | too_large(Shape)
+  | wrong_size(Mismatch)
 
+pub data Entry { row: Size, column: Size, value: F64 }
 pub data Mismatch { expected: Size, actual: Size }
+
+Entry is Shown {
+  fn text(self) -> Text { "the {@value} at row {@row}, column {@column}" }
+}
 
 Problem is Shown {
   fn text(self) -> Text {
     match self {
+      :nonzero(entry) => "that layout would discard {entry}"
+      :unequal_mirror(entry, mirror) => "that layout would replace {entry} with {mirror}"
       :not_square(shape) => "that layout needs a square matrix, and this one is {shape}"
       :too_large(shape) => "a {shape} matrix would take more than 2^56 values in that layout"
       :wrong_size(size) => "expected {size.expected} values, but got {size.actual}"
@@ -69,10 +82,13 @@ pub fn Matrix.into_values(take self) -> List<F64> {
 
 // Returns how far the nonzero entries lie from the main diagonal.
 pub fn Matrix.bandwidth(self) -> Band {
-  below = scanning.reach_below(@stored())
-  above = scanning.reach_below(@stored().transposed())
-  if not @layout.is_mirrored() { return Band { below, above } }
-  Band { below: max(below, above), above: max(below, above) }
+  stored = @source().stored
+  band = Band {
+    below: scanning.reach_below(stored),
+    above: scanning.reach_below(stored.transposed()),
+  }
+
+  if @layout.is_mirrored() { band.with_mirror() } else { band }
 }
 
 // Whether the matrix is square, and each entry equals its mirror exactly.
@@ -80,15 +96,33 @@ pub fn Matrix.is_symmetric(self) -> Bool {
   if @layout.is_mirrored() { return true }
   if @shape.rows != @shape.columns { return false }
   above = Region.whole(@shape).on_diagonals(Span { start: 1, end: @shape.columns })
-  not scanning.has_unequal_mirror(@stored(), above)
+  not scanning.has_unequal_mirror(@source().stored, above)
 }
 
-fn Matrix.stored(self) -> View {
-  View {
+// Fails unless the layout can hold this matrix. If it would discard entries, the failure names the
+// first of them, reading by rows.
+pub fn Matrix.check(self, layout: Layout) fails Problem {
+  _ = size_of(layout, @shape)
+  (row, column) = losses.first_lost(@source(), @shape, layout) else return
+  if layouts.covered_band(layout, @shape).has(column - row) {
+    fail :unequal_mirror(@entry(row, column), @entry(column, row))
+  }
+
+  fail :nonzero(@entry(row, column))
+}
+
+fn Matrix.entry(self, row: Size, column: Size) -> Entry {
+  Entry { row, column, value: @get(row, column) }
+}
+
+fn Matrix.source(self) -> Source {
+  stored = View {
     values: @values,
     lines: layouts.lines_of(@layout, @shape),
     region: Region.of_band(@shape, layouts.stored_band(@layout, @shape)),
   }
+
+  Source { stored, is_mirrored: @layout.is_mirrored() }
 }
 
 fn size_of(layout: Layout, shape: Shape) -> Size fails Problem {

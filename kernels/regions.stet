@@ -4,6 +4,8 @@ import ../layouts { Band, BandOrder, Shape }
 // The numbers in start..end. It's empty unless start < end.
 pub data Span { start: Int, end: Int }
 
+pub fn Span.of_band(band: Band) -> Span { Span { start: -band.below, end: band.above + 1 } }
+
 pub fn Span.size(self) -> Int { max(@end - @start, 0) }
 pub fn Span.is_empty(self) -> Bool { @end <= @start }
 
@@ -45,7 +47,7 @@ pub fn Region.of_band(shape: Shape, band: Band) -> Region {
   Region {
     rows: Span { start: 0, end: shape.rows },
     columns: Span { start: 0, end: shape.columns },
-    diagonals: Span { start: -band.below, end: band.above + 1 },
+    diagonals: Span.of_band(band),
   }.trimmed()
 }
 
@@ -67,6 +69,17 @@ pub fn Region.on_diagonals(self, diagonals: Span) -> Region {
 
 pub fn Region.transposed(self) -> Region {
   Region { rows: @columns, columns: @rows, diagonals: @diagonals.negated() }
+}
+
+// Reflects a region that's on one side of the main diagonal, and leaves that diagonal out.
+pub fn Region.mirror(self) -> Region {
+  other_side = if @diagonals.start < 0 {
+    Span { start: 1, end: 1 - @diagonals.start }
+  } else {
+    Span { start: 1 - @diagonals.end, end: 0 }
+  }
+
+  @transposed().on_diagonals(other_side)
 }
 
 // Drops the rows, columns and diagonals that have no entry, so that no loop visits them.

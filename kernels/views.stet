@@ -13,3 +13,13 @@ pub fn View.within(self, region: Region) -> View { View { ..self, region: @regio
 pub fn View.on_diagonals(self, diagonals: Span) -> View {
   View { ..self, region: @region.on_diagonals(diagonals) }
 }
+
+// A whole matrix, as the kernels see it.
+pub data Source { stored: View, is_mirrored: Bool }
+
+// Returns the entries that are read from the other side of the main diagonal.
+pub fn Source.mirror(self) -> View {
+  require @is_mirrored
+
+  View { ..@stored.transposed(), region: @stored.region.mirror() }
+}

@@ -135,3 +135,9 @@ pub fn Dense.is_symmetric(self) -> Bool {
   @shape.rows == @shape.columns
     and cells(@shape).all(((i, j)) => reads_the_same(@at(i, j), @at(j, i)))
 }
+
+// Returns the first entry, reading by rows, that the layout would change.
+pub fn Dense.first_lost(self, layout: Layout) -> Cell? {
+  after = @read_back(layout)
+  cells(@shape).first_where(((i, j)) => not reads_the_same(after.at(i, j), @at(i, j)))
+}

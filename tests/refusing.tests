@@ -1,0 +1,70 @@
+import matrixstore { Band, Entry, Layout, Matrix, Problem, Shape }
+import ./model { Dense }
+
+fn refusal(matrix: Matrix, layout: Layout) -> Problem? {
+  matrix.check(layout) catch problem { return problem }
+  none
+}
+
+fn plain_refusal(dense: Dense, layout: Layout) -> Problem? {
+  (i, j) = try dense.first_lost(layout)
+  entry = Entry { row: i, column: j, value: dense.at(i, j) }
+  ones = model.dense(dense.shape, (_, _) => 1.0)
+  if ones.read_back(layout).at(i, j) == 0.0 { return :nonzero(entry) }
+  :unequal_mirror(entry, Entry { row: j, column: i, value: dense.at(j, i) })
+}
+
+test "each small pair of layouts is refused exactly when it would lose an entry" {
+  shape = Shape { rows: each(0, 1, 3, 4), columns: each(0, 1, 3, 4) }
+  all = model.layouts(shape, [0, 1, 5])
+  numbered = model.numbered(shape, each(0, 3), each(0, 3), is_symmetric: each(true, false))
+  for from in all {
+    dense = numbered.read_back(from)
+    matrix = dense.stored_as(from)
+    for to in all { expect refusal(matrix, to) == plain_refusal(dense, to) }
+  }
+}
+
+type Side = Int where 0 <= it < 40
+
+test "the first of a few stray entries is named" (
+  reach: Side,
+  strays: ((Side, Side), (Side, Side)),
+  from: u8,
+  to: u8,
+) {
+  shape = Shape { rows: 40, columns: 40 }
+  all = model.layouts(shape, [reach, 39])
+  (source, target) = (all[Int(from) % all.size], all[Int(to) % all.size])
+  dense = model.numbered(shape, reach, reach, is_symmetric: true)
+    .with_entry(strays.0.0, strays.0.1, 0.5)
+    .with_entry(strays.1.0, strays.1.1, 0.0)
+    .read_back(source)
+
+  expect refusal(dense.stored_as(source), target) == plain_refusal(dense, target)
+}
+
+test "a refusal says which entry would be lost" {
+  matrix = Matrix.from_rows([[1.0, 2.0], [3.5, 4.0]])
+  expect refusal(matrix, :triangular(:upper, :by_rows))?.text()
+    == "that layout would discard the 3.5 at row 1, column 0"
+
+  expect refusal(matrix, :symmetric(:lower, :by_rows))?.text()
+    == "that layout would replace the 2 at row 0, column 1 with the 3.5 at row 1, column 0"
+}
+
+test "a zero whose mirror isn't one is an unequal mirror, and a NaN isn't discarded" {
+  matrix = Matrix.from_rows([[1.0, 0.0], [F64.nan(), 4.0]])
+  expect matrix.check(:symmetric(:lower, :by_rows)) fails :unequal_mirror(
+    Entry { row: 0, column: 1, .. },
+    _,
+  )
+
+  expect matrix.check(:diagonal) fails :nonzero(Entry { row: 1, column: 0, .. })
+}
+
+test "a layout that can't have the matrix's shape is refused" {
+  matrix = Matrix.from_rows([[1.0, 0.0]])
+  expect matrix.check(:triangular(:lower, :by_rows)) fails :not_square(_)
+  expect matrix.check(:banded(Band { below: 1 << 56, above: 0 }, :by_columns)) fails :too_large(_)
+}
