@@ -3,6 +3,7 @@
 
 pub module
 
+import ./kernels/copying
 import ./kernels/losses
 import ./kernels/regions { Region, Span }
 import ./kernels/scanning
@@ -111,6 +112,23 @@ pub fn Matrix.check(self, layout: Layout) fails Problem {
   fail :nonzero(@entry(row, column))
 }
 
+// Returns the same matrix in another layout, or fails as `check` does. It allocates only the new
+// layout's values, and leaves a band's padding as zeros.
+pub fn Matrix.convert(self, layout: Layout) -> Matrix fails Problem {
+  @check(layout)
+
+  var values = List.filled(size_of(layout, @shape), 0.0)
+  source = @source()
+  region = Region.stored_by(layout, @shape)
+  lines = layouts.lines_of(layout, @shape)
+  copying.copy_entries(source.stored.within(region), edit values, lines)
+  if source.is_mirrored {
+    copying.copy_entries(source.mirror().within(region), edit values, lines)
+  }
+
+  Matrix { shape: @shape, layout, values }
+}
+
 fn Matrix.entry(self, row: Size, column: Size) -> Entry {
   Entry { row, column, value: @get(row, column) }
 }
@@ -119,7 +137,7 @@ fn Matrix.source(self) -> Source {
   stored = View {
     values: @values,
     lines: layouts.lines_of(@layout, @shape),
-    region: Region.of_band(@shape, layouts.stored_band(@layout, @shape)),
+    region: Region.stored_by(@layout, @shape),
   }
 
   Source { stored, is_mirrored: @layout.is_mirrored() }

@@ -29,6 +29,6 @@ fn loses_any(source: Source, shape: Shape, target: Layout, window: Region) -> Bo
 
   if not target.is_mirrored() { return false }
 
-  left_out = Region.of_band(shape, layouts.stored_band(target, shape)).mirror()
+  left_out = Region.stored_by(target, shape).mirror()
   scanning.has_unequal_mirror(source.stored, window.within(left_out))
 }

@@ -1,5 +1,5 @@
 // The parts of a matrix that the kernels work on.
-import ../layouts { Band, BandOrder, Shape }
+import ../layouts { Band, BandOrder, Layout, Shape }
 
 // The numbers in start..end. It's empty unless start < end.
 pub data Span { start: Int, end: Int }
@@ -43,7 +43,7 @@ pub fn Span.first_wanted(self, has_wanted: fn(Span) -> Bool) -> Int? {
 // The entries that are in all three spans. Rectangles, triangles and bands all have this form.
 pub data Region { rows: Span, columns: Span, diagonals: Span }
 
-pub fn Region.of_band(shape: Shape, band: Band) -> Region {
+fn Region.of_band(shape: Shape, band: Band) -> Region {
   Region {
     rows: Span { start: 0, end: shape.rows },
     columns: Span { start: 0, end: shape.columns },
@@ -53,6 +53,10 @@ pub fn Region.of_band(shape: Shape, band: Band) -> Region {
 
 pub fn Region.whole(shape: Shape) -> Region {
   Region.of_band(shape, Band { below: shape.rows, above: shape.columns })
+}
+
+pub fn Region.stored_by(layout: Layout, shape: Shape) -> Region {
+  Region.of_band(shape, layouts.stored_band(layout, shape))
 }
 
 pub fn Region.within(self, other: Region) -> Region {

@@ -10,6 +10,11 @@ pub inline fn load(values: [F64], at: Int) -> Vector {
   vector
 }
 
+pub inline fn store(edit values: [F64], at: Int, vector: Vector) {
+  edit part = values[at..at + lanes]
+  for k in 0..lanes { part[k] = vector[k] }
+}
+
 pub type Tile = [Vector; lanes]
 
 // This compiles to eight loads and a network of shuffles.

@@ -1,0 +1,97 @@
+import matrixstore { Band, Layout, Matrix, Shape }
+import sim
+import ./model { Dense }
+
+// Expects each conversion to give the plain indexed copy, or to be refused if that loses an entry.
+fn expect_plain_copies(original: Dense, layouts: [Layout]) {
+  for from in layouts {
+    dense = original.read_back(from)
+    matrix = dense.stored_as(from)
+    for to in layouts {
+      if dense.first_lost(to) is not none {
+        expect matrix.convert(to) fails :nonzero(_) | :unequal_mirror(_, _)
+        continue
+      }
+
+      converted = matrix.convert(to)
+      expect converted.shape == dense.shape and converted.layout == to
+      expect converted.values == dense.packed(to, padding: 0.0)
+    }
+  }
+}
+
+test "small matrices match the plain copy, between every pair of layouts" {
+  shape = Shape { rows: each(0..5), columns: each(0..5) }
+  dense = model.numbered(shape, 4, 4, is_symmetric: each(true, false))
+  expect_plain_copies(dense, model.layouts(shape, [0, 1, 5]))
+}
+
+test "matrices around the sizes of a tile and a panel match the plain copy" {
+  set_time_limit(120s)
+  (rows, columns, reach) = each(
+    (7, 9, 8),
+    (8, 8, 7),
+    (17, 17, 11),
+    (33, 33, 32),
+    (3, 70, 69),
+    (70, 3, 69),
+    (73, 73, 2),
+    (73, 73, 20),
+    (73, 73, 72),
+    (30, 137, 70),
+    (137, 30, 70),
+  )
+
+  shape = Shape { rows, columns }
+  dense = model.numbered(shape, reach, reach, is_symmetric: each(true, false))
+  expect_plain_copies(dense, model.layouts(shape, [reach]))
+}
+
+type Side = Int where 0 <= it <= 150
+
+test "any band converts between any two layouts that hold it" (
+  rows: Side,
+  columns: Side?,
+  below: Side,
+  above: Side?,
+  spare: Side,
+) {
+  shape = Shape { rows, columns: columns else rows }
+  band = Band { below, above: above else below }
+  dense = model.numbered(shape, band.below, band.above, is_symmetric: above is none)
+  all = model.layouts(shape, [band.below, band.above, max(band.below, band.above) + spare])
+  holding = all.filter(layout => dense.first_lost(layout) is none)
+  expect_plain_copies(dense, [sim.one_of(holding), sim.one_of(holding)])
+}
+
+test "a stored value keeps its bits, however odd it is" {
+  odd = [F64.nan(), -0.0, F64.infinity(), -F64.infinity(), 5e-324, F64.max_value(), 0.1]
+  shape = Shape { rows: 20, columns: 20 }
+  dense = model.dense(shape, (i, j) => odd[(i * j + i + j) % odd.size])
+  all = model.layouts(shape, [19]).filter(layout => dense.first_lost(layout) is none)
+  for from in all {
+    for to in all {
+      bits = dense.stored_as(from).convert(to).values.map(value => value.bits())
+      expect bits == dense.packed(to, padding: 0.0).map(value => value.bits())
+    }
+  }
+}
+
+test "a conversion allocates its result, and no full matrix" {
+  shape = Shape { rows: 100_000, columns: 100_000 }
+  layout = Layout.symmetric_banded(:lower, each(1, 12), :by_columns)
+  matrix = Matrix.new(shape, layout, List.filled(layout.size(shape) else 0, 1.5))
+  target = Layout.banded(Band { below: 12, above: 12 }, each(:by_rows, :by_diagonals))
+
+  bytes = sim.bytes_allocated(() => { expect matrix.convert(target).get(99_998, 99_999) == 1.5 })
+
+  expect 25 * 100_000 * 8 <= bytes <= 25 * 100_000 * 8 + 4096
+}
+
+test "a vast shape costs nothing where it stores nothing" {
+  shape = Shape { rows: 1 << 56, columns: each(0, 2) }
+  matrix = Matrix.new(shape, :diagonal, List.filled(shape.columns, 7.0))
+  banded = matrix.convert(:banded(Band { below: 20, above: 1 }, each(:by_columns, :by_diagonals)))
+  expect banded.bandwidth() == Band { below: 0, above: 0 }
+  expect banded.convert(:diagonal).values == matrix.values
+}
