@@ -9,6 +9,7 @@ import ./kernels/regions { Region, Span }
 import ./kernels/scanning
 import ./kernels/views { Source, View }
 import ./layouts
+import ./structures
 
 pub type Shape = layouts.Shape
 pub type Band = layouts.Band
@@ -16,6 +17,8 @@ pub type Half = layouts.Half
 pub type Order = layouts.Order
 pub type BandOrder = layouts.BandOrder
 pub type Layout = layouts.Layout
+pub type Structure = structures.Structure
+pub type Choice = structures.Choice
 
 pub type Problem =
   | nonzero(Entry)
@@ -98,6 +101,13 @@ pub fn Matrix.is_symmetric(self) -> Bool {
   if @shape.rows != @shape.columns { return false }
   above = Region.whole(@shape).on_diagonals(Span { start: 1, end: @shape.columns })
   not scanning.has_unequal_mirror(@source().stored, above)
+}
+
+// Finds the bandwidth and the symmetry, from which the permitted layouts follow.
+pub fn Matrix.inspect(self) -> Structure {
+  bandwidth = @bandwidth()
+  is_symmetric = bandwidth.below == bandwidth.above and @is_symmetric()
+  Structure { shape: @shape, bandwidth, is_symmetric }
 }
 
 // Fails unless the layout can hold this matrix. If it would discard entries, the failure names the
