@@ -5,6 +5,7 @@ pub module
 
 import ./kernels/copying
 import ./kernels/losses
+import ./kernels/products
 import ./kernels/regions { Region, Span }
 import ./kernels/scanning
 import ./kernels/views { Source, View }
@@ -137,6 +138,22 @@ pub fn Matrix.convert(self, layout: Layout) -> Matrix fails Problem {
   }
 
   Matrix { shape: @shape, layout, values }
+}
+
+// Returns the matrix times x, which needs an item for each column.
+pub fn Matrix.multiply(self, x: [F64]) -> List<F64> fails Problem {
+  check_size(@shape.columns, x.size)
+  var y = List.filled(@shape.rows, 0.0)
+  products.add_product(@source(), x, edit y)
+  y
+}
+
+// Overwrites y with the matrix times x, and allocates nothing. If it fails, y is unchanged.
+pub fn Matrix.multiply_into(self, x: [F64], edit y: [F64]) fails Problem {
+  check_size(@shape.columns, x.size)
+  check_size(@shape.rows, y.size)
+  y.fill(0.0)
+  products.add_product(@source(), x, edit y)
 }
 
 fn Matrix.entry(self, row: Size, column: Size) -> Entry {

@@ -16,6 +16,17 @@ pub fn Span.within(self, other: Span) -> Span {
 pub fn Span.shifted(self, by: Int) -> Span { Span { start: @start + by, end: @end + by } }
 pub fn Span.negated(self) -> Span { Span { start: 1 - @end, end: 1 - @start } }
 
+// Drops 0 from a span that starts or ends with it.
+pub fn Span.without_zero(self) -> Span {
+  if @start < 0 { Span { ..self, end: 0 } } else { Span { ..self, start: 1 } }
+}
+
+// Returns what comes before and after a part of this span.
+pub inline fn Span.outside(self, part: Span) -> [Span; 2] {
+  if part.is_empty() { return [self, part] }
+  [Span { ..self, end: part.start }, Span { ..self, start: part.end }]
+}
+
 // Returns every a - b, where a is in this span and b is in the other.
 pub fn Span.minus(self, other: Span) -> Span {
   if @is_empty() or other.is_empty() { return Span { start: 0, end: 0 } }
@@ -67,6 +78,8 @@ pub fn Region.within(self, other: Region) -> Region {
   }.trimmed()
 }
 
+pub fn Region.on_rows(self, rows: Span) -> Region { @within(Region { ..self, rows }) }
+
 pub fn Region.on_diagonals(self, diagonals: Span) -> Region {
   @within(Region { ..self, diagonals })
 }
@@ -76,15 +89,7 @@ pub fn Region.transposed(self) -> Region {
 }
 
 // Reflects a region that's on one side of the main diagonal, and leaves that diagonal out.
-pub fn Region.mirror(self) -> Region {
-  other_side = if @diagonals.start < 0 {
-    Span { start: 1, end: 1 - @diagonals.start }
-  } else {
-    Span { start: 1 - @diagonals.end, end: 0 }
-  }
-
-  @transposed().on_diagonals(other_side)
-}
+pub fn Region.mirror(self) -> Region { @on_diagonals(@diagonals.without_zero()).transposed() }
 
 // Drops the rows, columns and diagonals that have no entry, so that no loop visits them.
 fn Region.trimmed(self) -> Region {

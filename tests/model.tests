@@ -141,3 +141,9 @@ pub fn Dense.first_lost(self, layout: Layout) -> Cell? {
   after = @read_back(layout)
   cells(@shape).first_where(((i, j)) => not reads_the_same(after.at(i, j), @at(i, j)))
 }
+
+pub fn Dense.times(self, x: [F64]) -> List<F64> {
+  var y = List.filled(@shape.rows, 0.0)
+  for (i, j) in cells(@shape) { y[i] += @at(i, j) * x[j] }
+  y
+}

@@ -1,0 +1,76 @@
+import matrixstore { Band, Matrix, Mismatch, Shape }
+import random
+import sim
+import ./model
+
+// Sums of whole numbers of this size are exact, so the order of the additions doesn't matter.
+fn expect_plain_products(shape: Shape, reaches: [Size]) {
+  x = List.filled_by(shape.columns, j => F64(j * 37 % 101 + 1))
+  numbered = model.numbered(shape, shape.rows, shape.columns)
+  for layout in model.layouts(shape, reaches) {
+    expect numbered.stored_as(layout).multiply(x) == numbered.read_back(layout).times(x)
+  }
+}
+
+test "small products are the plain ones, in every layout" {
+  expect_plain_products(Shape { rows: each(0..15), columns: each(0..15) }, [0, 1, 6, 14])
+}
+
+test "products are the plain ones across strips and blocks" {
+  (rows, columns) = each((43, 43), (261, 261), (9, 270), (270, 9), (2, 40))
+  expect_plain_products(Shape { rows, columns }, [1, 11, 35])
+}
+
+type Side = Int where 0 <= it <= 80
+
+test "any band's product is the plain one" (rows: Side, columns: Side?, reaches: [Side; 2]) {
+  expect_plain_products(Shape { rows, columns: columns else rows }, [reaches[0], reaches[1]])
+}
+
+test "with fractions, a product differs from the plain one only by rounding" {
+  var rng = random.new(1)
+  shape = Shape { rows: 50, columns: 50 }
+  original = model.Dense { shape, entries: List.filled_by(50 * 50, _ => rng.float()) }
+  x = List.filled_by(50, _ => rng.float())
+  for layout in model.layouts(shape, [2, 20]) {
+    expected = original.read_back(layout).times(x)
+    for i, item in original.stored_as(layout).multiply(x) {
+      expect (item - expected[i]).abs() <= 50.0 * F64.epsilon() * expected[i]
+    }
+  }
+}
+
+test "an infinity in x reaches only the rows whose band covers its column" {
+  shape = Shape { rows: 60, columns: 60 }
+  dense = model.numbered(shape, 15, 15, is_symmetric: true)
+  order = each(matrixstore.BandOrder.all)
+  matrix = dense.stored_as(
+    each(:banded(Band { below: 15, above: 15 }, order), :symmetric_banded(:upper, 15, order))
+  )
+
+  y = matrix.multiply(List.filled_by(60, j => if j == 30 { F64.infinity() } else { 1.0 }))
+  for i, item in y {
+    expect item.is_finite() == ((i - 30).abs() > 15) and not item.is_nan()
+  }
+}
+
+test "multiply_into overwrites y, and allocates nothing" {
+  matrix = Matrix.from_rows([[1.0, 2.0, 3.0], [4.0, 5.0, 6.0]])
+  var y = [F64.nan(), 9.0]
+  expect sim.bytes_allocated(() => matrix.multiply_into([1.0, 0.0, -2.0], edit y)) == 0
+  expect y == [-5.0, -8.0]
+}
+
+test "a vector of the wrong size is refused, and y is left alone" {
+  matrix = Matrix.from_rows([[1.0, 2.0, 3.0], [4.0, 5.0, 6.0]])
+  expect matrix.multiply([1.0, 2.0]) fails :wrong_size(Mismatch { expected: 3, actual: 2 })
+
+  var y: List<F64> = [7.0, 8.0]
+  expect matrix.multiply_into([1.0], edit y) fails :wrong_size(Mismatch { expected: 3, actual: 1 })
+  expect matrix.multiply_into([1.0, 2.0, 3.0], edit y[..1]) fails :wrong_size(Mismatch {
+    expected: 2,
+    actual: 1,
+  })
+
+  expect y == [7.0, 8.0]
+}
