@@ -6,8 +6,10 @@ import ./views { Source, View }
 // A band with fewer diagonals than this has lines that are too short for vectors.
 const narrow = 12
 
-// The rows that are taken at a time when going down diagonals, so that they stay in the cache.
-const block = 256
+// The rows that are taken at a time when going down diagonals. In a layout by diagonals, only x and
+// y have to stay in the cache. In any other, each diagonal comes back to the same cache lines.
+const long_block = 2048
+const short_block = 128
 
 // The rows or columns that are taken together, and share their loads of x and y.
 const strip = 4
@@ -28,6 +30,7 @@ pub fn add_product(source: Source, x: [F64], edit y: [F64]) {
 
 simd fn add_diagonals(source: Source, x: [F64], edit y: [F64]) {
   region = source.stored.region
+  block = if source.stored.lines.order is :by_diagonals { long_block } else { short_block }
   for top in region.rows.start..region.rows.end by block {
     part = region.on_rows(Span { start: top, end: top + block })
     for diagonal in part.diagonals.start..part.diagonals.end {
@@ -63,7 +66,11 @@ inline fn add_diagonal(view: View, row: Int, column: Int, x: [F64], edit y: [F64
     for k in 0..y.size { y[k] += entries[k] * x[k] }
   } else {
     var descent = view.lines.down_from(row, column)
-    for k in 0..y.size { y[k] += view.values[descent.next()] * x[k] }
+    for k in 0..y.size {
+      at = descent.next()
+      vectors.prefetch_ahead(view.values, at)
+      y[k] += view.values[at] * x[k]
+    }
   }
 }
 
@@ -123,6 +130,7 @@ inline fn add_strip<count>(
     xs = if role.is_row { load(x, place) } else { [0.0; lanes] }
     var ys = if role.is_column { load(y, place) } else { [0.0; lanes] }
     for r in 0..count {
+      vectors.prefetch_ahead(view.values, starts[r] + place)
       entries = load(view.values, starts[r] + place)
       if role.is_row {
         for k in 0..lanes { dots[r][k] += entries[k] * xs[k] }

@@ -62,7 +62,10 @@ simd fn equals_its_transpose(view: View) -> Bool {
   values = view.values
   pairing.walk(view.region, view.lines, view.lines.transposed(), piece => {
     is_unequal = match piece {
-      :entry(a, b) => differ(values[a], values[b])
+      :entry(a, b) => {
+        vectors.prefetch_ahead(values, a)
+        differ(values[a], values[b])
+      }
       :run(a, b, size) => runs_differ(values[a..a + size], values[b..b + size])
       :tile(a, b) => tiles_differ(values, a, b)
     }
@@ -92,6 +95,8 @@ inline fn runs_differ(a: [F64], b: [F64]) -> Bool {
 }
 
 inline fn tiles_differ(values: [F64], a: [Int; lanes], b: [Int; lanes]) -> Bool {
+  vectors.prefetch_across(values, a)
+  vectors.prefetch_along(values, b)
   tile = load_transposed(values, a)
   var found: u32 = 0
   for row in 0..lanes { found |= unequal_lanes(tile[row], load(values, b[row])) }
