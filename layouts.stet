@@ -115,19 +115,11 @@ pub fn Lines.position(self, row: Int, column: Int) -> Int {
   }
 }
 
-// Gives the positions along a diagonal, with no multiplication for each.
-pub type Descent { at: Int, step: Int, growth: Int }
-
-pub fn Lines.down_from(self, row: Int, column: Int) -> Descent {
-  at = @position(row, column)
-  Descent { at, step: @position(row + 1, column + 1) - at, growth: @starts.growth }
-}
-
-pub inline fn Descent.next(edit self) -> Int {
-  at = @at
-  @at += @step
-  @step += @growth
-  at
+// Returns the distance between neighbors on a diagonal, or none in a packed triangle, where it
+// varies.
+pub fn Lines.diagonal_step(self) -> Size? {
+  if @starts.growth != 0 { return none }
+  if @order is :by_diagonals { 1 } else { @starts.stride + 1 }
 }
 
 // Reads the same values as the matrix's transpose.

@@ -30,8 +30,9 @@ pub inline fn walk<E>(region: Region, first: Lines, second: Lines, visit: fn(Pie
   }
 
   are_both_diagonals = from.order is :by_diagonals and to.order is :by_diagonals
-  if area.diagonals.size() < narrow and not are_both_diagonals {
-    walk_diagonals(area, from, to, visit)
+  is_narrow = area.diagonals.size() < narrow and not are_both_diagonals
+  if is_narrow and from.diagonal_step() is some(a) and to.diagonal_step() is some(b) {
+    walk_diagonals(area, from, to, (a, b), visit)
   } else if from.order == to.order {
     walk_runs(area.along(from.order), from.starts, to.starts, visit)
   } else {
@@ -39,16 +40,21 @@ pub inline fn walk<E>(region: Region, first: Lines, second: Lines, visit: fn(Pie
   }
 }
 
-inline fn walk_diagonals<E>(region: Region, first: Lines, second: Lines, visit: fn(Piece) fails E)
-    fails E {
+inline fn walk_diagonals<E>(
+  region: Region,
+  first: Lines,
+  second: Lines,
+  steps: (Size, Size),
+  visit: fn(Piece) fails E,
+) fails E {
   for top in region.rows.start..region.rows.end by panel {
     rows = region.rows.within(Span { start: top, end: top + panel })
     for diagonal in region.diagonals.start..region.diagonals.end {
       part = rows.within(region.columns.shifted(-diagonal))
       if part.is_empty() { continue }
-      var a = first.down_from(part.start, part.start + diagonal)
-      var b = second.down_from(part.start, part.start + diagonal)
-      for _ in 0..part.size() { visit(:entry(a.next(), b.next())) }
+      a = first.position(part.start, part.start + diagonal)
+      b = second.position(part.start, part.start + diagonal)
+      for k in 0..part.size() { visit(:entry(a + k * steps.0, b + k * steps.1)) }
     }
   }
 }

@@ -17,8 +17,9 @@ const strip = 4
 // Adds the source times x to y.
 pub fn add_product(source: Source, x: [F64], edit y: [F64]) {
   view = source.stored
-  if view.lines.order is :by_diagonals or view.region.diagonals.size() < narrow {
-    add_diagonals(source, x, edit y)
+  has_long_lines = view.lines.order is not :by_diagonals and view.region.diagonals.size() >= narrow
+  if not has_long_lines and view.lines.diagonal_step() is some(step) {
+    add_diagonals(source, step, x, edit y)
   } else if source.is_mirrored {
     add_mirrored_lines(view, x, edit y)
   } else if view.lines.order is :by_rows {
@@ -28,48 +29,33 @@ pub fn add_product(source: Source, x: [F64], edit y: [F64]) {
   }
 }
 
-simd fn add_diagonals(source: Source, x: [F64], edit y: [F64]) {
-  region = source.stored.region
-  block = if source.stored.lines.order is :by_diagonals { long_block } else { short_block }
-  for top in region.rows.start..region.rows.end by block {
-    part = region.on_rows(Span { start: top, end: top + block })
+simd fn add_diagonals(source: Source, step: Size, x: [F64], edit y: [F64]) {
+  view = source.stored
+  block = if step == 1 { long_block } else { short_block }
+  for top in view.region.rows.start..view.region.rows.end by block {
+    part = view.region.on_rows(Span { start: top, end: top + block })
     for diagonal in part.diagonals.start..part.diagonals.end {
       rows = part.rows.within(part.columns.shifted(-diagonal))
       columns = rows.shifted(diagonal)
-      add_diagonal(
-        source.stored,
-        rows.start,
-        columns.start,
-        x[columns.start..columns.end],
-        edit y[rows.start..rows.end],
-      )
+      entries = view.values[view.lines.position(rows.start, columns.start)..]
+      add_diagonal(entries, step, x[columns.start..columns.end], edit y[rows.start..rows.end])
       if source.is_mirrored and diagonal != 0 {
-        add_diagonal(
-          source.stored,
-          rows.start,
-          columns.start,
-          x[rows.start..rows.end],
-          edit y[columns.start..columns.end],
-        )
+        add_diagonal(entries, step, x[rows.start..rows.end], edit y[columns.start..columns.end])
       }
     }
   }
 }
 
-// Adds x[k] times the entry that's k steps down the diagonal from (row, column) to y[k].
-inline fn add_diagonal(view: View, row: Int, column: Int, x: [F64], edit y: [F64]) {
+inline fn add_diagonal(entries: [F64], step: Size, x: [F64], edit y: [F64]) {
   require x.size == y.size
 
-  if view.lines.order is :by_diagonals {
-    at = view.lines.position(row, column)
-    entries = view.values[at..at + y.size]
-    for k in 0..y.size { y[k] += entries[k] * x[k] }
+  if step == 1 {
+    run = entries[..y.size]
+    for k in 0..y.size { y[k] += run[k] * x[k] }
   } else {
-    var descent = view.lines.down_from(row, column)
     for k in 0..y.size {
-      at = descent.next()
-      vectors.prefetch_ahead(view.values, at)
-      y[k] += view.values[at] * x[k]
+      vectors.prefetch_ahead(entries, k * step)
+      y[k] += entries[k * step] * x[k]
     }
   }
 }
