@@ -126,6 +126,12 @@ pub fn Matrix.check(self, layout: Layout) fails Problem {
 // Returns the same matrix in another layout, or fails as `check` does. It allocates only the new
 // layout's values, and leaves a band's padding as zeros.
 pub fn Matrix.convert(self, layout: Layout) -> Matrix fails Problem {
+  tested claim if succeeds {
+    every column in 0..@shape.columns {
+      every row in 0..@shape.rows { reads_the_same(result.get(row, column), @get(row, column)) }
+    }
+  }
+
   @check(layout)
 
   var values = List.filled(size_of(layout, @shape), 0.0)
@@ -178,3 +184,5 @@ fn size_of(layout: Layout, shape: Shape) -> Size fails Problem {
 fn check_size(expected: Size, actual: Size) fails Problem {
   if actual != expected { fail :wrong_size(Mismatch { expected, actual }) }
 }
+
+spec fn reads_the_same(a: F64, b: F64) -> Bool { a == b or (a.is_nan() and b.is_nan()) }

@@ -1,5 +1,6 @@
 // Laws about several calls. This file is only here for its proofs, and users can't import it.
 import ./layouts { Layout, Shape }
+import ./structures { Structure }
 
 pub proof fn positions_are_within_the_size(layout: Layout, shape: Shape, row: Size, column: Size) {
   require layout.size(shape) is not none, row < shape.rows, column < shape.columns
@@ -62,6 +63,22 @@ pub proof fn entries_never_share_a_position(
     }
     :diagonal => {}
   }
+}
+
+// Any entry that could be nonzero is stored, or else it equals its mirror, and that's stored.
+pub proof fn a_permitted_layout_drops_nothing(
+  structure: Structure,
+  layout: Layout,
+  row: Size,
+  column: Size,
+) {
+  require structure.permits(layout), row < structure.shape.rows, column < structure.shape.columns
+  require row - column <= structure.bandwidth.below, column - row <= structure.bandwidth.above
+
+  claim layout.position(structure.shape, row, column) is not none
+    or (structure.is_symmetric
+      and layout.is_mirrored()
+      and layout.position(structure.shape, column, row) is not none)
 }
 
 // Of two lines of the same length, the earlier one ends before the later one starts.
