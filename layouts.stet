@@ -62,7 +62,7 @@ pub fn Layout.position(self, shape: Shape, row: Size, column: Size) -> Int? {
 }
 
 fn Band.width(self) -> Int { @below + 1 + @above }
-pub fn Band.has(self, diagonal: Int) -> Bool { -@below <= diagonal <= @above }
+internal fn Band.has(self, diagonal: Int) -> Bool { -@below <= diagonal <= @above }
 
 fn Half.band(self, reach: Size) -> Band {
   match self {
@@ -88,7 +88,7 @@ pub fn covered_band(layout: Layout, shape: Shape) -> Band {
   if layout.is_mirrored() { stored.with_mirror() } else { stored }
 }
 
-pub fn Band.with_mirror(self) -> Band {
+internal fn Band.with_mirror(self) -> Band {
   Band { below: max(@below, @above), above: max(@below, @above) }
 }
 
