@@ -95,3 +95,15 @@ test "a vast shape costs nothing where it stores nothing" {
   expect banded.bandwidth() == Band { below: 0, above: 0 }
   expect banded.convert(:diagonal).values == matrix.values
 }
+
+test "a vast row is searched for its lost entry without being walked" {
+  shape = Shape { rows: 1, columns: 1 << 56 }
+  matrix = Matrix.new(shape, :banded(Band { below: 0, above: 2 }, :by_rows), [1.0, 0.0, 3.0])
+  expect matrix.inspect().recommended() == matrix.layout
+  expect matrix.convert(:diagonal) fails :nonzero(matrixstore.Entry { row: 0, column: 2, .. })
+}
+
+test "a -0.0 may be left out, and then reads as 0.0" {
+  matrix = Matrix.from_rows([[-1.0, -0.0], [-0.0, -2.0]]).convert(:diagonal)
+  expect matrix.values == [-1.0, -2.0] and matrix.get(0, 1).bits() == 0
+}
