@@ -12,3 +12,13 @@
 4. A layout takes the size that it reports, and each entry that it stores has a place of its own.
 5. Multiplying by a vector gives the matrix's product, whichever layout it's in.
 6. A conversion never builds the full matrix in between.
+
+## Other rules
+- If a layout would lose several entries, the refusal names the first one reading by rows, whichever layout the matrix is in.
+- For an unequal pair, the named entry is the one that the layout leaves out, even if it's the zero of the pair.
+- A layout's size counts a band's padding. A band may be wider than its matrix.
+- Among layouts of equal size, the recommendation prefers diagonal, full, triangular, symmetric, banded and then symmetric banded. Within a kind, it prefers columns to rows to diagonals, and the lower half to the upper.
+- A layout of more than 2^56 values, which is the most that a Size can count, is refused as `:too_large`.
+- A matrix may have no rows or no columns.
+- Each layout adds a product's terms in its own order, so results can differ by rounding.
+- As in BLAS, a product skips the zeros that a layout leaves out. So an infinity or a NaN in the vector reaches only the rows that store or mirror its column.
