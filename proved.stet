@@ -20,11 +20,7 @@ pub proof fn positions_are_within_the_size(layout: Layout, shape: Shape, row: Si
       lines_are_apart(column, shape.columns, band.below + 1 + band.above)
       lines_are_apart(band.above + row - column, band.below + 1 + band.above, shape.columns)
     }
-    :symmetric_banded(half, reach, _) => {
-      lines_are_apart(row, shape.rows, reach + 1)
-      lines_are_apart(column, shape.rows, reach + 1)
-      lines_are_apart(row - column + if half is :upper { reach } else { 0 }, reach + 1, shape.rows)
-    }
+    :symmetric_banded(_, reach, _) => lines_are_apart(column, shape.rows, reach + 1)
     :diagonal => {}
   }
 }
@@ -58,7 +54,6 @@ pub proof fn entries_never_share_a_position(
     }
     :symmetric_banded(_, reach, _) => {
       lines_are_apart(a.0, b.0, reach + 1)
-      lines_are_apart(a.1, b.1, reach + 1)
       lines_are_apart(a.1 - a.0, b.1 - b.0, shape.columns)
     }
     :diagonal => {}

@@ -45,7 +45,6 @@ pub fn Structure.recommended(self) -> Layout {
     if @is_kept_by(other) { value_count(best, @shape) <= value_count(other, @shape) }
   } by {
     narrowing_never_hurts(self, other)
-    prove if @is_kept_by(other) { kept.has(@narrowed(other)) }
   }
 
   best
