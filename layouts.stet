@@ -104,6 +104,9 @@ pub fn Starts.of_line(self, line: Int) -> Int {
   @origin + @stride * line + @growth * line * (line + 1) / 2
 }
 
+// Returns the distance from a line's start to the next one's.
+pub fn Starts.step_after(self, line: Int) -> Int { @stride + @growth * (line + 1) }
+
 // Shifts each line's places by the line's own number.
 pub fn Starts.sheared(self) -> Starts { Starts { ..self, stride: @stride + 1 } }
 

@@ -18,7 +18,7 @@ pub fn Span.negated(self) -> Span { Span { start: 1 - @end, end: 1 - @start } }
 
 // Drops 0 from a span that starts or ends with it.
 pub fn Span.without_zero(self) -> Span {
-  if @start < 0 { Span { ..self, end: 0 } } else { Span { ..self, start: 1 } }
+  Span { start: if @start == 0 { 1 } else { @start }, end: if @end == 1 { 0 } else { @end } }
 }
 
 // Returns what comes before and after a part of this span.
@@ -105,6 +105,19 @@ fn Region.trimmed(self) -> Region {
 pub data Outline { lines: Span, places: Span, slant: Span, slope: Int = 1 }
 
 pub fn Outline.places_on(self, line: Int) -> Span { @places.within(@slant.shifted(@slope * line)) }
+
+// Returns the places that any of the lines has. There has to be at least one line.
+pub inline fn Outline.places_on_any(self, lines: Span) -> Span {
+  (a, b) = (@slope * lines.start, @slope * (lines.end - 1))
+  (low, high) = if @slope > 0 { (a, b) } else { (b, a) }
+  @places.within(Span { start: @slant.start + low, end: @slant.end + high })
+}
+
+pub inline fn Outline.places_on_all(self, lines: Span) -> Span {
+  (a, b) = (@slope * lines.start, @slope * (lines.end - 1))
+  (low, high) = if @slope > 0 { (a, b) } else { (b, a) }
+  @places.within(Span { start: @slant.start + high, end: @slant.end + low })
+}
 
 // Keeps only some places, and the lines that have them.
 pub fn Outline.at_places(self, kept: Span) -> Outline {

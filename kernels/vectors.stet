@@ -1,3 +1,5 @@
+import ./regions { Span }
+
 // Eight values fill a cache line, and take one register with AVX-512 or two with AVX2.
 pub const lanes = 8
 
@@ -13,6 +15,60 @@ pub inline fn load(values: [F64], at: Int) -> Vector {
 pub inline fn store(edit values: [F64], at: Int, vector: Vector) {
   edit part = values[at..at + lanes]
   for k in 0..lanes { part[k] = vector[k] }
+}
+
+// Returns first, first + 1 and so on.
+pub inline fn counting_from(first: Int) -> [Int; lanes] {
+  require -(1 << 60) <= first <= 1 << 60
+
+  var numbers = [0; lanes]
+  for k in 0..lanes { numbers[k] = first + k }
+  numbers
+}
+
+pub inline fn add(edit sums: Vector, terms: Vector) {
+  for k in 0..lanes { sums[k] += terms[k] }
+}
+
+pub inline fn add_products(edit sums: Vector, a: Vector, b: Vector) {
+  for k in 0..lanes { sums[k] += a[k] * b[k] }
+}
+
+// Adds only in the lanes whose numbers are kept. The others may hold anything, even a NaN,
+// so it wouldn't do to multiply them by zero.
+pub inline fn add_products_within(
+  edit sums: Vector,
+  a: Vector,
+  b: Vector,
+  numbers: [Int; lanes],
+  kept: Span,
+) {
+  Span { start, end } = kept
+  for k in 0..lanes {
+    sums[k] = if (start <= numbers[k]) & (numbers[k] < end) {
+      sums[k] + a[k] * b[k]
+    } else {
+      sums[k]
+    }
+  }
+}
+
+pub inline fn total(v: Vector) -> F64 {
+  ((v[0] + v[1]) + (v[2] + v[3])) + ((v[4] + v[5]) + (v[6] + v[7]))
+}
+
+// Returns each vector's total, in a lane of its own.
+pub inline fn totals(tile: Tile) -> Vector {
+  pair_sums(
+    pair_sums(pair_sums(tile[0], tile[1]), pair_sums(tile[2], tile[3])),
+    pair_sums(pair_sums(tile[4], tile[5]), pair_sums(tile[6], tile[7])),
+  )
+}
+
+inline fn pair_sums(a: Vector, b: Vector) -> Vector {
+  var sums = [a[0], a[2], a[4], a[6], b[0], b[2], b[4], b[6]]
+  add(edit sums, [a[1], a[3], a[5], a[7], b[1], b[3], b[5], b[7]])
+  sums
 }
 
 pub type Tile = [Vector; lanes]

@@ -4,11 +4,26 @@ import ./regions { Region, Span }
 // Some of a matrix's stored entries. A region never includes padding, so no kernel reads any.
 pub data View { values: [F64], lines: Lines, region: Region }
 
+// This holds for any view that has an entry. A kernel that requires it has fewer sums to guard.
+pub inline fn View.is_in_range(self) -> Bool {
+  (rows, columns, diagonals) = (@region.rows, @region.columns, @region.diagonals)
+  0 <= rows.start < rows.end <= limit
+    and 0 <= columns.start < columns.end <= limit
+    and -limit <= diagonals.start < diagonals.end <= limit
+    and -2 * limit <= @lines.starts.stride <= 2 * limit
+    and -1 <= @lines.starts.growth <= 1
+}
+
+// The largest Size.
+const limit = 1 << 56
+
 pub fn View.transposed(self) -> View {
   View { values: @values, lines: @lines.transposed(), region: @region.transposed() }
 }
 
 pub fn View.within(self, region: Region) -> View { View { ..self, region: @region.within(region) } }
+
+pub fn View.on_rows(self, rows: Span) -> View { View { ..self, region: @region.on_rows(rows) } }
 
 pub fn View.on_diagonals(self, diagonals: Span) -> View {
   View { ..self, region: @region.on_diagonals(diagonals) }
