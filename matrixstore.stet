@@ -8,6 +8,7 @@ import ./kernels/losses
 import ./kernels/products
 import ./kernels/regions { Region, Span }
 import ./kernels/scanning
+import ./kernels/small
 import ./kernels/views { Source, View }
 import ./layouts
 import ./structures
@@ -150,7 +151,7 @@ pub fn Matrix.convert(self, layout: Layout) -> Matrix fails Problem {
 pub fn Matrix.multiply(self, x: [F64]) -> List<F64> fails Problem {
   check_size(@shape.columns, x.size)
   var y = List.filled(@shape.rows, 0.0)
-  products.add_product(@source(), x, edit y)
+  @set_product(x, edit y)
   y
 }
 
@@ -158,8 +159,12 @@ pub fn Matrix.multiply(self, x: [F64]) -> List<F64> fails Problem {
 pub fn Matrix.multiply_into(self, x: [F64], edit y: [F64]) fails Problem {
   check_size(@shape.columns, x.size)
   check_size(@shape.rows, y.size)
-  y.fill(0.0)
-  products.add_product(@source(), x, edit y)
+  @set_product(x, edit y)
+}
+
+inline fn Matrix.set_product(self, x: [F64], edit y: [F64]) {
+  if small.set_product(@values, @layout, @shape, x, edit y) { return }
+  products.set_product(@source(), x, edit y)
 }
 
 fn Matrix.entry(self, row: Size, column: Size) -> Entry {

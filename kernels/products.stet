@@ -4,8 +4,9 @@ import ./strips
 import ./vectors { lanes }
 import ./views { Source, View }
 
-// Adds the source times x to y.
-pub fn add_product(source: Source, x: [F64], edit y: [F64]) {
+// Overwrites y with the source times x.
+pub fn set_product(source: Source, x: [F64], edit y: [F64]) {
+  y.fill(0.0)
   view = source.stored
   if source.is_mirrored and view.lines.order is not :by_diagonals and y.size >= lanes {
     strips.add_mirrored(by_rows(view), x, edit y, 0, 0)

@@ -12,6 +12,14 @@ pub inline fn load(values: [F64], at: Int) -> Vector {
   vector
 }
 
+// Loads the first values, with zeros after them if there are too few.
+pub inline fn load_up_to(values: [F64]) -> Vector {
+  size = min(values.size, lanes)
+  var vector = [0.0; lanes]
+  vector[..size].copy_from(values[..size])
+  vector
+}
+
 pub inline fn store(edit values: [F64], at: Int, vector: Vector) {
   edit part = values[at..at + lanes]
   for k in 0..lanes { part[k] = vector[k] }

@@ -16,6 +16,11 @@ test "small products are the plain ones, in every layout" {
   expect_plain_products(Shape { rows: each(0..15), columns: each(0..15) }, [0, 1, 6, 14])
 }
 
+test "square products are the plain ones, on both sides of the small kernels' limit" {
+  side = each(15..=34)
+  expect_plain_products(Shape { rows: side, columns: side }, [2, 40])
+}
+
 test "products are the plain ones across strips and blocks" {
   (rows, columns) = each((43, 43), (261, 261), (9, 270), (270, 9), (2, 40))
   expect_plain_products(Shape { rows, columns }, [1, 11, 35])
@@ -51,6 +56,21 @@ test "an infinity in x reaches only the rows whose band covers its column" {
   y = matrix.multiply(List.filled_by(60, j => if j == 30 { F64.infinity() } else { 1.0 }))
   for i, item in y {
     expect item.is_finite() == ((i - 30).abs() > 15) and not item.is_nan()
+  }
+}
+
+test "an infinity in x reaches only the rows that store or mirror its column, in every layout" {
+  side = each(5, 13, 24, 45, 100)
+  shape = Shape { rows: side, columns: side }
+  numbered = model.numbered(shape, side, side)
+  for layout in model.layouts(shape, [1, 9, side]) {
+    (matrix, dense) = (numbered.stored_as(layout), numbered.read_back(layout))
+    for column in [0, side / 2, side - 2, side - 1] {
+      x = List.filled_by(side, j => if j == column { F64.infinity() } else { 1.0 })
+      for i, item in matrix.multiply(x) {
+        expect item.is_finite() == (dense.at(i, column) == 0.0) and not item.is_nan()
+      }
+    }
   }
 }
 

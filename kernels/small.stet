@@ -1,0 +1,187 @@
+// Multiplies square matrices that are so small that all of x and y fit in registers. The general
+// kernels would spend most of their time here on finding where each line starts and ends.
+import ../layouts { Band, Layout, Shape }
+import ./regions { Span }
+import ./vectors { Vector, lanes, load, load_up_to, store }
+
+const most_vectors = 4
+
+type Side = Int where 1 <= it <= most_vectors * lanes
+
+// Which of its places a line stores, on either side of the main diagonal.
+table Extent | has_before: Bool | has_after: Bool {
+  whole      | true             | true
+  growing    | true             | false
+  shrinking  | false            | true
+}
+
+// What a line stands for. As a row, its dot product with x is one item of y. As a column, it's
+// scaled by one item of x and added to y. A line of a mirrored layout is both.
+table Role | is_row: Bool | is_column: Bool {
+  row      | true         | false
+  column   | false        | true
+  both     | true         | true
+}
+
+// Overwrites y with the product, or returns false if the matrix is one for the general kernels.
+pub inline fn set_product(
+  values: [F64],
+  layout: Layout,
+  shape: Shape,
+  x: [F64],
+  edit y: [F64],
+) -> Bool {
+  if shape.rows != shape.columns { return false }
+  side = Side.of(shape.rows) else return false
+  match (side + lanes - 1) / lanes {
+    1 => set_vectors<1>(values, layout, side, x, edit y)
+    2 => set_vectors<2>(values, layout, side, x, edit y)
+    3 => set_vectors<3>(values, layout, side, x, edit y)
+    else => set_vectors<most_vectors>(values, layout, side, x, edit y)
+  }
+}
+
+simd fn set_vectors<count>(
+  values: [F64],
+  layout: Layout,
+  side: Side,
+  x: [F64],
+  edit y: [F64],
+) -> Bool {
+  require (count - 1) * lanes < side <= count * lanes, x.size == side, y.size == side
+
+  sums = match layout {
+    :full(:by_rows) => along_lines<count>(values, :whole, :row, side, x)
+    :full(:by_columns) => along_lines<count>(values, :whole, :column, side, x)
+    :triangular(:lower, :by_rows) => along_lines<count>(values, :growing, :row, side, x)
+    :triangular(:upper, :by_rows) => along_lines<count>(values, :shrinking, :row, side, x)
+    :triangular(:upper, :by_columns) => along_lines<count>(values, :growing, :column, side, x)
+    :triangular(:lower, :by_columns) => along_lines<count>(values, :shrinking, :column, side, x)
+    :symmetric(:lower, :by_rows) | :symmetric(:upper, :by_columns) =>
+      along_lines<count>(values, :growing, :both, side, x)
+    :symmetric(:upper, :by_rows) | :symmetric(:lower, :by_columns) =>
+      along_lines<count>(values, :shrinking, :both, side, x)
+    :banded(band, :by_diagonals) => along_diagonals<count>(values, band, side, x)
+    :banded(_, _) | :symmetric_banded(_, _, _) | :diagonal => return false
+  }
+
+  if count == 1 {
+    y.copy_from(sums[0][..side])
+  } else {
+    // Where the last vector overlaps the one before it, only that one has the right sums.
+    store(edit y, side - lanes, sums[count - 1])
+    for v in 0..count - 1 { store(edit y, v * lanes, sums[v]) }
+  }
+
+  true
+}
+
+// Returns the first place of a line's vector. The last one is moved back to end with the line.
+inline fn place_of<count>(v: Int, side: Side) -> Int {
+  if count > 1 and v == count - 1 { side - lanes } else { v * lanes }
+}
+
+inline fn load_line<count>(line: [F64]) -> [Vector; count] {
+  require (count - 1) * lanes < line.size <= count * lanes
+
+  var loaded = [[0.0; lanes]; count]
+  if count == 1 {
+    loaded[0] = load_up_to(line)
+  } else {
+    for v in 0..count { loaded[v] = load(line, place_of<count>(v, line.size)) }
+  }
+
+  loaded
+}
+
+inline fn along_lines<count>(
+  values: [F64],
+  extent: Extent,
+  role: Role,
+  side: Side,
+  x: [F64],
+) -> [Vector; count] {
+  factors = load_line<count>(x)
+  var sums = [[0.0; lanes]; count], places = [[0; lanes]; count]
+  for v in 0..count { places[v] = vectors.counting_from(place_of<count>(v, side)) }
+
+  var start: Size = 0, dots = [[0.0; lanes]; lanes]
+  for strip in 0..count {
+    for line in strip * lanes..if strip == count - 1 { side } else { (strip + 1) * lanes } {
+      run = load_line<count>(values[start..][..side])
+      scale = [x[line]; lanes]
+      var dot = [0.0; lanes]
+      for v in 0..count {
+        if v == strip or (v < strip and extent.has_before) or (v > strip and extent.has_after) {
+          entries = run[v]
+          for k in 0..lanes {
+            is_new = if v < count - 1 { true } else { places[v][k] >= v * lanes }
+            (is_stored, is_mirrored) = if v != strip or extent is :whole {
+              (true, true)
+            } else if extent is :growing {
+              (places[v][k] <= line, places[v][k] < line)
+            } else {
+              (places[v][k] >= line, places[v][k] > line)
+            }
+
+            if role.is_row {
+              dot[k] = if is_new & is_stored { dot[k] + entries[k] * factors[v][k] } else { dot[k] }
+            }
+
+            if role.is_column {
+              counts = if role is :both { is_mirrored } else { is_stored }
+              sums[v][k] = if counts { sums[v][k] + entries[k] * scale[k] } else { sums[v][k] }
+            }
+          }
+        }
+      }
+
+      if role.is_row { dots[line - place_of<count>(strip, side)] = dot }
+      start += match extent {
+        :whole => side
+        :growing => line + 1
+        :shrinking => side - line - 1
+      }
+    }
+
+    if role.is_row { vectors.add(edit sums[strip], vectors.totals(dots)) }
+  }
+
+  sums
+}
+
+inline fn along_diagonals<count>(
+  values: [F64],
+  band: Band,
+  side: Side,
+  x: [F64],
+) -> [Vector; count] {
+  // A vector of rows meets a diagonal at columns that may be just outside the matrix.
+  var padded = [0.0; (most_vectors + 2) * lanes], sums = [[0.0; lanes]; count]
+  items = load_line<count>(x)
+  for v in 0..count {
+    store(edit padded, lanes + place_of<count>(v, side), items[v])
+  }
+
+  (below, above) = (min(band.below, side - 1), min(band.above, side - 1))
+  stored = values[(band.above - above) * side..]
+  for v in 0..count {
+    top = place_of<count>(v, side)
+    lowest = max(-below, 1 - top - lanes)
+    first_columns = vectors.counting_from(top + lowest)
+    first = (above - lowest) * side + top + lowest
+    for done in 0..min(above + 1, side - top) - lowest {
+      var columns = [0; lanes]
+      for k in 0..lanes { columns[k] = first_columns[k] + done }
+      at = first - done * (side - 1)
+      entries = if count == 1 { load_up_to(stored[at..]) } else { load(stored, at) }
+      factors = load(padded, lanes + top + lowest + done)
+      vectors.add_products_within(edit sums[v], entries, factors, columns, Span {
+        start: 0,
+        end: side,
+      })
+    }
+  }
+
+  sums
+}
