@@ -1,20 +1,33 @@
 // Multiplies by a vector, with the kernel that suits the layout.
+import ./bands
 import ./blocks
+import ./regions { Span }
 import ./strips
 import ./vectors { lanes }
 import ./views { Source, View }
 
 // Overwrites y with the source times x.
 pub fn set_product(source: Source, x: [F64], edit y: [F64]) {
-  y.fill(0.0)
   view = source.stored
-  if source.is_mirrored and view.lines.order is not :by_diagonals and y.size >= lanes {
+  middle = bands.middle_of(source, Span { start: 0, end: y.size })
+  if not middle.is_empty() {
+    set_rows(source, x, edit y[..middle.start], 0)
+    bands.set_rows(source, x, edit y[middle.start..middle.end], middle.start)
+    set_rows(source, x, edit y[middle.end..], middle.end)
+  } else if source.is_mirrored and view.lines.order is not :by_diagonals and y.size >= lanes {
+    y.fill(0.0)
     strips.add_mirrored(by_rows(view), x, edit y, 0, 0)
-    return
+  } else {
+    set_rows(source, x, edit y, 0)
   }
+}
 
-  add_view(view, x, edit y, 0)
-  if source.is_mirrored { add_view(source.mirror(), x, edit y, 0) }
+// Overwrites y with the products of the rows from `top`.
+fn set_rows(source: Source, x: [F64], edit y: [F64], top: Int) {
+  y.fill(0.0)
+  rows = Span { start: top, end: top + y.size }
+  add_view(source.stored.on_rows(rows), x, edit y, top)
+  if source.is_mirrored { add_view(source.mirror().on_rows(rows), x, edit y, top) }
 }
 
 // One half of a symmetric matrix by columns is the other half by rows.

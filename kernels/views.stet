@@ -38,3 +38,11 @@ pub fn Source.mirror(self) -> View {
 
   View { ..@stored.transposed(), region: @stored.region.mirror() }
 }
+
+// Returns the entries that are stored or mirrored.
+pub fn Source.covered(self) -> Region {
+  region = @stored.region
+  if not @is_mirrored { return region }
+  reach = max(-region.diagonals.start, region.diagonals.end - 1)
+  Region { ..region, diagonals: Span { start: -reach, end: reach + 1 } }
+}

@@ -26,6 +26,24 @@ test "products are the plain ones across strips and blocks" {
   expect_plain_products(Shape { rows, columns }, [1, 11, 35])
 }
 
+test "a narrow band's product is the plain one, at each width" {
+  (rows, columns) = each((150, 150), (130, 170), (170, 130))
+  shape = Shape { rows, columns }
+  x = List.filled_by(columns, j => F64(j * 37 % 101 + 1))
+  reach = each(0, 1, 2, 3, 4, 7, 8, 9, 16, 63, 64)
+  dense = model.numbered(shape, reach / 3, reach - reach / 3)
+  mirrored = model.numbered(shape, reach, reach, is_symmetric: true)
+  (product, mirrored_product) = (dense.times(x), mirrored.times(x))
+  for order in matrixstore.BandOrder.all {
+    expect dense.stored_as(:banded(dense.bandwidth(), order)).multiply(x) == product
+    if rows != columns { continue }
+    for half in matrixstore.Half.all {
+      expect mirrored.stored_as(:symmetric_banded(half, reach, order)).multiply(x)
+        == mirrored_product
+    }
+  }
+}
+
 type Side = Int where 0 <= it <= 80
 
 test "any band's product is the plain one" (rows: Side, columns: Side?, reaches: [Side; 2]) {
