@@ -1,7 +1,9 @@
 // Multiplies by a vector, with the kernel that suits the layout.
 import ./bands
 import ./blocks
-import ./regions { Span }
+import ./panels
+import ./regions { Region, Span }
+import ./sharing
 import ./strips
 import ./vectors { lanes }
 import ./views { Source, View }
@@ -9,30 +11,62 @@ import ./views { Source, View }
 // Overwrites y with the source times x.
 pub fn set_product(source: Source, x: [F64], edit y: [F64]) {
   view = source.stored
-  middle = bands.middle_of(source, Span { start: 0, end: y.size })
-  if not middle.is_empty() {
-    set_rows(source, x, edit y[..middle.start], 0)
-    bands.set_rows(source, x, edit y[middle.start..middle.end], middle.start)
-    set_rows(source, x, edit y[middle.end..], middle.end)
-  } else if source.is_mirrored and view.lines.order is not :by_diagonals and y.size >= lanes {
-    y.fill(0.0)
-    strips.add_mirrored(by_rows(view), x, edit y, 0, 0)
-  } else {
-    set_rows(source, x, edit y, 0)
+  parts = sharing.parts_for(view.values.size)
+  if parts == 1 or view.region.rows.is_empty() { return set_part(source, x, edit y, 0) }
+
+  // A part of y reads only a piece of each long line that crosses it, which is slow to fetch. And
+  // if the line is folded, another part reads that piece again.
+  has_long_lines =
+    view.region.diagonals.size() > view.region.rows.size() / 16 and view.region.rows.size() >= lanes
+  if has_long_lines and (is_folded(source) or view.lines.order is :by_columns) {
+    return panels.set_product(by_rows(view), source.is_mirrored, x, edit y)
   }
+
+  size =
+    y.size.ceil_div(if has_long_lines and view.lines.order is :by_diagonals { 4 } else { parts })
+  y.parallel_chunks(size.round_up(lanes), (top, edit part) => set_part(source, x, edit part, top))
+}
+
+// Whether each line is both a row and a column.
+fn is_folded(source: Source) -> Bool {
+  source.is_mirrored and source.stored.lines.order is not :by_diagonals
 }
 
 // Overwrites y with the products of the rows from `top`.
-fn set_rows(source: Source, x: [F64], edit y: [F64], top: Int) {
-  y.fill(0.0)
-  rows = Span { start: top, end: top + y.size }
-  add_view(source.stored.on_rows(rows), x, edit y, top)
-  if source.is_mirrored { add_view(source.mirror().on_rows(rows), x, edit y, top) }
+fn set_part(source: Source, x: [F64], edit y: [F64], top: Int) {
+  middle = bands.middle_of(source, Span { start: top, end: top + y.size })
+  if middle.is_empty() { return set_rows(source, x, edit y, top) }
+  set_rows(source, x, edit y[..middle.start - top], top)
+  bands.set_rows(source, x, edit y[middle.start - top..middle.end - top], middle.start)
+  set_rows(source, x, edit y[middle.end - top..], middle.end)
 }
 
-// One half of a symmetric matrix by columns is the other half by rows.
-fn by_rows(half: View) -> View {
-  if half.lines.order is :by_rows { half } else { half.transposed() }
+// The same, with the general kernels.
+fn set_rows(source: Source, x: [F64], edit y: [F64], top: Int) {
+  if y.is_empty() { return }
+  y.fill(0.0)
+  rows = Span { start: top, end: top + y.size }
+  all = Region { ..source.covered(), rows }
+  if not is_folded(source) or y.size < lanes { return add_region(source, all, x, edit y) }
+
+  square = by_rows(source.stored).within(Region { ..all, columns: rows })
+  add_region(source, Region { ..all, columns: Span { start: 0, end: top } }, x, edit y)
+  strips.add_mirrored(square, x, edit y, 0)
+  add_region(source, Region { ..all, columns: Span { start: rows.end, end: x.size } }, x, edit y)
+}
+
+// Adds a region's stored and mirrored entries times x to y, which starts at its first row.
+fn add_region(source: Source, region: Region, x: [F64], edit y: [F64]) {
+  if region.columns.is_empty() { return }
+  add_view(source.stored.within(region), x, edit y, region.rows.start)
+  if source.is_mirrored {
+    add_view(source.mirror().within(region), x, edit y, region.rows.start)
+  }
+}
+
+// Transposes a view by columns. For half of a symmetric matrix, that gives the other half.
+fn by_rows(view: View) -> View {
+  if view.lines.order is :by_rows { view } else { view.transposed() }
 }
 
 // Adds the view times x to y, whose first item is for the row `top`.

@@ -16,6 +16,15 @@ pub fn Span.within(self, other: Span) -> Span {
 pub fn Span.shifted(self, by: Int) -> Span { Span { start: @start + by, end: @end + by } }
 pub fn Span.negated(self) -> Span { Span { start: 1 - @end, end: 1 - @start } }
 
+// Returns one of `count` nearly equal pieces.
+pub fn Span.piece(self, number: Int, count: Int) -> Span {
+  size = i128(@size())
+  Span {
+    start: @start + Int(size * number / count),
+    end: @start + Int(size * (number + 1) / count),
+  }
+}
+
 // Drops 0 from a span that starts or ends with it.
 pub fn Span.without_zero(self) -> Span {
   Span { start: if @start == 0 { 1 } else { @start }, end: if @end == 1 { 0 } else { @end } }

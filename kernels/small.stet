@@ -2,6 +2,7 @@
 // kernels would spend most of their time here on finding where each line starts and ends.
 import ../layouts { Band, Layout, Shape }
 import ./regions { Span }
+import ./strips { Role }
 import ./vectors { Vector, lanes, load, load_up_to, store }
 
 const most_vectors = 4
@@ -13,14 +14,6 @@ table Extent | has_before: Bool | has_after: Bool {
   whole      | true             | true
   growing    | true             | false
   shrinking  | false            | true
-}
-
-// What a line stands for. As a row, its dot product with x is one item of y. As a column, it's
-// scaled by one item of x and added to y. A line of a mirrored layout is both.
-table Role | is_row: Bool | is_column: Bool {
-  row      | true         | false
-  column   | false        | true
-  both     | true         | true
 }
 
 // Overwrites y with the product, or returns false if the matrix is one for the general kernels.

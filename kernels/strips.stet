@@ -1,38 +1,47 @@
-// Multiplies along rows, or along the lines of a mirrored layout, which are rows and columns at
-// once. A strip is a few lines that are taken together, and share their loads of x and y.
-import ./regions { Outline, Span }
+// Multiplies along long lines. A strip is a few lines that are taken together, and share their
+// loads of x and y. Each view here has to be by rows, and have a vector's worth of columns.
+import ./regions { Span }
 import ./vectors { Vector, lanes, load, store }
 import ./views { View }
 
-// Adds the view times x to y, which has an item for each of the view's rows. Here and below, the
-// view has to be by rows, and have a vector's worth of columns.
-pub simd fn add_rows(view: View, x: [F64], edit y: [F64]) {
-  add_strips(view, x, edit y, view.region.rows.start, none)
+// What a line stands for. As a row, it adds its dot product with x to one item of y. As a column,
+// it's scaled by one item of x and added to y. A line of a mirrored layout is both.
+pub table Role | is_row: Bool | is_column: Bool {
+  row          | true         | false
+  column       | false        | true
+  both         | true         | true
 }
 
-// Adds the products of both the view and its mirror, reading each entry once. The sums for the
-// view's rows start at y[rows_at], and those for its columns at y[columns_at].
-pub simd fn add_mirrored(view: View, x: [F64], edit y: [F64], rows_at: Int, columns_at: Int) {
-  region = view.region
-  add_strips(view, x, edit y, region.rows.start - rows_at, region.columns.start - columns_at)
+// Adds the view times x to y, which has an item for each of the view's rows.
+pub simd fn add_rows(view: View, x: [F64], edit y: [F64]) { add_strips(view, :row, x, edit y, 0) }
+
+// Adds the view's transpose times x to y, which has an item for each of the view's columns.
+pub simd fn add_transposed(view: View, x: [F64], edit y: [F64]) {
+  add_strips(view, :column, x, edit y, 0)
 }
 
-// An origin is the row or column whose sum would be y[0].
-inline fn add_strips(view: View, x: [F64], edit y: [F64], row_origin: Int, column_origin: Int?) {
+// Does both, reading each entry once and counting the main diagonal once. The rows' sums start at
+// y[rows_at].
+pub simd fn add_mirrored(view: View, x: [F64], edit y: [F64], rows_at: Size) {
+  add_strips(view, :both, x, edit y, rows_at)
+}
+
+inline fn add_strips(view: View, role: Role, x: [F64], edit y: [F64], rows_at: Size) {
   require view.is_in_range()
 
   rows = view.region.rows
-  is_far = view.values.size > 1 << 16
   rest = rows.end - rows.size() % lanes
   for top in rows.start..rest by lanes {
-    var sums = vectors.totals(strip<lanes>(view, top, x, edit y, column_origin, is_far))
-    vectors.add(edit sums, load(y, top - row_origin))
-    store(edit y, top - row_origin, sums)
+    var sums = vectors.totals(strip<lanes>(view, role, top, x, edit y))
+    if role.is_row {
+      vectors.add(edit sums, load(y, rows_at + top - rows.start))
+      store(edit y, rows_at + top - rows.start, sums)
+    }
   }
 
   for row in rest..rows.end {
-    sum = vectors.total(strip<1>(view, row, x, edit y, column_origin, false)[0])
-    y[row - row_origin] += sum
+    sum = vectors.total(strip<1>(view, role, row, x, edit y)[0])
+    if role.is_row { y[rows_at + row - rows.start] += sum }
   }
 }
 
@@ -41,66 +50,66 @@ data RowStarts { first: Size, step: Size, growth: Int where -1 <= it <= 1 }
 
 inline fn RowStarts.of_row(self, r: Int) -> Int { @first + @step * r + @growth * (r * (r - 1) / 2) }
 
-// Returns each row's products, still spread over a vector's lanes. Given an origin, it also adds
-// the products of the rows' mirrors to y.
+// Adds the lines to y as columns, and returns their dot products, each still spread over a vector.
 inline fn strip<count>(
   view: View,
+  role: Role,
   top: Int,
   x: [F64],
   edit y: [F64],
-  column_origin: Int?,
-  is_far: Bool,
 ) -> [Vector; count] {
   outline = view.region.along(:by_rows)
   rows = Span { start: top, end: top + count }
   reached = outline.places_on_any(rows)
   var common = outline.places_on_all(rows)
-  if column_origin is not none {
+  if role is :both {
     // The main diagonal has no mirror, so it's left to the ragged vectors.
     if outline.slant.start == 0 { common.start = max(common.start, rows.end) }
     if outline.slant.end == 1 { common.end = min(common.end, top) }
   }
 
-  var dots = [[0.0; lanes]; count]
   starts = RowStarts {
     first: view.lines.starts.of_line(top),
     step: view.lines.starts.step_after(top),
     growth: view.lines.starts.growth,
   }
 
+  var dots = [[0.0; lanes]; count], scales = [[0.0; lanes]; count]
+  if role.is_column {
+    items = x[top..top + count]
+    for r in 0..count { scales[r] = [items[r]; lanes] }
+  }
+
   var column = reached.start
   while column < reached.end {
     if column < common.start or column + lanes > common.end {
-      add_ragged<count>(view, starts, top, column, x, edit y, column_origin, edit dots)
+      add_ragged<count>(view, role, starts, scales, (top, column), x, edit y, edit dots)
       column += lanes
       continue
     }
 
-    size = Size(common.end - column) / lanes * lanes
-    xs = x[column..][..size]
-    edit ys = if column_origin is some(origin) { y[column - origin..][..size] } else { y[..0] }
-    ahead = starts.step * count
-    for offset in 0..size by lanes {
-      factors = load(xs, offset)
-      var sums = if column_origin is none { [0.0; lanes] } else { load(ys, offset) }
-      if is_far {
-        for r in 0..count {
-          view.values.prefetch(starts.of_row(r) + column + offset + ahead)
-        }
+    whole = Size(common.end - column) / lanes
+    first = Size(column)
+    xs = if role.is_row { x[first..][..whole * lanes] } else { x }
+    edit ys = if role.is_column { y[first - outline.places.start..][..whole * lanes] } else { y }
+    for v in 0..whole {
+      offset = v * lanes
+      factors = if role.is_row { load(xs, offset) } else { [0.0; lanes] }
+      var sums = if role.is_column { load(ys, offset) } else { [0.0; lanes] }
+      if view.values.size > 1 << 22 {
+        for r in 0..count { view.values.prefetch(starts.of_row(r) + first + offset + 64) }
       }
 
       for r in 0..count {
-        entries = load(view.values, starts.of_row(r) + column + offset)
-        vectors.add_products(edit dots[r], entries, factors)
-        if column_origin is not none {
-          vectors.add_products(edit sums, entries, [x[top + r]; lanes])
-        }
+        entries = load(view.values, starts.of_row(r) + first + offset)
+        if role.is_row { vectors.add_products(edit dots[r], entries, factors) }
+        if role.is_column { vectors.add_products(edit sums, entries, scales[r]) }
       }
 
-      if column_origin is not none { store(edit ys, offset, sums) }
+      if role.is_column { store(edit ys, offset, sums) }
     }
 
-    column += size
+    column += whole * lanes
   }
 
   dots
@@ -110,34 +119,38 @@ inline fn strip<count>(
 // is moved back, and skips those that are already done.
 inline fn add_ragged<count>(
   view: View,
+  role: Role,
   starts: RowStarts,
-  top: Int,
-  column: Int,
+  scales: [Vector; count],
+  corner: (Size, Size),
   x: [F64],
   edit y: [F64],
-  column_origin: Int?,
   edit dots: [Vector; count],
 ) {
+  (top, column) = corner
   stored = view.region.diagonals
-  mirrored = stored.without_zero()
-  left = min(column, view.region.columns.end - lanes)
+  as_columns = if role is :both { stored.without_zero() } else { stored }
+  left = Size(min(column, view.region.columns.end - lanes))
   var diagonals = vectors.counting_from(left - top)
   (done, outside) = (column - top, stored.start - 1)
   for k in 0..lanes {
     diagonals[k] = if diagonals[k] < done { outside } else { diagonals[k] }
   }
 
-  factors = load(x, left)
-  var sums = if column_origin is some(origin) { load(y, left - origin) } else { [0.0; lanes] }
+  factors = if role.is_row { load(x, left) } else { [0.0; lanes] }
+  var sums = if role.is_column { load(y, left - view.region.columns.start) } else { [0.0; lanes] }
   for r in 0..count {
     entries = load(view.values, starts.of_row(r) + left)
     var moved = [0; lanes]
     for k in 0..lanes { moved[k] = diagonals[k] - r }
-    vectors.add_products_within(edit dots[r], entries, factors, moved, stored)
-    if column_origin is not none {
-      vectors.add_products_within(edit sums, entries, [x[top + r]; lanes], moved, mirrored)
+    if role.is_row {
+      vectors.add_products_within(edit dots[r], entries, factors, moved, stored)
+    }
+
+    if role.is_column {
+      vectors.add_products_within(edit sums, entries, scales[r], moved, as_columns)
     }
   }
 
-  if column_origin is some(origin) { store(edit y, left - origin, sums) }
+  if role.is_column { store(edit y, left - view.region.columns.start, sums) }
 }
