@@ -5,6 +5,7 @@ pub module
 
 import ./kernels/copying
 import ./kernels/losses
+import ./kernels/mirrors
 import ./kernels/products
 import ./kernels/regions { Region, Span }
 import ./kernels/scanning
@@ -89,12 +90,8 @@ pub fn Matrix.into_values(take self) -> List<F64> {
 
 // Returns how far the nonzero entries lie from the main diagonal.
 pub fn Matrix.bandwidth(self) -> Band {
-  stored = @source().stored
-  band = Band {
-    below: scanning.reach_below(stored),
-    above: scanning.reach_below(stored.transposed()),
-  }
-
+  diagonals = scanning.nonzero_diagonals(@source().stored)
+  band = Band { below: -diagonals.start, above: diagonals.end - 1 }
   if @layout.is_mirrored() { band.with_mirror() } else { band }
 }
 
@@ -103,7 +100,7 @@ pub fn Matrix.is_symmetric(self) -> Bool {
   if @layout.is_mirrored() { return true }
   if @shape.rows != @shape.columns { return false }
   above = Region.whole(@shape).on_diagonals(Span { start: 1, end: @shape.columns })
-  not scanning.has_unequal_mirror(@source().stored, above)
+  mirrors.first_unequal(@source().stored, above) is none
 }
 
 // Finds the bandwidth and the symmetry, from which the permitted layouts follow.

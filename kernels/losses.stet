@@ -1,34 +1,21 @@
 // Finds the entries that a layout would discard.
 import ../layouts { Layout, Shape }
-import ./regions { Region, Span }
+import ./mirrors
+import ./regions { Cell, Region, Span, earlier }
 import ./scanning
 import ./views { Source }
 
-// Returns the row and column of the first entry, reading by rows, that wouldn't read the same in
-// the target layout. The scans only say whether a region has one, so this narrows it by halving.
-pub fn first_lost(source: Source, shape: Shape, target: Layout) -> (Int, Int)? {
-  whole = Region.whole(shape)
-  row = try whole.rows.first_wanted(rows => {
-    loses_any(source, shape, target, Region { ..whole, rows })
-  })
-
-  rows = Span { start: row, end: row + 1 }
-  column = whole.columns.first_wanted(columns => {
-    loses_any(source, shape, target, Region { ..whole, rows, columns })
-  })
-
-  (row, column else panic("a row that loses an entry has a column that does"))
-}
-
-fn loses_any(source: Source, shape: Shape, target: Layout, window: Region) -> Bool {
+// Returns the first entry, reading by rows, that wouldn't read the same in the target layout.
+pub fn first_lost(source: Source, shape: Shape, target: Layout) -> Cell? {
   kept = Span.of_band(layouts.covered_band(target, shape))
-  if scanning.has_nonzero_outside(source.stored.within(window), kept) { return true }
+  first = scanning.first_nonzero_outside(source.stored, kept)
   if source.is_mirrored {
-    return scanning.has_nonzero_outside(source.mirror().within(window), kept)
+    // If the target drops the same diagonals on both sides, one search has settled both.
+    if first is none and kept == kept.negated() { return none }
+    return earlier(first, scanning.first_nonzero_outside(source.mirror().down_to(first), kept))
   }
 
-  if not target.is_mirrored() { return false }
-
+  if not target.is_mirrored() { return first }
   left_out = Region.stored_by(target, shape).mirror()
-  scanning.has_unequal_mirror(source.stored, window.within(left_out))
+  earlier(first, mirrors.first_unequal(source.stored, left_out.down_to(first)))
 }

@@ -30,12 +30,6 @@ pub fn Span.without_zero(self) -> Span {
   Span { start: if @start == 0 { 1 } else { @start }, end: if @end == 1 { 0 } else { @end } }
 }
 
-// Returns what comes before and after a part of this span.
-pub inline fn Span.outside(self, part: Span) -> [Span; 2] {
-  if part.is_empty() { return [self, part] }
-  [Span { ..self, end: part.start }, Span { ..self, start: part.end }]
-}
-
 // Returns every a - b, where a is in this span and b is in the other.
 pub fn Span.minus(self, other: Span) -> Span {
   if @is_empty() or other.is_empty() { return Span { start: 0, end: 0 } }
@@ -58,6 +52,14 @@ pub fn Span.first_wanted(self, has_wanted: fn(Span) -> Bool) -> Int? {
   }
 
   none
+}
+
+// A row and a column.
+pub type Cell = (Int, Int)
+
+// Returns whichever comes first, reading by rows.
+pub fn earlier(a: Cell?, b: Cell?) -> Cell? {
+  if a is some(first) and b is some(second) and second < first { b } else { a else b }
 }
 
 // The entries that are in all three spans. Rectangles, triangles and bands all have this form.
@@ -91,6 +93,19 @@ pub fn Region.on_rows(self, rows: Span) -> Region { @within(Region { ..self, row
 
 pub fn Region.on_diagonals(self, diagonals: Span) -> Region {
   @within(Region { ..self, diagonals })
+}
+
+pub fn Region.on_lines(self, order: BandOrder, lines: Span) -> Region {
+  match order {
+    :by_rows => @on_rows(lines)
+    :by_columns => @within(Region { ..self, columns: lines })
+    :by_diagonals => @on_diagonals(lines)
+  }
+}
+
+// Drops the rows below an entry that a search has found, since they can't have an earlier one.
+pub fn Region.down_to(self, found: Cell?) -> Region {
+  if found is some((row, _)) { @on_rows(Span { start: 0, end: row + 1 }) } else { self }
 }
 
 pub fn Region.transposed(self) -> Region {

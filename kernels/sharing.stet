@@ -1,7 +1,7 @@
 // Divides work among threads. How it's divided depends only on the matrix, and never on the number
 // of cores, so that a product's rounding is the same on every machine.
 import parallel
-import ./regions { Outline, Span }
+import ./regions { Outline, Region, Span }
 import ./vectors { lanes }
 
 pub const most_parts = 16
@@ -14,6 +14,14 @@ const least_shared = 1 << 16
 // Returns how many parts to make of a pass over some values.
 pub fn parts_for(values: Int) -> Parts {
   if values < least_shared { 1 } else if values < 4 * least_shared { 4 } else { most_parts }
+}
+
+// Any two of an entry's row, column and diagonal give the third, so the two shortest spans bound
+// how many entries there are.
+pub fn parts_of(region: Region) -> Parts {
+  (a, b, c) = (region.rows.size(), region.columns.size(), region.diagonals.size())
+  (least, middle) = (min(min(a, b), c), max(min(a, b), min(max(a, b), c)))
+  parts_for(least * middle)
 }
 
 // Part k is cuts[k]..cuts[k + 1]. Those after the last part are empty.

@@ -1,5 +1,5 @@
 import ../layouts { Lines }
-import ./regions { Region, Span }
+import ./regions { Cell, Region, Span }
 
 // Some of a matrix's stored entries. A region never includes padding, so no kernel reads any.
 pub data View { values: [F64], lines: Lines, region: Region }
@@ -24,6 +24,16 @@ pub fn View.transposed(self) -> View {
 pub fn View.within(self, region: Region) -> View { View { ..self, region: @region.within(region) } }
 
 pub fn View.on_rows(self, rows: Span) -> View { View { ..self, region: @region.on_rows(rows) } }
+
+pub fn View.on_row(self, row: Int) -> View { @on_rows(Span { start: row, end: row + 1 }) }
+pub fn View.down_to(self, found: Cell?) -> View { View { ..self, region: @region.down_to(found) } }
+
+// Returns the values at some of a line's places.
+pub inline fn View.run(self, line: Int, places: Span) -> [F64] {
+  if places.is_empty() { return @values[..0] }
+  start = @lines.starts.of_line(line)
+  @values[start + places.start..start + places.end]
+}
 
 pub fn View.on_diagonals(self, diagonals: Span) -> View {
   View { ..self, region: @region.on_diagonals(diagonals) }

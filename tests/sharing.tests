@@ -1,7 +1,7 @@
 // These matrices are large enough that their work is cut into parts, for several threads.
-import matrixstore { Band, BandOrder, Half, Layout, Shape }
+import matrixstore { Band, BandOrder, Half, Layout, Matrix, Shape }
 import sim
-import ./model
+import ./model { Cell }
 
 // Returns a shape and a reach, with each layout that's just wide enough for it or has no band.
 fn large_case() -> (Shape, Size, List<Layout>) {
@@ -28,4 +28,40 @@ test "a product in parts is the plain one, and allocates nothing" {
     expect sim.bytes_allocated(() => matrix.multiply_into(x, edit y)) == 0
     expect y == numbered.read_back(layout).times(x)
   }
+}
+
+test "a search in parts finds the plain bandwidth, symmetry and first lost entry" {
+  set_time_limit(120s)
+  shape = Shape { rows: 300, columns: 300 }
+  strays: List<Cell> =
+    each([], [(299, 298)], [(290, 7), (120, 280)], [(200, 150), (200, 3), (101, 100)], [(0, 1)])
+  var dense = model.numbered(shape, 2, 2, is_symmetric: true)
+  for (i, j) in strays { dense = dense.with_entry(i, j, 0.5) }
+  (bandwidth, is_symmetric) = (dense.bandwidth(), dense.is_symmetric())
+  targets: List<Layout> = [
+    :banded(Band { below: 2, above: 2 }, :by_rows),
+    :symmetric_banded(:upper, 2, :by_columns),
+    :symmetric(:lower, :by_rows),
+  ]
+
+  lost = targets.map(target => dense.first_lost(target))
+  widest = Band { below: 299, above: 299 }
+  for layout in [
+    Layout.full(:by_rows),
+    Layout.full(:by_columns),
+    Layout.banded(widest, :by_diagonals),
+  ] {
+    matrix = dense.stored_as(layout)
+    expect matrix.bandwidth() == bandwidth and matrix.is_symmetric() == is_symmetric
+    expect targets.map(target => named_by(matrix, target)) == lost
+  }
+}
+
+fn named_by(matrix: Matrix, target: Layout) -> Cell? {
+  matrix.check(target) catch problem {
+    if problem is :nonzero(entry) | :unequal_mirror(entry, _) { return (entry.row, entry.column) }
+    fail problem
+  }
+
+  none
 }
