@@ -133,15 +133,7 @@ pub fn Matrix.convert(self, layout: Layout) -> Matrix fails Problem {
 
   @check(layout)
 
-  var values = List.filled(size_of(layout, @shape), 0.0)
-  source = @source()
-  region = Region.stored_by(layout, @shape)
-  lines = layouts.lines_of(layout, @shape)
-  copying.copy_entries(source.stored.within(region), edit values, lines)
-  if source.is_mirrored {
-    copying.copy_entries(source.mirror().within(region), edit values, lines)
-  }
-
+  values = copying.converted(@source(), @shape, layout, size_of(layout, @shape))
   Matrix { shape: @shape, layout, values }
 }
 

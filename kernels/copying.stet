@@ -1,10 +1,66 @@
-import ../layouts { Lines }
+// Copies entries from one layout to another.
+import parallel
+import ../layouts { Layout, Lines, Shape, Starts }
 import ./pairing
+import ./regions { Region }
+import ./sharing
 import ./vectors { lanes, load_transposed, store }
-import ./views { View }
+import ./views { Source, View }
+
+// Returns the `size` values of a layout, with zeros wherever the source has no entry.
+pub fn converted(source: Source, shape: Shape, layout: Layout, size: Size) -> List<F64> {
+  var values = sharing.zeros(size)
+  region = Region.stored_by(layout, shape)
+  lines = layouts.lines_of(layout, shape)
+  if sharing.parts_for(size) == 1 {
+    copy_region(source, region, edit values, lines)
+  } else {
+    copy_in_parts(source, region.within(source.covered()), edit values, lines)
+  }
+
+  values
+}
+
+// Each part writes some of the target's lines, which are next to each other in memory.
+fn copy_in_parts(source: Source, region: Region, edit target: [F64], lines: Lines) {
+  outline = region.along(lines.order)
+  is_by_diagonals = lines.order is :by_diagonals
+  var parts = sharing.parts_for(target.size)
+
+  // A part with just a few diagonals would still have to fetch most of the source.
+  if is_by_diagonals { parts = min(parts, max(outline.lines.size() / 128 * 4, 4)) }
+  cuts = sharing.cut(outline, parts)
+  var spans = List.filled_by(parts, k => sharing.part_of(cuts, k))
+  spans.retain(span => not span.is_empty())
+
+  // The highest diagonal comes first in memory.
+  if is_by_diagonals { spans.reverse() }
+  var bounds = spans.map(span => {
+    line = if is_by_diagonals { span.end - 1 } else { span.start }
+    lines.starts.of_line(line) + outline.places_on(line).start
+  })
+
+  bounds.push(target.size)
+
+  // allow(slow-guard): there's just one bound for each part.
+  parallel.parts(edit target, bounds, (k, edit part) => {
+    starts = Starts { ..lines.starts, origin: lines.starts.origin - bounds[k] }
+    copy_region(source, region.on_lines(lines.order, spans[k]), edit part, Lines {
+      ..lines,
+      starts,
+    })
+  })
+}
+
+fn copy_region(source: Source, region: Region, edit target: [F64], lines: Lines) {
+  copy_entries(source.stored.within(region), edit target, lines)
+  if source.is_mirrored {
+    copy_entries(source.mirror().within(region), edit target, lines)
+  }
+}
 
 // Copies a view's entries to their positions in the target, which has to store all of them.
-pub simd fn copy_entries(source: View, edit target: [F64], target_lines: Lines) {
+simd fn copy_entries(source: View, edit target: [F64], target_lines: Lines) {
   values = source.values
   pairing.walk(source.region, source.lines, target_lines, piece => match piece {
     :entry(from, to) => {

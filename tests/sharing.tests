@@ -65,3 +65,15 @@ fn named_by(matrix: Matrix, target: Layout) -> Cell? {
 
   none
 }
+
+test "a conversion in parts matches the plain copy" {
+  set_time_limit(120s)
+  (shape, _, layouts) = large_case()
+  dense = model.numbered(shape, 200, 200, is_symmetric: true)
+  holding = layouts.filter(layout => layout is not :diagonal | :triangular(_, _))
+  var matrix = dense.stored_as(holding[holding.size - 1])
+  for layout in holding {
+    matrix = matrix.convert(layout)
+    expect matrix.values == dense.packed(layout, padding: 0.0)
+  }
+}
