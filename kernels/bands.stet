@@ -1,10 +1,10 @@
 // Multiplies the middle rows of a narrow band. They all have every diagonal, so no time goes on
 // finding where each line starts and ends, and each item of y is written just once.
-import ./regions { Span }
+import ./regions { Distance, Span }
 import ./vectors { Vector, lanes, load, store }
 import ./views { Source, View }
 
-// In a band with more diagonals than this, lines are long enough for the general kernels.
+// In a band with more diagonals than this, lines are long enough for the general kernel.
 const widest = 64
 
 // The vectors of rows that are taken at a time.
@@ -48,8 +48,6 @@ pub simd fn set_rows(source: Source, x: [F64], edit y: [F64], top: Size) {
   }
 }
 
-type Distance = Int where -(1 << 58) <= it <= 1 << 58
-
 // Row i starts at column i + lowest, and its entry number n is at origin + i * down + n * across.
 data Diagonals {
   lowest: Distance,
@@ -71,16 +69,17 @@ fn Diagonals.of(view: View) -> Diagonals {
   }
 }
 
+// Asks for as many values as a block has, some blocks further on.
 inline fn prefetch_after(values: [F64], band: Diagonals, top: Size) {
   first = Size(band.origin + top * band.down)
   if band.down == 1 {
     for n in 0..band.width {
       at = Size(first + n * band.across)
-      for v in 0..count { values.prefetch(at + 2 * height + v * lanes) }
+      for v in 0..count { values.prefetch(at + 4 * height + v * lanes) }
     }
   } else {
     for n in 0..band.width {
-      for v in 0..count { values.prefetch(first + 1024 + (n * count + v) * lanes) }
+      for v in 0..count { values.prefetch(first + 2048 + (n * count + v) * lanes) }
     }
   }
 }

@@ -3,73 +3,66 @@
 // matrix is taken a panel at a time.
 import hint
 import parallel
-import ./regions { Region, Span }
+import ./regions { Outline }
 import ./sharing
-import ./strips
-import ./views { View }
+import ./strips { Sheet }
 
-// Overwrites y with the product of a view's transpose, and if it's mirrored, of the view as well.
-// The view has to be by rows, and have a vector's worth of columns.
-pub fn set_product(view: View, is_mirrored: Bool, x: [F64], edit y: [F64]) {
+// The most places in a panel.
+const widest = 4096
+
+// Overwrites y with the product of a sheet whose lines are spread over it.
+pub fn set_product(sheet: Sheet, x: [F64], edit y: [F64]) {
   y.fill(0.0)
-  Region { rows, columns, .. } = view.region
-  if columns.size() <= 1024 { return add_panel<4, 4096>(view, is_mirrored, x, edit y) }
+  Outline { lines, places, .. } = sheet.outline
+  if places.size() <= widest / 4 { return add_panel<4, widest>(sheet, x, edit y) }
 
-  across = columns.size().ceil_div(widest)
-  down = if is_mirrored { across } else { 1 }
+  // A folded sheet is square, and its panels are too, which bounds the room for dot products.
+  across = places.size().ceil_div(widest)
+  down = if sheet.role is :folded { across } else { 1 }
   for i in 0..down {
     for j in 0..across {
-      region = Region {
-        ..view.region,
-        rows: rows.piece(i, down),
-        columns: columns.piece(j, across),
+      outline = Outline {
+        ..sheet.outline,
+        lines: lines.piece(i, down),
+        places: places.piece(j, across),
       }
 
-      if view.region.within(region).rows.is_empty() { continue }
-      add_panel<8, room_for_8>(View { ..view, region }, is_mirrored, x, edit y)
+      if outline.places_on_any(outline.lines).is_empty() { continue }
+      add_panel<8, room_for_8>(Sheet { ..sheet, outline }, x, edit y)
     }
   }
 }
 
-const widest = 4096
-
-// Each part needs a sum for each of the panel's columns, and for its own share of the rows.
+// Each part needs a sum for each of the panel's places, and for its own share of the lines.
 const room_for_8 = 8 * widest + widest
 
-fn add_panel<parts, room>(panel: View, is_mirrored: Bool, x: [F64], edit y: [F64]) {
+fn add_panel<parts, room>(panel: Sheet, x: [F64], edit y: [F64]) {
   hint.no_inline()  // Otherwise every product would take this much stack.
-  Region { rows, columns, .. } = panel.region
-  has_row_sums = is_mirrored and rows != columns
-  var cuts = sharing.cut(panel.region.along(:by_rows), parts)
-  if has_row_sums {
-    for k in 0..parts { cuts[k] = rows.piece(k, parts).start }
+  Outline { lines, places, .. } = panel.outline
+
+  // On the main diagonal, a line's dot product goes to the sum of the place with the same number.
+  are_dots_apart = panel.role.has_dot and lines != places
+  var cuts = sharing.cut(panel.outline, parts)
+  if are_dots_apart {
+    for k in 0..parts { cuts[k] = lines.piece(k, parts).start }
   }
 
   var all_sums = [0.0; room]
   parallel.each_index(parts, k => {
-    edit sums = all_sums.chunk(k, room / parts)
     own = sharing.part_of(cuts, k)
-    if own.is_empty() { return }
-    part = View { ..panel, region: Region { ..panel.region, rows: own } }
-    if is_mirrored {
-      strips.add_mirrored(
-        part,
-        x,
-        edit sums,
-        if has_row_sums { columns.size() } else { own.start - rows.start },
-      )
-    } else {
-      strips.add_transposed(part, x, edit sums)
-    }
+    part = Sheet { ..panel, outline: Outline { ..panel.outline, lines: own } }
+    dots_at = if are_dots_apart { places.size() } else { own.start - lines.start }
+    strips.add_product(part, x, edit all_sums.chunk(k, room / parts), dots_at)
   })
 
   for k in 0..parts {
     sums = all_sums.chunk(k, room / parts)
     own = sharing.part_of(cuts, k)
-    reached = panel.region.on_rows(own).columns
+    if own.is_empty() { continue }
+    reached = panel.outline.places_on_any(own)
     if reached.is_empty() { continue }
-    add_sums(sums[reached.start - columns.start..], edit y[reached.start..reached.end])
-    if has_row_sums { add_sums(sums[columns.size()..], edit y[own.start..own.end]) }
+    add_sums(sums[reached.start - places.start..], edit y[reached.start..reached.end])
+    if are_dots_apart { add_sums(sums[places.size()..], edit y[own.start..own.end]) }
   }
 }
 

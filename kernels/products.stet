@@ -1,10 +1,9 @@
-// Multiplies by a vector, with the kernel that suits the layout.
+// Multiplies by a vector, with the kernel and the division among threads that suit the layout.
 import ./bands
-import ./blocks
 import ./panels
-import ./regions { Region, Span }
+import ./regions { Span }
 import ./sharing
-import ./strips
+import ./strips { Sheet }
 import ./vectors { lanes }
 import ./views { Source, View }
 
@@ -12,25 +11,26 @@ import ./views { Source, View }
 pub fn set_product(source: Source, x: [F64], edit y: [F64]) {
   view = source.stored
   parts = sharing.parts_for(view.values.size)
-  if parts == 1 or view.region.rows.is_empty() { return set_part(source, x, edit y, 0) }
+  if parts == 1 { return set_part(source, x, edit y, 0) }
 
-  // A part of y reads only a piece of each long line that crosses it, which is slow to fetch. And
-  // if the line is folded, another part reads that piece again.
-  has_long_lines =
-    view.region.diagonals.size() > view.region.rows.size() / 16 and view.region.rows.size() >= lanes
-  if has_long_lines and (is_folded(source) or view.lines.order is :by_columns) {
-    return panels.set_product(by_rows(view), source.is_mirrored, x, edit y)
+  // Each part could own some rows. But it would then read short pieces of the long lines that cross
+  // those rows, which are slow to fetch, and another part would read a folded line's pieces again.
+  sheet = if is_folded(source) { folded(view) } else { Sheet.of(view) }
+  is_whole_matrix = is_folded(source) or not source.is_mirrored
+  is_wide = view.region.diagonals.size() > view.region.rows.size() / sharing.most_parts
+  if is_wide and is_whole_matrix and sheet.role.is_spread {
+    return panels.set_product(sheet, x, edit y)
   }
 
-  size =
-    y.size.ceil_div(if has_long_lines and view.lines.order is :by_diagonals { 4 } else { parts })
+  size = max(y.size.ceil_div(parts), 1)
   y.parallel_chunks(size.round_up(lanes), (top, edit part) => set_part(source, x, edit part, top))
 }
 
-// Whether each line is both a row and a column.
 fn is_folded(source: Source) -> Bool {
   source.is_mirrored and source.stored.lines.order is not :by_diagonals
 }
+
+fn folded(half: View) -> Sheet { Sheet { ..Sheet.of(half), role: :folded } }
 
 // Overwrites y with the products of the rows from `top`.
 fn set_part(source: Source, x: [F64], edit y: [F64], top: Int) {
@@ -41,64 +41,40 @@ fn set_part(source: Source, x: [F64], edit y: [F64], top: Int) {
   set_rows(source, x, edit y[middle.end - top..], middle.end)
 }
 
-// The same, with the general kernels.
+// The same, with the general kernel.
 fn set_rows(source: Source, x: [F64], edit y: [F64], top: Int) {
   if y.is_empty() { return }
   y.fill(0.0)
   rows = Span { start: top, end: top + y.size }
-  all = Region { ..source.covered(), rows }
-  if not is_folded(source) or y.size < lanes { return add_region(source, all, x, edit y) }
+  stored = source.stored.on_rows(rows)
+  if not source.is_mirrored { return add_view(stored, x, edit y, top) }
 
-  square = by_rows(source.stored).within(Region { ..all, columns: rows })
-  add_region(source, Region { ..all, columns: Span { start: 0, end: top } }, x, edit y)
-  strips.add_mirrored(square, x, edit y, 0)
-  add_region(source, Region { ..all, columns: Span { start: rows.end, end: x.size } }, x, edit y)
-}
-
-// Adds a region's stored and mirrored entries times x to y, which starts at its first row.
-fn add_region(source: Source, region: Region, x: [F64], edit y: [F64]) {
-  if region.columns.is_empty() { return }
-  add_view(source.stored.within(region), x, edit y, region.rows.start)
-  if source.is_mirrored {
-    add_view(source.mirror().within(region), x, edit y, region.rows.start)
+  mirror = source.mirror().on_rows(rows)
+  if is_folded(source) {
+    // An entry whose row and column are both among these rows is read once for both.
+    strips.add_product(folded(stored.on_columns(rows)), x, edit y)
+    for columns in [Span { start: 0, end: top }, Span { start: rows.end, end: x.size }] {
+      if columns.is_empty() { continue }
+      add_view(stored.on_columns(columns), x, edit y, top)
+      add_view(mirror.on_columns(columns), x, edit y, top)
+    }
+  } else {
+    // A group of diagonals is still in the cache when it's read again as their mirrors.
+    all = source.stored.region.diagonals
+    group = max(grouped_values / y.size, 1).round_up(lanes)
+    for k in 0..all.size().ceil_div(group) {
+      diagonals = Span { start: k * group, end: (k + 1) * group }.shifted(all.start)
+      add_view(stored.on_diagonals(diagonals), x, edit y, top)
+      add_view(mirror.on_diagonals(diagonals.negated()), x, edit y, top)
+    }
   }
 }
 
-// Transposes a view by columns. For half of a symmetric matrix, that gives the other half.
-fn by_rows(view: View) -> View {
-  if view.lines.order is :by_rows { view } else { view.transposed() }
-}
+const grouped_values = 1 << 14
 
 // Adds the view times x to y, whose first item is for the row `top`.
 fn add_view(view: View, x: [F64], edit y: [F64], top: Int) {
-  (rows, columns) = (view.region.rows, view.region.columns)
+  rows = view.region.rows
   if rows.is_empty() { return }
-  edit sums = y[rows.start - top..rows.end - top]
-  match view.lines.order {
-    :by_rows if columns.size() >= lanes => strips.add_rows(view, x, edit sums)
-    :by_columns if rows.size() >= lanes => blocks.add_columns(view, x, edit sums)
-    :by_diagonals if min(rows.size(), x.size) >= lanes => blocks.add_diagonals(view, x, edit sums)
-    else => add_singly(view, x, edit sums)
-  }
-}
-
-// This is for lines that are too short for a vector.
-fn add_singly(view: View, x: [F64], edit y: [F64]) {
-  outline = view.region.along(view.lines.order)
-  top = view.region.rows.start
-  for line in outline.lines.start..outline.lines.end {
-    places = outline.places_on(line)
-    run = view.values[view.lines.starts.of_line(line) + places.start..][..places.size()]
-    match view.lines.order {
-      :by_rows => {
-        var sum = y[line - top]
-        for k, entry in run { sum += entry * x[places.start + k] }
-        y[line - top] = sum
-      }
-      :by_columns => for k, entry in run { y[places.start - top + k] += entry * x[line] }
-      :by_diagonals => for k, entry in run {
-        y[places.start - line - top + k] += entry * x[places.start + k]
-      }
-    }
-  }
+  strips.add_product(Sheet.of(view), x, edit y[rows.start - top..rows.end - top])
 }

@@ -9,6 +9,14 @@ pub fn Span.of_band(band: Band) -> Span { Span { start: -band.below, end: band.a
 pub fn Span.size(self) -> Int { max(@end - @start, 0) }
 pub fn Span.is_empty(self) -> Bool { @end <= @start }
 
+// Whether both ends are a Size or the negative of one.
+pub fn Span.is_within_sizes(self) -> Bool {
+  -(1 << 56) <= @start <= 1 << 56 and -(1 << 56) <= @end <= 1 << 56
+}
+
+// This has room for the sum or difference of a few Sizes.
+pub type Distance = Int where -(1 << 58) <= it <= 1 << 58
+
 pub fn Span.within(self, other: Span) -> Span {
   Span { start: max(@start, other.start), end: min(@end, other.end) }
 }

@@ -51,9 +51,9 @@ simd fn set_vectors<count>(
     :triangular(:upper, :by_columns) => along_lines<count>(values, :growing, :column, side, x)
     :triangular(:lower, :by_columns) => along_lines<count>(values, :shrinking, :column, side, x)
     :symmetric(:lower, :by_rows) | :symmetric(:upper, :by_columns) =>
-      along_lines<count>(values, :growing, :both, side, x)
+      along_lines<count>(values, :growing, :folded, side, x)
     :symmetric(:upper, :by_rows) | :symmetric(:lower, :by_columns) =>
-      along_lines<count>(values, :shrinking, :both, side, x)
+      along_lines<count>(values, :shrinking, :folded, side, x)
     :banded(band, :by_diagonals) => along_diagonals<count>(values, band, side, x)
     :banded(_, _) | :symmetric_banded(_, _, _) | :diagonal => return false
   }
@@ -117,19 +117,19 @@ inline fn along_lines<count>(
               (places[v][k] >= line, places[v][k] > line)
             }
 
-            if role.is_row {
+            if role.has_dot {
               dot[k] = if is_new & is_stored { dot[k] + entries[k] * factors[v][k] } else { dot[k] }
             }
 
-            if role.is_column {
-              counts = if role is :both { is_mirrored } else { is_stored }
+            if role.is_spread {
+              counts = if role is :folded { is_mirrored } else { is_stored }
               sums[v][k] = if counts { sums[v][k] + entries[k] * scale[k] } else { sums[v][k] }
             }
           }
         }
       }
 
-      if role.is_row { dots[line - place_of<count>(strip, side)] = dot }
+      if role.has_dot { dots[line - place_of<count>(strip, side)] = dot }
       start += match extent {
         :whole => side
         :growing => line + 1
@@ -137,7 +137,7 @@ inline fn along_lines<count>(
       }
     }
 
-    if role.is_row { vectors.add(edit sums[strip], vectors.totals(dots)) }
+    if role.has_dot { vectors.add(edit sums[strip], vectors.totals(dots)) }
   }
 
   sums

@@ -1,156 +1,256 @@
 // Multiplies along long lines. A strip is a few lines that are taken together, and share their
-// loads of x and y. Each view here has to be by rows, and have a vector's worth of columns.
-import ./regions { Span }
+// loads of x and y.
+import ../layouts { Starts }
+import ./regions { Distance, Outline, Span }
 import ./vectors { Vector, lanes, load, store }
 import ./views { View }
 
-// What a line stands for. As a row, it adds its dot product with x to one item of y. As a column,
-// it's scaled by one item of x and added to y. A line of a mirrored layout is both.
-pub table Role | is_row: Bool | is_column: Bool {
-  row          | true         | false
-  column       | false        | true
-  both         | true         | true
+// What a line stands for. A row adds its dot product with x to one item of y. A column is scaled by
+// one item of x, or a diagonal by a run of them, and is then spread over y. A line of a mirrored
+// layout is folded: it's a row and a column at once.
+pub table Role | has_dot: Bool | is_spread: Bool {
+  row          | true          | false
+  column       | false         | true
+  diagonal     | false         | true
+  folded       | true          | true
 }
 
-// Adds the view times x to y, which has an item for each of the view's rows.
-pub simd fn add_rows(view: View, x: [F64], edit y: [F64]) { add_strips(view, :row, x, edit y, 0) }
+// Lines whose entry at a place is at starts.of_line(line) + place. A diagonal's places are rows.
+//
+// Any of the outline's lines can be read at any of its places without leaving `values`, even where
+// it stores nothing. So a ragged end is loaded as whole vectors, and the extra lanes are ignored.
+pub data Sheet { values: [F64], starts: Starts, outline: Outline, role: Role }
 
-// Adds the view's transpose times x to y, which has an item for each of the view's columns.
-pub simd fn add_transposed(view: View, x: [F64], edit y: [F64]) {
-  add_strips(view, :column, x, edit y, 0)
+pub fn Sheet.of(view: View) -> Sheet {
+  View { values, lines, region } = view
+  match lines.order {
+    :by_rows => Sheet { values, starts: lines.starts, outline: region.along(:by_rows), role: :row }
+    :by_columns => Sheet {
+      values,
+      starts: lines.starts,
+      outline: region.along(:by_columns),
+      role: :column,
+    }
+    :by_diagonals => Sheet {
+      values,
+      starts: lines.starts.sheared(),
+      outline: Outline {
+        lines: region.diagonals,
+        places: region.rows,
+        slant: region.columns,
+        slope: -1,
+      },
+      role: :diagonal,
+    }
+  }
 }
 
-// Does both, reading each entry once and counting the main diagonal once. The rows' sums start at
-// y[rows_at].
-pub simd fn add_mirrored(view: View, x: [F64], edit y: [F64], rows_at: Size) {
-  add_strips(view, :both, x, edit y, rows_at)
+// Adds the sheet times x to y. The sums for its places start at y[0], and its lines' dot products
+// at y[dots_at].
+pub fn add_product(sheet: Sheet, x: [F64], edit y: [F64], dots_at: Size = 0) {
+  if sheet.outline.lines.is_empty() { return }
+  if sheet.outline.places.size() < lanes { return add_singly(sheet, x, edit y, dots_at) }
+
+  // Each role gets its own copy of the loops, with no test of the role in them.
+  match sheet.role {
+    :row => add_rows(sheet, x, edit y, dots_at)
+    :column => add_columns(sheet, x, edit y)
+    :folded => add_folded(sheet, x, edit y, dots_at)
+    :diagonal if x.size < lanes => add_singly(sheet, x, edit y, dots_at)
+    :diagonal => add_diagonals(sheet, x, edit y)
+  }
 }
 
-inline fn add_strips(view: View, role: Role, x: [F64], edit y: [F64], rows_at: Size) {
-  require view.is_in_range()
+simd fn add_rows(sheet: Sheet, x: [F64], edit y: [F64], dots_at: Size) {
+  add_strips(sheet, :row, x, edit y, dots_at)
+}
 
-  rows = view.region.rows
-  rest = rows.end - rows.size() % lanes
-  for top in rows.start..rest by lanes {
-    var sums = vectors.totals(strip<lanes>(view, role, top, x, edit y))
-    if role.is_row {
-      vectors.add(edit sums, load(y, rows_at + top - rows.start))
-      store(edit y, rows_at + top - rows.start, sums)
+simd fn add_columns(sheet: Sheet, x: [F64], edit y: [F64]) {
+  add_strips(sheet, :column, x, edit y, 0)
+}
+
+simd fn add_diagonals(sheet: Sheet, x: [F64], edit y: [F64]) {
+  add_strips(sheet, :diagonal, x, edit y, 0)
+}
+
+simd fn add_folded(sheet: Sheet, x: [F64], edit y: [F64], dots_at: Size) {
+  add_strips(sheet, :folded, x, edit y, dots_at)
+}
+
+// This is for lines that are too short for a vector.
+fn add_singly(sheet: Sheet, x: [F64], edit y: [F64], dots_at: Size) {
+  Sheet { values, starts, outline, role } = sheet
+  for line in outline.lines.start..outline.lines.end {
+    places = outline.places_on(line)
+    start = starts.of_line(line)
+    var dot = 0.0
+    for place in places.start..places.end {
+      entry = values[start + place]
+      if role.has_dot { dot += entry * x[place] }
+      if role is :row or (role is :folded and place == line) { continue }
+      y[place - outline.places.start] += entry
+        * x[if role is :diagonal { line + place } else { line }]
+    }
+
+    if role.has_dot { y[dots_at + line - outline.lines.start] += dot }
+  }
+}
+
+inline fn add_strips(sheet: Sheet, role: Role, x: [F64], edit y: [F64], dots_at: Size) {
+  // These hold for any matrix, and leave fewer sums to guard.
+  require sheet.outline.lines.is_within_sizes(), sheet.outline.slant.is_within_sizes()
+  require sheet.outline.places.is_within_sizes(), 0 <= sheet.outline.places.start
+
+  lines = sheet.outline.lines
+  rest = lines.end - lines.size() % lanes
+  for top in lines.start..rest by lanes {
+    var dots = vectors.totals(strip<lanes>(sheet, role, top, x, edit y))
+    if role.has_dot {
+      vectors.add(edit dots, load(y, dots_at + top - lines.start))
+      store(edit y, dots_at + top - lines.start, dots)
     }
   }
 
-  for row in rest..rows.end {
-    sum = vectors.total(strip<1>(view, role, row, x, edit y)[0])
-    if role.is_row { y[rows_at + row - rows.start] += sum }
+  for line in rest..lines.end {
+    dot = vectors.total(strip<1>(sheet, role, line, x, edit y)[0])
+    if role.has_dot { y[dots_at + line - lines.start] += dot }
   }
 }
 
-// Where column 0 is in each of a strip's rows.
-data RowStarts { first: Size, step: Size, growth: Int where -1 <= it <= 1 }
+// Where place 0 is on each of a strip's lines.
+data StripStarts { first: Size, step: Distance, growth: Int where -1 <= it <= 1 }
 
-inline fn RowStarts.of_row(self, r: Int) -> Int { @first + @step * r + @growth * (r * (r - 1) / 2) }
+inline fn StripStarts.of_line(self, r: Int) -> Int {
+  @first + @step * r + @growth * (r * (r - 1) / 2)
+}
 
-// Adds the lines to y as columns, and returns their dot products, each still spread over a vector.
+// A matrix with no more values than this is likely to be in the core's own cache. In a larger one,
+// each line is prefetched a few vectors ahead.
+const cached = 1 << 17
+const ahead = 4 * lanes
+
+// Spreads the lines from `top` over y, and returns their dot products, each still in eight lanes.
 inline fn strip<count>(
-  view: View,
+  sheet: Sheet,
   role: Role,
   top: Int,
   x: [F64],
   edit y: [F64],
 ) -> [Vector; count] {
-  outline = view.region.along(:by_rows)
-  rows = Span { start: top, end: top + count }
-  reached = outline.places_on_any(rows)
-  var common = outline.places_on_all(rows)
-  if role is :both {
+  outline = Outline { ..sheet.outline, slope: if role is :diagonal { -1 } else { 1 } }
+  lines = Span { start: top, end: top + count }
+  reached = outline.places_on_any(lines)
+  var common = outline.places_on_all(lines)
+  if role is :folded {
     // The main diagonal has no mirror, so it's left to the ragged vectors.
-    if outline.slant.start == 0 { common.start = max(common.start, rows.end) }
+    if outline.slant.start == 0 { common.start = max(common.start, lines.end) }
     if outline.slant.end == 1 { common.end = min(common.end, top) }
   }
 
-  starts = RowStarts {
-    first: view.lines.starts.of_line(top),
-    step: view.lines.starts.step_after(top),
-    growth: view.lines.starts.growth,
+  starts = StripStarts {
+    first: sheet.starts.of_line(top),
+    step: sheet.starts.step_after(top),
+    growth: sheet.starts.growth,
   }
 
   var dots = [[0.0; lanes]; count], scales = [[0.0; lanes]; count]
-  if role.is_column {
+  if role is :column | :folded {
     items = x[top..top + count]
     for r in 0..count { scales[r] = [items[r]; lanes] }
   }
 
-  var column = reached.start
-  while column < reached.end {
-    if column < common.start or column + lanes > common.end {
-      add_ragged<count>(view, role, starts, scales, (top, column), x, edit y, edit dots)
-      column += lanes
+  var place: Size = reached.start
+  while place < reached.end {
+    if place < common.start or place + lanes > common.end {
+      add_ragged<count>(sheet, role, starts, scales, top, place, x, edit y, edit dots)
+      place += lanes
       continue
     }
 
-    whole = Size(common.end - column) / lanes
-    first = Size(column)
-    xs = if role.is_row { x[first..][..whole * lanes] } else { x }
-    edit ys = if role.is_column { y[first - outline.places.start..][..whole * lanes] } else { y }
+    whole = Size(common.end - place) / lanes
+    xs = match role {
+      :row | :folded => x[place..][..whole * lanes]
+      :diagonal => x[place + top..][..whole * lanes + count - 1]
+      :column => x
+    }
+
+    edit ys = if role.is_spread { y[place - outline.places.start..][..whole * lanes] } else { y }
     for v in 0..whole {
       offset = v * lanes
-      factors = if role.is_row { load(xs, offset) } else { [0.0; lanes] }
-      var sums = if role.is_column { load(ys, offset) } else { [0.0; lanes] }
-      if view.values.size > 1 << 22 {
-        for r in 0..count { view.values.prefetch(starts.of_row(r) + first + offset + 64) }
+      factors = if role.has_dot { load(xs, offset) } else { [0.0; lanes] }
+      var sums = if role.is_spread { load(ys, offset) } else { [0.0; lanes] }
+      if sheet.values.size > cached {
+        for r in 0..count {
+          sheet.values.prefetch(starts.of_line(r) + place + offset + ahead)
+        }
       }
 
       for r in 0..count {
-        entries = load(view.values, starts.of_row(r) + first + offset)
-        if role.is_row { vectors.add_products(edit dots[r], entries, factors) }
-        if role.is_column { vectors.add_products(edit sums, entries, scales[r]) }
+        entries = load(sheet.values, starts.of_line(r) + place + offset)
+        scale = if role is :diagonal { load(xs, offset + r) } else { scales[r] }
+        if role.has_dot { vectors.add_products(edit dots[r], entries, factors) }
+        if role.is_spread { vectors.add_products(edit sums, entries, scale) }
       }
 
-      if role.is_column { store(edit ys, offset, sums) }
+      if role.is_spread { store(edit ys, offset, sums) }
     }
 
-    column += whole * lanes
+    place += whole * lanes
   }
 
   dots
 }
 
-// Takes one vector of columns, which each row may have only some of. At the last column the vector
+// Takes one vector of places, which each line may have only some of. At the last place the vector
 // is moved back, and skips those that are already done.
 inline fn add_ragged<count>(
-  view: View,
+  sheet: Sheet,
   role: Role,
-  starts: RowStarts,
+  starts: StripStarts,
   scales: [Vector; count],
-  corner: (Size, Size),
+  top: Distance,
+  place: Size,
   x: [F64],
   edit y: [F64],
   edit dots: [Vector; count],
 ) {
-  (top, column) = corner
-  stored = view.region.diagonals
-  as_columns = if role is :both { stored.without_zero() } else { stored }
-  left = Size(min(column, view.region.columns.end - lanes))
-  var diagonals = vectors.counting_from(left - top)
-  (done, outside) = (column - top, stored.start - 1)
+  Outline { places, slant, .. } = sheet.outline
+  slope = if role is :diagonal { -1 } else { 1 }
+  spread = if role is :folded { slant.without_zero() } else { slant }
+  left = Size(min(place, places.end - lanes))
+
+  // The first line has the lanes whose numbers are in the slant.
+  var numbers = vectors.counting_from(left - slope * top)
+  (done, outside) = (place - slope * top, slant.start - lanes)
   for k in 0..lanes {
-    diagonals[k] = if diagonals[k] < done { outside } else { diagonals[k] }
+    numbers[k] = if numbers[k] < done { outside } else { numbers[k] }
   }
 
-  factors = if role.is_row { load(x, left) } else { [0.0; lanes] }
-  var sums = if role.is_column { load(y, left - view.region.columns.start) } else { [0.0; lanes] }
+  factors = if role.has_dot { load(x, left) } else { [0.0; lanes] }
+  var sums = if role.is_spread { load(y, left - places.start) } else { [0.0; lanes] }
   for r in 0..count {
-    entries = load(view.values, starts.of_row(r) + left)
+    entries = load(sheet.values, starts.of_line(r) + left)
+    scale = if role is :diagonal { load_overhanging(x, left + top + r) } else { scales[r] }
     var moved = [0; lanes]
-    for k in 0..lanes { moved[k] = diagonals[k] - r }
-    if role.is_row {
-      vectors.add_products_within(edit dots[r], entries, factors, moved, stored)
+    for k in 0..lanes { moved[k] = numbers[k] - slope * r }
+    if role.has_dot {
+      vectors.add_products_within(edit dots[r], entries, factors, moved, slant)
     }
 
-    if role.is_column {
-      vectors.add_products_within(edit sums, entries, scales[r], moved, as_columns)
+    if role.is_spread {
+      vectors.add_products_within(edit sums, entries, scale, moved, spread)
     }
   }
 
-  if role.is_column { store(edit y, left - view.region.columns.start, sums) }
+  if role.is_spread { store(edit y, left - places.start, sums) }
+}
+
+// Loads a vector that may run off either end of x. The lanes that do get other items of x.
+inline fn load_overhanging(x: [F64], at: Int) -> Vector {
+  inside = max(min(at, x.size - lanes), 0)
+  nearest = load(x, inside)
+  turn = (at - inside) & (lanes - 1)
+  var rotated = [0.0; lanes]
+  for k in 0..lanes { rotated[k] = nearest[(k + turn) & (lanes - 1)] }
+  rotated
 }

@@ -4,19 +4,6 @@ import ./regions { Cell, Region, Span }
 // Some of a matrix's stored entries. A region never includes padding, so no kernel reads any.
 pub data View { values: [F64], lines: Lines, region: Region }
 
-// This holds for any view that has an entry. A kernel that requires it has fewer sums to guard.
-pub inline fn View.is_in_range(self) -> Bool {
-  (rows, columns, diagonals) = (@region.rows, @region.columns, @region.diagonals)
-  0 <= rows.start < rows.end <= limit
-    and 0 <= columns.start < columns.end <= limit
-    and -limit <= diagonals.start < diagonals.end <= limit
-    and -2 * limit <= @lines.starts.stride <= 2 * limit
-    and -1 <= @lines.starts.growth <= 1
-}
-
-// The largest Size.
-const limit = 1 << 56
-
 pub fn View.transposed(self) -> View {
   View { values: @values, lines: @lines.transposed(), region: @region.transposed() }
 }
@@ -34,6 +21,8 @@ pub inline fn View.run(self, line: Int, places: Span) -> [F64] {
   start = @lines.starts.of_line(line)
   @values[start + places.start..start + places.end]
 }
+
+pub fn View.on_columns(self, columns: Span) -> View { @within(Region { ..@region, columns }) }
 
 pub fn View.on_diagonals(self, diagonals: Span) -> View {
   View { ..self, region: @region.on_diagonals(diagonals) }
