@@ -9,7 +9,6 @@ import ./kernels/mirrors
 import ./kernels/products
 import ./kernels/regions { Region, Span }
 import ./kernels/scanning
-import ./kernels/sharing
 import ./kernels/small
 import ./kernels/views { Source, View }
 import ./layouts
@@ -140,7 +139,7 @@ pub fn Matrix.convert(self, layout: Layout) -> Matrix fails Problem {
 // Returns the matrix times x, which needs an item for each column.
 pub fn Matrix.multiply(self, x: [F64]) -> List<F64> fails Problem {
   check_size(@shape.columns, x.size)
-  var y = sharing.zeros(@shape.rows)
+  var y = List.filled(@shape.rows, 0.0)
   @set_product(x, edit y)
   y
 }

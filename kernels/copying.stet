@@ -9,10 +9,10 @@ import ./views { Source, View }
 
 // Returns the `size` values of a layout, with zeros wherever the source has no entry.
 pub fn converted(source: Source, shape: Shape, layout: Layout, size: Size) -> List<F64> {
-  var values = sharing.zeros(size)
+  var values = List.filled(size, 0.0)
   region = Region.stored_by(layout, shape)
   lines = layouts.lines_of(layout, shape)
-  if sharing.parts_for(size) == 1 {
+  if sharing.parts_of(region) == 1 {
     copy_region(source, region, edit values, lines)
   } else {
     copy_in_parts(source, region.within(source.covered()), edit values, lines)
@@ -25,7 +25,7 @@ pub fn converted(source: Source, shape: Shape, layout: Layout, size: Size) -> Li
 fn copy_in_parts(source: Source, region: Region, edit target: [F64], lines: Lines) {
   outline = region.along(lines.order)
   is_by_diagonals = lines.order is :by_diagonals
-  var parts = sharing.parts_for(target.size)
+  var parts = sharing.most_parts
 
   // A part with just a few diagonals would still have to fetch most of the source.
   if is_by_diagonals { parts = min(parts, max(outline.lines.size() / 128 * 4, 4)) }

@@ -10,7 +10,7 @@ import ./views { Source, View }
 // Overwrites y with the source times x.
 pub fn set_product(source: Source, x: [F64], edit y: [F64]) {
   view = source.stored
-  parts = sharing.parts_for(view.values.size)
+  parts = sharing.parts_of(view.region)
   if parts == 1 { return set_part(source, x, edit y, 0) }
 
   // Each part could own some rows. But it would then read short pieces of the long lines that cross
@@ -22,8 +22,8 @@ pub fn set_product(source: Source, x: [F64], edit y: [F64]) {
     return panels.set_product(sheet, x, edit y)
   }
 
-  size = max(y.size.ceil_div(parts), 1)
-  y.parallel_chunks(size.round_up(lanes), (top, edit part) => set_part(source, x, edit part, top))
+  size = y.size.ceil_div(parts).round_up(lanes)
+  y.parallel_chunks(size, (top, edit part) => set_part(source, x, edit part, top))
 }
 
 fn is_folded(source: Source) -> Bool {

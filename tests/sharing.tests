@@ -5,7 +5,7 @@ import ./model { Cell }
 
 // Returns a shape and a reach, with each layout that's just wide enough for it or has no band.
 fn large_case() -> (Shape, Size, List<Layout>) {
-  (rows, columns, reach) = each((370, 370, 369), (900, 80, 899), (80, 900, 899))
+  (rows, columns, reach) = each((370, 370, 369), (1100, 120, 1099), (120, 1100, 1099))
   shape = Shape { rows, columns }
   band = Band { below: min(reach, rows - 1), above: min(reach, columns - 1) }
   var layouts = model.layouts(shape, [])
@@ -32,9 +32,9 @@ test "a product in parts is the plain one, and allocates nothing" {
 
 test "a search in parts finds the plain bandwidth, symmetry and first lost entry" {
   set_time_limit(120s)
-  shape = Shape { rows: 300, columns: 300 }
+  shape = Shape { rows: 380, columns: 380 }
   strays: List<Cell> =
-    each([], [(299, 298)], [(290, 7), (120, 280)], [(200, 150), (200, 3), (101, 100)], [(0, 1)])
+    each([], [(379, 378)], [(290, 7), (120, 280)], [(200, 150), (200, 3), (101, 100)], [(0, 1)])
   var dense = model.numbered(shape, 2, 2, is_symmetric: true)
   for (i, j) in strays { dense = dense.with_entry(i, j, 0.5) }
   (bandwidth, is_symmetric) = (dense.bandwidth(), dense.is_symmetric())
@@ -45,7 +45,7 @@ test "a search in parts finds the plain bandwidth, symmetry and first lost entry
   ]
 
   lost = targets.map(target => dense.first_lost(target))
-  widest = Band { below: 299, above: 299 }
+  widest = Band { below: 379, above: 379 }
   for layout in [
     Layout.full(:by_rows),
     Layout.full(:by_columns),
