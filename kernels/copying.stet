@@ -9,10 +9,19 @@ import ./views { Source, View }
 
 // Returns the `size` values of a layout, with zeros wherever the source has no entry.
 pub fn converted(source: Source, shape: Shape, layout: Layout, size: Size) -> List<F64> {
-  var values = List.filled(size, 0.0)
   region = Region.stored_by(layout, shape)
   lines = layouts.lines_of(layout, shape)
-  if sharing.parts_of(region) == 1 {
+  is_shared = sharing.parts_of(region) > 1
+
+  // A plain copy needn't be cleared first. A band's would keep whatever is in its padding.
+  has_padding = layout is :banded(_, _) | :symmetric_banded(_, _, _)
+  is_unchanged = lines == source.stored.lines
+    and region == source.stored.region
+    and size == source.stored.values.size
+  if is_unchanged and not has_padding and not is_shared { return copy source.stored.values }
+
+  var values = List.filled(size, 0.0)
+  if not is_shared {
     copy_region(source, region, edit values, lines)
   } else {
     copy_in_parts(source, region.within(source.covered()), edit values, lines)

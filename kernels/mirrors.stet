@@ -4,7 +4,7 @@ import ./pairing
 import ./regions { Cell, Region, Span, earlier }
 import ./scanning
 import ./sharing
-import ./vectors { Vector, lanes, load, load_transposed }
+import ./vectors { TileStarts, Vector, lanes, load, load_transposed }
 import ./views { View }
 
 // Returns the first such entry in the window, reading by rows. What the view leaves out is zero.
@@ -111,7 +111,7 @@ inline fn runs_differ(a: [F64], b: [F64]) -> Bool {
   false
 }
 
-inline fn tiles_differ(values: [F64], a: [Int; lanes], b: [Int; lanes]) -> Bool {
+inline fn tiles_differ(values: [F64], a: TileStarts, b: TileStarts) -> Bool {
   vectors.prefetch_across(values, a)
   vectors.prefetch_along(values, b)
   tile = load_transposed(values, a)

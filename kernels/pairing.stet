@@ -1,21 +1,24 @@
 // Walks a region in two layouts at once, in pieces that suit vector instructions. Copying and
 // comparing both use it.
 import ../layouts { Lines, Starts }
-import ./regions { Outline, Region, Span }
-import ./vectors { lanes }
+import ./regions { Distance, Outline, Region, Span, StripStarts }
+import ./vectors { TileStarts, lanes }
 
 // Each case has positions in the first layout, and then those of the same entries in the second.
 pub type Piece =
   | entry(Int, Int)
   | run(Int, Int, Size)
   // Where each vector of a square tile starts. One layout has the other's tile transposed.
-  | tile([Int; lanes], [Int; lanes])
+  | tile(TileStarts, TileStarts)
 
 // A band with fewer diagonals than this has little room for runs or tiles.
 const narrow = 12
 
 // How much of each line is taken at a time, so that both layouts' parts stay in the cache.
-const panel = 64
+const panel = 256
+
+// The same, for the diagonals of a narrow band, which all come back to the same cache lines.
+const diagonal_panel = 128
 
 // Visits every entry of the region. Tiles overlap at the edges, so it may visit one twice.
 pub inline fn walk<E>(region: Region, first: Lines, second: Lines, visit: fn(Piece) fails E)
@@ -30,7 +33,11 @@ pub inline fn walk<E>(region: Region, first: Lines, second: Lines, visit: fn(Pie
   }
 
   are_both_diagonals = from.order is :by_diagonals and to.order is :by_diagonals
-  is_narrow = area.diagonals.size() < narrow and not are_both_diagonals
+  has_diagonals = from.order is :by_diagonals or to.order is :by_diagonals
+
+  // Between rows and diagonals, a band has no ragged ends, so a tile's width is enough.
+  is_narrow =
+    area.diagonals.size() < (if has_diagonals { lanes } else { narrow }) and not are_both_diagonals
   if is_narrow and from.diagonal_step() is some(a) and to.diagonal_step() is some(b) {
     walk_diagonals(area, from, to, (a, b), visit)
   } else if from.order == to.order {
@@ -47,8 +54,8 @@ inline fn walk_diagonals<E>(
   steps: (Size, Size),
   visit: fn(Piece) fails E,
 ) fails E {
-  for top in region.rows.start..region.rows.end by panel {
-    rows = region.rows.within(Span { start: top, end: top + panel })
+  for top in region.rows.start..region.rows.end by diagonal_panel {
+    rows = region.rows.within(Span { start: top, end: top + diagonal_panel })
     for diagonal in region.diagonals.start..region.diagonals.end {
       part = rows.within(region.columns.shifted(-diagonal))
       if part.is_empty() { continue }
@@ -95,7 +102,7 @@ fn crossing(region: Region, first: Lines, second: Lines) -> Crossing {
 
 inline fn walk_tiles<E>(crossing: Crossing, visit: fn(Piece) fails E) fails E {
   places = crossing.outline.places
-  var second_starts = [0; panel]
+  var second_starts: [Distance; panel] = [0; panel]
   for left in places.start..places.end by panel {
     part = crossing.outline.at_places(Span { start: left, end: left + panel })
     for k in 0..part.places.size() { second_starts[k] = crossing.second.of_line(left + k) }
@@ -111,21 +118,22 @@ inline fn walk_strip<E>(
   part: Outline,
   strip: Span,
   first: Starts,
-  second_starts: [Int; panel],
+  second_starts: [Distance; panel],
   visit: fn(Piece) fails E,
 ) fails E {
   left = part.places.start
   common = part.places_on(strip.start).within(part.places_on(strip.end - 1))
   has_tiles = strip.size() == lanes and common.size() >= lanes
   if has_tiles {
-    var first_starts = [0; lanes]
-    for k in 0..lanes { first_starts[k] = first.of_line(strip.start + k) }
+    starts = StripStarts.of(first, strip.start)
+    top = Distance(strip.start)
     for next in common.start..common.end by lanes {
-      place = min(next, common.end - lanes)
-      var a = [0; lanes], b = [0; lanes]
+      place = Distance(min(next, common.end - lanes))
+      crossed = second_starts[place - left..][..lanes]
+      var a: TileStarts = [0; lanes], b: TileStarts = [0; lanes]
       for k in 0..lanes {
-        a[k] = first_starts[k] + place
-        b[k] = second_starts[place - left + k] + strip.start
+        a[k] = starts.of_line(k) + place
+        b[k] = crossed[k] + top
       }
 
       visit(:tile(a, b))

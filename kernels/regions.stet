@@ -1,5 +1,5 @@
 // The parts of a matrix that the kernels work on.
-import ../layouts { Band, BandOrder, Layout, Shape }
+import ../layouts { Band, BandOrder, Layout, Shape, Starts }
 
 // The numbers in start..end. It's empty unless start < end.
 pub data Span { start: Int, end: Int }
@@ -164,4 +164,15 @@ pub fn Region.along(self, order: BandOrder) -> Outline {
     :by_columns => Outline { lines: @columns, places: @rows, slant: @diagonals.negated() }
     :by_diagonals => Outline { lines: @diagonals, places: @columns, slant: @rows }
   }
+}
+
+// Where place 0 is on each of a few neighboring lines, which are numbered from 0.
+pub data StripStarts { first: Distance, step: Distance, growth: Int where -1 <= it <= 1 }
+
+pub inline fn StripStarts.of(starts: Starts, top: Int) -> StripStarts {
+  StripStarts { first: starts.of_line(top), step: starts.step_after(top), growth: starts.growth }
+}
+
+pub inline fn StripStarts.of_line(self, r: Int) -> Int {
+  @first + @step * r + @growth * (r * (r - 1) / 2)
 }

@@ -1,7 +1,7 @@
 // Multiplies along long lines. A strip is a few lines that are taken together, and share their
 // loads of x and y.
 import ../layouts { Starts }
-import ./regions { Distance, Outline, Span }
+import ./regions { Distance, Outline, Span, StripStarts }
 import ./vectors { Vector, lanes, load, store }
 import ./views { View }
 
@@ -117,13 +117,6 @@ inline fn add_strips(sheet: Sheet, role: Role, x: [F64], edit y: [F64], dots_at:
   }
 }
 
-// Where place 0 is on each of a strip's lines.
-data StripStarts { first: Size, step: Distance, growth: Int where -1 <= it <= 1 }
-
-inline fn StripStarts.of_line(self, r: Int) -> Int {
-  @first + @step * r + @growth * (r * (r - 1) / 2)
-}
-
 // A matrix with no more values than this is likely to be in the core's own cache. In a larger one,
 // each line is prefetched a few vectors ahead.
 const cached = 1 << 17
@@ -147,12 +140,7 @@ inline fn strip<count>(
     if outline.slant.end == 1 { common.end = min(common.end, top) }
   }
 
-  starts = StripStarts {
-    first: sheet.starts.of_line(top),
-    step: sheet.starts.step_after(top),
-    growth: sheet.starts.growth,
-  }
-
+  starts = StripStarts.of(sheet.starts, top)
   var dots = [[0.0; lanes]; count], scales = [[0.0; lanes]; count]
   if role is :column | :folded {
     items = x[top..top + count]

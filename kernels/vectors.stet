@@ -1,4 +1,4 @@
-import ./regions { Span }
+import ./regions { Distance, Span }
 
 // Eight values fill a cache line, and take one register with AVX-512 or two with AVX2.
 pub const lanes = 8
@@ -81,8 +81,12 @@ inline fn pair_sums(a: Vector, b: Vector) -> Vector {
 
 pub type Tile = [Vector; lanes]
 
+// Where each of a tile's vectors is. The range has room for the sum of a strip's Distances.
+pub type TileStarts = [TileStart; lanes]
+pub type TileStart = Int where -(1 << 62) <= it <= 1 << 62
+
 // This compiles to eight loads and a network of shuffles.
-pub inline fn load_transposed(values: [F64], starts: [Int; lanes]) -> Tile {
+pub inline fn load_transposed(values: [F64], starts: TileStarts) -> Tile {
   var tile = [[0.0; lanes]; lanes], transposed = [[0.0; lanes]; lanes]
   for row in 0..lanes { tile[row] = load(values, starts[row]) }
   for row in 0..lanes {
@@ -96,13 +100,13 @@ pub inline fn load_transposed(values: [F64], starts: [Int; lanes]) -> Tile {
 // the time to transpose a matrix that's larger than the cache.
 
 // Asks for the same places on the next strip of lines.
-pub inline fn prefetch_across(values: [F64], starts: [Int; lanes]) {
-  distance = lanes * (starts[lanes - 1] - starts[lanes - 2])
+pub inline fn prefetch_across(values: [F64], starts: TileStarts) {
+  distance = lanes * Distance(starts[lanes - 1] - starts[lanes - 2])
   for row in 0..lanes { values.prefetch(starts[row] + distance) }
 }
 
 // Asks for later places on the same lines.
-pub inline fn prefetch_along(values: [F64], starts: [Int; lanes]) {
+pub inline fn prefetch_along(values: [F64], starts: TileStarts) {
   for row in 0..lanes { values.prefetch(starts[row] + 2 * lanes) }
 }
 
