@@ -1,5 +1,5 @@
-// Multiplies the middle rows of a narrow band. They all have every diagonal, so no time goes on
-// finding where each line starts and ends, and each item of y is written just once.
+// Multiplies narrow bands. Their middle rows all have every diagonal, so no time goes on finding
+// where each line starts and ends, and each item of y is written just once.
 import ./regions { Distance, Span }
 import ./vectors { Vector, lanes, load, store }
 import ./views { Source, View }
@@ -16,7 +16,9 @@ type Sums = [Vector; count]
 // Returns the part of `rows` that set_rows can take, which may be empty.
 pub fn middle_of(source: Source, rows: Span) -> Span {
   region = source.stored.region
-  if not is_narrow(source.stored) { return Span { ..rows, end: rows.start } }
+  if rows.size() < 2 * height or not is_narrow(source.stored) {
+    return Span { ..rows, end: rows.start }
+  }
 
   // A row's last vector runs on past its end, so there have to be more rows and columns after it.
   covered = source.covered().diagonals
@@ -25,7 +27,9 @@ pub fn middle_of(source: Source, rows: Span) -> Span {
     end: min(region.rows.end, region.columns.end - covered.end) - lanes,
   })
 
-  if middle.size() < height { return Span { ..rows, end: rows.start } }
+  // Plain loops down short diagonals that are next to each other in memory are quicker.
+  least = if source.stored.lines.diagonal_step() == 1 { 16 * height } else { 2 * height }
+  if middle.size() < least { return Span { ..rows, end: rows.start } }
   Span { ..middle, end: middle.end - middle.size() % height }
 }
 
@@ -45,6 +49,32 @@ pub simd fn set_rows(source: Source, x: [F64], edit y: [F64], top: Size) {
     add_block(values, stored, row, x, edit sums)
     if source.is_mirrored and mirror.width > 0 { add_block(values, mirror, row, x, edit sums) }
     for v in 0..count { store(edit y, block * height + v * lanes, sums[v]) }
+  }
+}
+
+// Whether add_ends suits the view. With more diagonals, masked vectors are quicker.
+pub fn has_short_lines(view: View) -> Bool { is_narrow(view) and view.region.diagonals.size() < 12 }
+
+// Adds the products of the rows from `top` to y, a diagonal at a time. It's for the rows outside
+// the middle.
+pub simd fn add_ends(source: Source, x: [F64], edit y: [F64], top: Size) {
+  View { values, lines, region } = source.stored
+  step = lines.diagonal_step() else panic("a narrow band isn't a packed triangle")
+  covered = source.covered().diagonals
+  for diagonal in covered.start..covered.end {
+    rows = Span { start: top, end: top + y.size }.within(region.columns.shifted(-diagonal))
+    if rows.is_empty() { continue }
+    (row, column) = (rows.start, rows.start + diagonal)
+    is_stored = region.diagonals.start <= diagonal < region.diagonals.end
+    first = if is_stored { lines.position(row, column) } else { lines.position(column, row) }
+    edit sums = y[row - top..rows.end - top]
+    factors = x[column..][..sums.size]
+    if step == 1 {
+      run = values[first..][..sums.size]
+      for k in 0..sums.size { sums[k] += run[k] * factors[k] }
+    } else {
+      for k in 0..sums.size { sums[k] += values[first + k * step] * factors[k] }
+    }
   }
 }
 

@@ -41,10 +41,12 @@ fn set_part(source: Source, x: [F64], edit y: [F64], top: Int) {
   set_rows(source, x, edit y[middle.end - top..], middle.end)
 }
 
-// The same, with the general kernel.
+// The same, for rows that aren't the middle of a narrow band.
 fn set_rows(source: Source, x: [F64], edit y: [F64], top: Int) {
   if y.is_empty() { return }
   y.fill(0.0)
+  if bands.has_short_lines(source.stored) { return bands.add_ends(source, x, edit y, top) }
+
   rows = Span { start: top, end: top + y.size }
   stored = source.stored.on_rows(rows)
   if not source.is_mirrored { return add_view(stored, x, edit y, top) }

@@ -44,6 +44,18 @@ test "a narrow band's product is the plain one, at each width" {
   }
 }
 
+test "a long band by diagonals has the plain product" {
+  shape = Shape { rows: 600, columns: 600 }
+  reach = each(0, 1, 13)
+  dense = model.numbered(shape, reach, reach, is_symmetric: true)
+  x = List.filled_by(600, j => F64(j * 37 % 101 + 1))
+  product = dense.times(x)
+  expect dense.stored_as(:banded(dense.bandwidth(), :by_diagonals)).multiply(x) == product
+  for half in matrixstore.Half.all {
+    expect dense.stored_as(:symmetric_banded(half, reach, :by_diagonals)).multiply(x) == product
+  }
+}
+
 type Side = Int where 0 <= it <= 80
 
 test "any band's product is the plain one" (rows: Side, columns: Side?, reaches: [Side; 2]) {
