@@ -1,6 +1,6 @@
 // Copies entries from one layout to another.
 import parallel
-import ../layouts { Layout, Lines, Shape, Starts }
+import ../layouts { BandOrder, Layout, Lines, Shape, Starts }
 import ./pairing
 import ./regions { Region }
 import ./sharing
@@ -34,10 +34,7 @@ pub fn converted(source: Source, shape: Shape, layout: Layout, size: Size) -> Li
 fn copy_in_parts(source: Source, region: Region, edit target: [F64], lines: Lines) {
   outline = region.along(lines.order)
   is_by_diagonals = lines.order is :by_diagonals
-  var parts = sharing.most_parts
-
-  // A part with just a few diagonals would still have to fetch most of the source.
-  if is_by_diagonals { parts = min(parts, max(outline.lines.size() / 128 * 4, 4)) }
+  parts = parts_for(source, lines.order, outline.lines.size())
   cuts = sharing.cut(outline, parts)
   var spans = List.filled_by(parts, k => sharing.part_of(cuts, k))
   spans.retain(span => not span.is_empty())
@@ -59,6 +56,21 @@ fn copy_in_parts(source: Source, region: Region, edit target: [F64], lines: Line
       starts,
     })
   })
+}
+
+// Where the source's lines cross the target's, a part with few lines still has to fetch much of
+// the source, and one with less than a tile's worth copies singly. That's only worth doing for a
+// narrow band, which is often copied singly anyway.
+fn parts_for(source: Source, order: BandOrder, lines: Int) -> sharing.Parts {
+  if source.stored.lines.order == order and not source.is_mirrored { return sharing.most_parts }
+  if order is :by_diagonals and lines < 2 * lanes { return 4 }
+  if lines < 4 * lanes {
+    max(lines / lanes, 1)
+  } else if lines < 512 {
+    4
+  } else {
+    sharing.most_parts
+  }
 }
 
 fn copy_region(source: Source, region: Region, edit target: [F64], lines: Lines) {

@@ -1,7 +1,6 @@
 // Shares a product among threads when each line adds to much of y, so each part has to sum into a
 // copy of its own. The copies are on the stack, since a product mustn't allocate, and so a large
 // matrix is taken a panel at a time.
-import hint
 import parallel
 import ./regions { Outline }
 import ./sharing
@@ -9,6 +8,9 @@ import ./strips { Sheet }
 
 // The most places in a panel.
 const widest = 4096
+
+// With fewer lines than this, clearing and adding up the copies costs more than it saves.
+pub const fewest_lines = 256
 
 // Overwrites y with the product of a sheet whose lines are spread over it.
 pub fn set_product(sheet: Sheet, x: [F64], edit y: [F64]) {
@@ -36,8 +38,8 @@ pub fn set_product(sheet: Sheet, x: [F64], edit y: [F64]) {
 // Each part needs a sum for each of the panel's places, and for its own share of the lines.
 const room_for_8 = 8 * widest + widest
 
-fn add_panel<parts, room>(panel: Sheet, x: [F64], edit y: [F64]) {
-  hint.no_inline()  // Otherwise every product would take this much stack.
+// A simd function is never inlined, so only the products that come here take this much stack.
+simd fn add_panel<parts, room>(panel: Sheet, x: [F64], edit y: [F64]) {
   Outline { lines, places, .. } = panel.outline
 
   // On the main diagonal, a line's dot product goes to the sum of the place with the same number.
@@ -66,7 +68,7 @@ fn add_panel<parts, room>(panel: Sheet, x: [F64], edit y: [F64]) {
   }
 }
 
-simd fn add_sums(sums: [F64], edit y: [F64]) {
+inline fn add_sums(sums: [F64], edit y: [F64]) {
   require y.size <= sums.size
 
   for k in 0..y.size { y[k] += sums[k] }

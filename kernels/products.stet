@@ -18,6 +18,7 @@ pub fn set_product(source: Source, x: [F64], edit y: [F64]) {
   sheet = if is_folded(source) { folded(view) } else { Sheet.of(view) }
   is_whole_matrix = is_folded(source) or not source.is_mirrored
   is_wide = view.region.diagonals.size() > view.region.rows.size() / sharing.most_parts
+    and sheet.outline.lines.size() >= panels.fewest_lines
   if is_wide and is_whole_matrix and sheet.role.is_spread {
     return panels.set_product(sheet, x, edit y)
   }

@@ -5,7 +5,8 @@ import ./model { Cell }
 
 // Returns a shape and a reach, with each layout that's just wide enough for it or has no band.
 fn large_case() -> (Shape, Size, List<Layout>) {
-  (rows, columns, reach) = each((370, 370, 369), (1100, 120, 1099), (120, 1100, 1099))
+  (rows, columns, reach) =
+    each((370, 370, 369), (1100, 260, 1099), (1100, 120, 1099), (120, 1100, 1099))
   shape = Shape { rows, columns }
   band = Band { below: min(reach, rows - 1), above: min(reach, columns - 1) }
   var layouts = model.layouts(shape, [])
