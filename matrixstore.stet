@@ -121,8 +121,8 @@ pub fn Matrix.check(self, layout: Layout) fails Problem {
   fail :nonzero(@entry(row, column))
 }
 
-// Returns the same matrix in another layout, or fails as `check` does. It allocates only the new
-// layout's values, and leaves a band's padding as zeros.
+// Returns the same matrix in another layout, or fails as `check` does. It allocates little but the
+// new layout's values, and leaves a band's padding as zeros.
 pub fn Matrix.convert(self, layout: Layout) -> Matrix fails Problem {
   tested claim if succeeds {
     every column in 0..@shape.columns {

@@ -8,10 +8,11 @@ fn main() {
     :symmetric(:lower, :by_rows),
     :symmetric(:lower, :by_columns),
     :full(:by_columns),
+    :banded(Band { below: 4098, above: 4098 }, :by_diagonals),
   ])
 
-  // In full, these would take 200 TB and 1.3 TB.
-  for (side, reach) in [(5_000_001, 1), (400_003, 20)] {
+  // In full, the first two would take 200 TB and 1.3 TB. The third's products take several panels.
+  for (side, reach) in [(5_000_001, 1), (400_003, 20), (12_288, 800)] {
     band = Band { below: reach, above: reach }
     check_chain(side, reach, [
       :banded(band, :by_diagonals),

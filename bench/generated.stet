@@ -1,0 +1,140 @@
+// Checks the built code, with its real threads and vectors, against plain loops over `get`. The
+// matrices are generated: tiny, thin, large and narrow ones, in any layout, with a few stray
+// entries.
+import matrixstore { Band, BandOrder, Half, Layout, Matrix, Order, Shape }
+import random
+
+// This keeps the plain loops quick, and is well over what's shared among threads.
+const most_values = 1_500_000
+
+fn main() {
+  count = Env.args().first()?.to_int() else 600
+  for seed in 0..count {
+    if first_fault(seed) is some(fault) {
+      Log.line("seed {seed}: {fault}")
+      panic("a generated matrix got a wrong answer")
+    }
+  }
+
+  Console.print("{count} generated matrices: ok")
+}
+
+fn first_fault(seed: Int) -> Text? {
+  var rng = random.new(seed)
+  rows = any_size(edit rng)
+  shape = Shape { rows, columns: if rng.below(3) == 0 { any_size(edit rng) } else { rows } }
+  matrix = any_matrix(edit rng, shape)
+  x = List.filled_by(shape.columns, j => F64(j % 13 + 1))
+
+  var product = List.filled(rows, 0.0), below = 0, above = 0, is_symmetric = rows == shape.columns
+  each_cell(shape, reach_of(matrix.layout, shape), (i, j) => {
+    entry = matrix.get(i, j)
+    product[i] += entry * x[j]
+    if entry != 0.0 { (below, above) = (max(below, i - j), max(above, j - i)) }
+    if is_symmetric and entry != matrix.get(j, i) { is_symmetric = false }
+  })
+
+  var y = List.filled(rows, F64.nan())
+  matrix.multiply_into(x, edit y)
+  if y != product { return "wrong product" }
+  if matrix.bandwidth() != Band { below, above } { return "wrong bandwidth" }
+  if matrix.is_symmetric() != is_symmetric { return "wrong symmetry" }
+
+  fitting = matrix.inspect().choices().filter(choice => choice.size <= most_values)
+  conversion_fault(matrix, fitting[rng.below(fitting.size)].layout)
+    else conversion_fault(matrix, any_layout(edit rng, shape))
+}
+
+fn conversion_fault(matrix: Matrix, layout: Layout) -> Text? {
+  shape = matrix.shape
+  plain = filled(shape, layout, 0.0, (i, j) => matrix.get(i, j))
+  band = reach_of(matrix.layout, shape)
+  widest = max(band.below, band.above)
+  var lost: (Int, Int)? = none
+  each_cell(
+    shape,
+    if layout.is_mirrored() { Band { below: widest, above: widest } } else { band },
+    (i, j) => {
+      if lost is none and plain.get(i, j) != matrix.get(i, j) { lost = (i, j) }
+    },
+  )
+
+  converted = matrix.convert(layout) catch problem {
+    if problem is :nonzero(entry) | :unequal_mirror(entry, _)
+        and lost == (entry.row, entry.column) {
+      return none
+    }
+
+    return "wrongly refused {layout}: {problem}"
+  }
+
+  if lost is none and converted.values == plain.values { none } else { "wrong as {layout}" }
+}
+
+// Whole numbers, so that products are exact.
+fn any_matrix(edit rng: random.Rng, shape: Shape) -> Matrix {
+  layout = any_layout(edit rng, shape)
+  stored = reach_of(layout, shape)
+  reach = if rng.below(2) == 0 { min(stored.below, stored.above) } else { any_size(edit rng) }
+  skew = rng.below(3) / 2
+  var values = filled(shape, layout, F64.nan(), (i, j) => {
+    if (i - j).abs() > reach { 0.0 } else { F64((min(i, j) * 31 + max(i, j) + skew * i) % 997 + 1) }
+  }).into_values()
+
+  for _ in 0..if values.is_empty() { 0 } else { rng.below(4) } {
+    values[rng.below(values.size)] = -1.0
+  }
+
+  Matrix.new(shape, layout, values)
+}
+
+// The plain indexed copy.
+fn filled(shape: Shape, layout: Layout, padding: F64, entry: fn(Size, Size) -> F64) -> Matrix {
+  var values = List.filled(layout.size(shape) else panic("the layout suits the shape"), padding)
+  each_cell(shape, reach_of(layout, shape), (i, j) => {
+    if layout.position(shape, i, j) is some(at) { values[at] = entry(i, j) }
+  })
+
+  Matrix.new(shape, layout, values)
+}
+
+fn each_cell(shape: Shape, band: Band, visit: fn(Size, Size)) {
+  for i in 0..shape.rows {
+    for j in max(i - band.below, 0)..min(i + band.above + 1, shape.columns) { visit(i, j) }
+  }
+}
+
+// Outside this band, every entry reads as zero.
+fn reach_of(layout: Layout, shape: Shape) -> Band {
+  match layout {
+    :full(_) | :triangular(_, _) | :symmetric(_, _) => Band {
+      below: shape.rows,
+      above: shape.columns,
+    }
+    :banded(band, _) => band
+    :symmetric_banded(_, reach, _) => Band { below: reach, above: reach }
+    :diagonal => Band { below: 0, above: 0 }
+  }
+}
+
+// Each number of bits is as likely as any other.
+fn any_size(edit rng: random.Rng) -> Size { rng.below(4 << rng.below(17)) }
+
+fn any_layout(edit rng: random.Rng, shape: Shape) -> Layout {
+  for _ in 0..100 {
+    (half, order) = (Half.all[rng.below(2)], Order.all[rng.below(2)])
+    band_order = BandOrder.all[rng.below(3)]
+    band = Band { below: any_size(edit rng), above: any_size(edit rng) }
+    layout: Layout = match rng.below(8) {
+      0 => :full(order)
+      1 => :triangular(half, order)
+      2 => :symmetric(half, order)
+      3 | 4 => :symmetric_banded(half, band.below, band_order)
+      else => :banded(band, band_order)
+    }
+
+    if layout.size(shape) is some(size) and size <= most_values { return layout }
+  }
+
+  :diagonal
+}
