@@ -20,5 +20,5 @@
 - Among layouts of equal size, the recommendation prefers diagonal, full, triangular, symmetric, banded and then symmetric banded. Within a kind, it prefers columns to rows to diagonals, and the lower half to the upper.
 - A layout of more than 2^56 values, which is the most that a Size can count, is refused as `:too_large`.
 - A matrix may have no rows or no columns.
-- Each layout adds a product's terms in its own order, so results can differ by rounding.
+- Each layout adds a product's terms in its own order, so results can differ by rounding. The order doesn't depend on the processor or the number of cores, but it may change from one version of the package to the next.
 - As in BLAS, a product skips the zeros that a layout leaves out. So an infinity or a NaN in the vector reaches only the rows that store or mirror its column.

@@ -57,16 +57,20 @@ A band has padding where it runs off the matrix. Padding may hold anything when 
 Entries are compared exactly. -0.0 counts as a zero, and a NaN as a nonzero that mirrors only another NaN.
 
 ## Speed
-Conversions copy whole runs where two layouts go the same way, and transpose 8 x 8 tiles in vector registers where they cross. Rows and columns become diagonals by shifting each line's vectors one place further than the last before the transpose. A band of under 12 diagonals is too narrow for tiles, so it's copied a diagonal at a time. Everything runs on the caller's thread.
+Conversions copy whole runs where two layouts go the same way, and transpose 8 x 8 tiles in vector registers where they cross. Rows and columns become diagonals by shifting each line's vectors one place further than the last before the transpose. A band that's too narrow for tiles is copied a diagonal at a time. Products have three kernels: one for square matrices of up to 32 rows, one for bands of up to 64 diagonals, and one for long lines.
 
-These are nanoseconds per stored value, on one core of a shared 2.1 GHz Xeon. Allocating and plainly copying a large matrix takes about 3.4 there. To measure yours, run `stet build bench/main.stet -o tmp/bench && tmp/bench`.
+From about 130,000 entries, inspection, conversion and products use several cores. Set `STET_CORES` to limit them. How the work is divided depends only on the matrix, so the number of cores never changes an answer. A large product takes up to 300 KB of the caller's stack.
+
+These are nanoseconds per stored value, on four cores of a shared AMD EPYC with AVX-512. The large cases are limited by the speed of memory, and take about three times as long on one core. To measure yours, run `stet build bench/main.stet -o tmp/bench && tmp/bench`.
 
 | Matrix | Convert | Inspect | Multiply |
 |-|-|-|-|
-| 200 x 200, dense | 0.5 to 1.3 | up to 0.6 | 0.2 to 0.4 |
-| 4,000 x 4,000, dense | 3.3 to 5.8 | up to 2 | 0.8 to 1.1 |
-| 500,000 rows, 33 diagonals | 3.7 to 5.8 | up to 2.3 | 1.3 to 2.3 |
-| 5,000,000 rows, 3 diagonals | 3.2 to 6.7 | up to 1.1 | 2.5 to 3.4 |
+| 200 x 200, dense | 0.05 to 0.4 | up to 0.2 | 0.03 to 0.08 |
+| 4,000 x 4,000, dense | 0.3 to 0.6 | up to 0.15 | 0.1 to 0.2 |
+| 500,000 rows, 33 diagonals | 0.3 to 0.9 | up to 0.25 | 0.1 to 0.2 |
+| 5,000,000 rows, 3 diagonals | 0.3 to 0.9 | up to 0.15 | 0.2 to 0.3 |
+
+In a loop over a long, narrow band, prefer `multiply_into`, since `multiply` has to clear each new vector on one thread. bench/load.stet times a whole program that hands matrices from one routine to the next.
 
 ## What's proved, and what's tested
 These are proved for every shape and layout, for calls that return:
@@ -77,8 +81,8 @@ These are proved for every shape and layout, for calls that return:
 The rest is only tested, mostly against the plain indexed version in tests/model.tests:
 - The sizes and positions are the conventional ones, and a layout that would lose nothing is permitted.
 - Inspection finds the right bandwidth and symmetry.
-- Every entry reads the same after a conversion, which allocates only its result.
+- Every entry reads the same after a conversion, which allocates its result and at most 4 KB more.
 - A conversion is refused exactly when it would lose an entry, and the refusal names the first.
 - Products are right in every layout.
 
-test/large.sh also checks the optimized vector code on matrices of about 16 million values. The kernels' indexes and sums are checked at run time where they aren't proved.
+Two scripts also check the optimized vector code on real threads: test/large.sh on matrices of up to 34 million values, and test/generated.sh on generated ones of every layout. The kernels' indexes and sums are checked at run time where they aren't proved.
