@@ -119,10 +119,10 @@ pub fn Lines.position(self, row: Int, column: Int) -> Int {
 }
 
 // Returns the distance between neighbors on a diagonal, or none in a packed triangle, where it
-// varies.
+// varies. It's none too if it doesn't fit a Size, which can happen in a matrix with no entries.
 pub fn Lines.diagonal_step(self) -> Size? {
   if @starts.growth != 0 { return none }
-  if @order is :by_diagonals { 1 } else { @starts.stride + 1 }
+  if @order is :by_diagonals { 1 } else { Size.of(@starts.stride + 1) }
 }
 
 // Reads the same values as the matrix's transpose.

@@ -96,6 +96,13 @@ test "a vast shape costs nothing where it stores nothing" {
   expect banded.convert(:diagonal).values == matrix.values
 }
 
+test "an empty matrix converts and multiplies, however vast its band" {
+  layout = Layout.banded(Band { below: 1 << 56, above: 1 << 56 }, each(:by_rows, :by_columns))
+  matrix = Matrix.from_rows([]).convert(layout)
+  expect matrix.values.is_empty() and matrix.multiply([]).is_empty()
+  expect matrix.convert(:diagonal).values.is_empty()
+}
+
 test "a vast row is searched for its lost entry without being walked" {
   shape = Shape { rows: 1, columns: 1 << 56 }
   matrix = Matrix.new(shape, :banded(Band { below: 0, above: 2 }, :by_rows), [1.0, 0.0, 3.0])
