@@ -1,14 +1,17 @@
 // Checks the built code, with its real threads and vectors, against plain loops over `get`. The
 // matrices are generated: tiny, thin, large and narrow ones, in any layout, with a few stray
-// entries.
+// entries. Some have a NaN, an infinity or a -0.0 among their entries or in their vector.
 import matrixstore { Band, BandOrder, Half, Layout, Matrix, Order, Shape }
 import random
 
 // This keeps the plain loops quick, and is well over what's shared among threads.
 const most_values = 1_500_000
 
+// With these and whole numbers, a sum is the same in any order.
+const strays: List<F64> = [-1.0, -0.0, F64.nan(), F64.infinity(), -F64.infinity()]
+
 fn main() {
-  count = Env.args().first()?.to_int() else 600
+  count = Env.args().first()?.to_int() else 1000
   for seed in 0..count {
     if first_fault(seed) is some(fault) {
       Log.line("seed {seed}: {fault}")
@@ -24,19 +27,26 @@ fn first_fault(seed: Int) -> Text? {
   rows = any_size(edit rng)
   shape = Shape { rows, columns: if rng.below(3) == 0 { any_size(edit rng) } else { rows } }
   matrix = any_matrix(edit rng, shape)
-  x = List.filled_by(shape.columns, j => F64(j % 13 + 1))
+  var x = List.filled_by(shape.columns, j => F64(j % 13 + 1))
+  if not x.is_empty() { x[rng.below(x.size)] = strays[rng.below(strays.size)] }
 
   var product = List.filled(rows, 0.0), below = 0, above = 0, is_symmetric = rows == shape.columns
   each_cell(shape, reach_of(matrix.layout, shape), (i, j) => {
     entry = matrix.get(i, j)
-    product[i] += entry * x[j]
+    if matrix.layout.is_mirrored() or matrix.layout.position(shape, i, j) is not none {
+      product[i] += entry * x[j]
+    }
+
     if entry != 0.0 { (below, above) = (max(below, i - j), max(above, j - i)) }
-    if is_symmetric and entry != matrix.get(j, i) { is_symmetric = false }
+    if is_symmetric and not reads_the_same(entry, matrix.get(j, i)) { is_symmetric = false }
   })
 
   var y = List.filled(rows, F64.nan())
   matrix.multiply_into(x, edit y)
-  if y != product { return "wrong product" }
+  for i, item in y {
+    if not reads_the_same(item, product[i]) { return "wrong product" }
+  }
+
   if matrix.bandwidth() != Band { below, above } { return "wrong bandwidth" }
   if matrix.is_symmetric() != is_symmetric { return "wrong symmetry" }
 
@@ -55,7 +65,7 @@ fn conversion_fault(matrix: Matrix, layout: Layout) -> Text? {
     shape,
     if layout.is_mirrored() { Band { below: widest, above: widest } } else { band },
     (i, j) => {
-      if lost is none and plain.get(i, j) != matrix.get(i, j) { lost = (i, j) }
+      if lost is none and not reads_the_same(plain.get(i, j), matrix.get(i, j)) { lost = (i, j) }
     },
   )
 
@@ -68,8 +78,11 @@ fn conversion_fault(matrix: Matrix, layout: Layout) -> Text? {
     return "wrongly refused {layout}: {problem}"
   }
 
-  if lost is none and converted.values == plain.values { none } else { "wrong as {layout}" }
+  is_plain = converted.values.map(v => v.bits()) == plain.values.map(v => v.bits())
+  if lost is none and is_plain { none } else { "wrong as {layout}" }
 }
+
+fn reads_the_same(a: F64, b: F64) -> Bool { a == b or (a.is_nan() and b.is_nan()) }
 
 // Whole numbers, so that products are exact.
 fn any_matrix(edit rng: random.Rng, shape: Shape) -> Matrix {
@@ -77,12 +90,28 @@ fn any_matrix(edit rng: random.Rng, shape: Shape) -> Matrix {
   stored = reach_of(layout, shape)
   reach = if rng.below(2) == 0 { min(stored.below, stored.above) } else { any_size(edit rng) }
   skew = rng.below(3) / 2
+  has_signed_zeros = rng.below(2) == 0
   var values = filled(shape, layout, F64.nan(), (i, j) => {
-    if (i - j).abs() > reach { 0.0 } else { F64((min(i, j) * 31 + max(i, j) + skew * i) % 997 + 1) }
+    if (i - j).abs() > reach {
+      return if has_signed_zeros and i % 3 == 0 { -0.0 } else { 0.0 }
+    }
+
+    F64((min(i, j) * 31 + max(i, j) + skew * i) % 997 + 1)
   }).into_values()
 
   for _ in 0..if values.is_empty() { 0 } else { rng.below(4) } {
-    values[rng.below(values.size)] = -1.0
+    values[rng.below(values.size)] = strays[rng.below(strays.size)]
+  }
+
+  // These come in mirrored pairs, so that a matrix can have a NaN and still be symmetric.
+  side = min(shape.rows, shape.columns)
+  for _ in 0..if side == 0 { 0 } else { rng.below(4) } {
+    i = rng.below(side)
+    j = min(i + rng.below(min(stored.below, stored.above) + 1), side - 1)
+    stray = strays[rng.below(strays.size)]
+    for (row, column) in [(i, j), (j, i)] {
+      if layout.position(shape, row, column) is some(at) { values[at] = stray }
+    }
   }
 
   Matrix.new(shape, layout, values)

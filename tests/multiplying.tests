@@ -90,13 +90,14 @@ test "an infinity in x reaches only the rows whose band covers its column" {
 }
 
 test "an infinity in x reaches only the rows that store or mirror its column, in every layout" {
-  side = each(5, 13, 24, 45, 100)
-  shape = Shape { rows: side, columns: side }
-  numbered = model.numbered(shape, side, side)
-  for layout in model.layouts(shape, [1, 9, side]) {
+  (rows, columns) =
+    each((5, 5), (13, 13), (24, 24), (45, 45), (100, 100), (3, 40), (40, 3), (90, 130), (130, 90))
+  shape = Shape { rows, columns }
+  numbered = model.numbered(shape, rows, columns)
+  for layout in model.layouts(shape, [1, 9, columns]) {
     (matrix, dense) = (numbered.stored_as(layout), numbered.read_back(layout))
-    for column in [0, side / 2, side - 2, side - 1] {
-      x = List.filled_by(side, j => if j == column { F64.infinity() } else { 1.0 })
+    for column in [0, columns / 2, columns - 2, columns - 1] {
+      x = List.filled_by(columns, j => if j == column { F64.infinity() } else { 1.0 })
       for i, item in matrix.multiply(x) {
         expect item.is_finite() == (dense.at(i, column) == 0.0) and not item.is_nan()
       }

@@ -31,6 +31,47 @@ test "a product in parts is the plain one, and allocates nothing" {
   }
 }
 
+test "in a product in parts, an infinity in x reaches only the rows that store or mirror its column" {
+  set_time_limit(120s)
+  (rows, columns, reach) = each(
+    (520, 520, 519),
+    (1100, 260, 150),
+    (260, 4200, 130),
+    (4200, 4200, 270),
+    (4300, 4300, 31),
+    (44_000, 44_000, 1),
+  )
+
+  shape = Shape { rows, columns }
+  var layouts = List<Layout>()
+  if reach == rows - 1 { layouts = model.layouts(shape, []) }
+  for k, order in BandOrder.all {
+    layouts.push(:banded(Band { below: reach, above: reach }, order))
+    if rows == columns {
+      layouts.push(:symmetric_banded(Half.all[k % 2], reach, order))
+    }
+  }
+
+  // With every entry 1, a row's sum is the number of its entries, unless one meets an infinity.
+  infinite = [0, min(rows, columns) / 2 + 3, columns - 1]
+  for layout in layouts {
+    matrix = Matrix.new(shape, layout, List.filled(layout.size(shape) else 0, 1.0))
+    (below, above) = match layout {
+      :full(_) | :symmetric(_, _) | :banded(_, _) | :symmetric_banded(_, _, _) => (reach, reach)
+      :triangular(half, _) => if half is :lower { (reach, 0) } else { (0, reach) }
+      :diagonal => (0, 0)
+    }
+
+    for column in infinite {
+      x = List.filled_by(columns, j => if j == column { F64.infinity() } else { 1.0 })
+      expect matrix.multiply(x) == List.filled_by(rows, i => {
+        (start, end) = (max(i - below, 0), min(i + above + 1, columns))
+        if start <= column < end { F64.infinity() } else { F64(max(end - start, 0)) }
+      })
+    }
+  }
+}
+
 test "a search in parts finds the plain bandwidth, symmetry and first lost entry" {
   set_time_limit(120s)
   shape = Shape { rows: 380, columns: 380 }
