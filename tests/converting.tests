@@ -88,6 +88,23 @@ test "a conversion allocates its result, and no full matrix" {
   expect 25 * 100_000 * 8 <= bytes <= 25 * 100_000 * 8 + 4096
 }
 
+// The smaller sizes stay on one thread. Even the smallest would take over 4 KB in full.
+test "between every two kinds of layout, a conversion allocates only its result" {
+  set_time_limit(120s)
+  (rows, columns, reach) = each((40, 40, 3), (30, 90, 14), (520, 520, 260), (9000, 8000, 8))
+  shape = Shape { rows, columns }
+  all = model.layouts(shape, [reach]).filter(layout => (layout.size(shape) else 0) < 300_000)
+  ones = Matrix.new(shape, :diagonal, List.filled(min(rows, columns), 1.0))
+  for from in all {
+    matrix = ones.convert(from)
+    for to in all {
+      size = to.size(shape) else panic("the layout suits the shape")
+      bytes = sim.bytes_allocated(() => { expect matrix.convert(to).values.size == size })
+      expect 8 * size <= bytes <= 8 * size + 4096
+    }
+  }
+}
+
 test "a vast shape costs nothing where it stores nothing" {
   shape = Shape { rows: 1 << 56, columns: each(0, 2) }
   matrix = Matrix.new(shape, :diagonal, List.filled(shape.columns, 7.0))
