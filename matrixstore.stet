@@ -138,6 +138,9 @@ pub fn Matrix.convert(self, layout: Layout) -> Matrix fails Problem {
 
 // Returns the matrix times x, which needs an item for each column.
 pub fn Matrix.multiply(self, x: [F64]) -> List<F64> fails Problem {
+  claim fails == (x.size != @shape.columns)
+  claim if succeeds { result.size == @shape.rows }
+
   check_size(@shape.columns, x.size)
   var y = List.filled(@shape.rows, 0.0)
   @set_product(x, edit y)
@@ -146,6 +149,9 @@ pub fn Matrix.multiply(self, x: [F64]) -> List<F64> fails Problem {
 
 // Overwrites y with the matrix times x, and allocates nothing. If it fails, y is unchanged.
 pub fn Matrix.multiply_into(self, x: [F64], edit y: [F64]) fails Problem {
+  claim fails == (x.size != @shape.columns or y.size != @shape.rows)
+  claim if fails { identical(y, old y) }
+
   check_size(@shape.columns, x.size)
   check_size(@shape.rows, y.size)
   @set_product(x, edit y)
