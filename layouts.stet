@@ -56,9 +56,20 @@ pub fn value_count(layout: Layout, shape: Shape) -> i128 {
 // Returns the index of an entry among the layout's values, or none if the layout leaves it out.
 pub fn Layout.position(self, shape: Shape, row: Size, column: Size) -> Int? {
   require @size(shape) is not none, row < shape.rows, column < shape.columns
+  claim (result is not none) == @stores(shape, row, column)
+  claim if result is some(at) { at == lines_of(self, shape).at(row, column) }
 
   if not stored_band(self, shape).has(column - row) { return none }
   lines_of(self, shape).position(row, column)
+}
+
+pub spec fn Shape.has(self, row: Int, column: Int) -> Bool {
+  0 <= row < @rows and 0 <= column < @columns
+}
+
+pub spec fn Layout.stores(self, shape: Shape, row: Int, column: Int) -> Bool {
+  band = stored_band(self, shape)
+  shape.has(row, column) and -band.below <= column - row <= band.above
 }
 
 fn Band.width(self) -> Int { @below + 1 + @above }
@@ -95,12 +106,21 @@ internal fn Band.with_mirror(self) -> Band {
 // Every layout is a series of lines, which are rows, columns or diagonals, and each line's entries
 // are next to each other. An entry's place on a column is its row, and on other lines its column.
 pub data Lines { order: BandOrder, starts: Starts }
+  where order is not :by_diagonals or starts.growth == 0
 
 // Where each line's place 0 is, or would be if the line stored it. The distance from one line to
 // the next grows by `growth` each time, which is 1 or -1 in a packed triangle, and otherwise 0.
 pub data Starts { origin: Int = 0, stride: Int = 0, growth: Int = 0 }
 
+// This is `of_line` for claims, whose arithmetic can't overflow.
+pub spec fn Starts.at(self, line: Int) -> Int {
+  opaque
+  @origin + @stride * line + @growth * line * (line + 1) / 2
+}
+
 pub fn Starts.of_line(self, line: Int) -> Int {
+  claim result == @at(line)
+
   @origin + @stride * line + @growth * line * (line + 1) / 2
 }
 
@@ -110,7 +130,18 @@ pub fn Starts.step_after(self, line: Int) -> Int { @stride + @growth * (line + 1
 // Shifts each line's places by the line's own number.
 pub fn Starts.sheared(self) -> Starts { Starts { ..self, stride: @stride + 1 } }
 
+// This is `position` for claims.
+pub spec fn Lines.at(self, row: Int, column: Int) -> Int {
+  match @order {
+    :by_rows => @starts.at(row) + column
+    :by_columns => @starts.at(column) + row
+    :by_diagonals => @starts.at(column - row) + column
+  }
+}
+
 pub fn Lines.position(self, row: Int, column: Int) -> Int {
+  claim result == @at(row, column)
+
   match @order {
     :by_rows => @starts.of_line(row) + column
     :by_columns => @starts.of_line(column) + row
@@ -127,6 +158,8 @@ pub fn Lines.diagonal_step(self) -> Size? {
 
 // Reads the same values as the matrix's transpose.
 pub fn Lines.transposed(self) -> Lines {
+  claim every i: Int, j: Int { result.at(i, j) == @at(j, i) }
+
   match @order {
     :by_rows => Lines { ..self, order: :by_columns }
     :by_columns => Lines { ..self, order: :by_rows }

@@ -10,7 +10,7 @@ import ./kernels/products
 import ./kernels/regions { Region, Span }
 import ./kernels/scanning
 import ./kernels/small
-import ./kernels/views { Source, View }
+import ./kernels/views { Source, View, value_at }
 import ./layouts
 import ./structures
 
@@ -72,10 +72,22 @@ pub fn Matrix.from_rows(rows: [List<F64>]) -> Matrix fails Problem {
 // Returns any entry, whether it's stored, mirrored or left out as a zero.
 pub fn Matrix.get(self, row: Size, column: Size) -> F64 {
   require row < @shape.rows, column < @shape.columns
+  claim identical(result, @at(row, column))
 
   if @layout.position(@shape, row, column) is some(at) { return @values[at] }
   if @layout.is_mirrored() and @layout.position(@shape, column, row) is some(at) {
     return @values[at]
+  }
+
+  0.0
+}
+
+// This is `get` for claims. Outside the matrix, it's 0.0.
+pub spec fn Matrix.at(self, row: Int, column: Int) -> F64 {
+  lines = layouts.lines_of(@layout, @shape)
+  if @layout.stores(@shape, row, column) { return value_at(@values, lines.at(row, column)) }
+  if @layout.is_mirrored() and @layout.stores(@shape, column, row) {
+    return value_at(@values, lines.at(column, row))
   }
 
   0.0
@@ -89,6 +101,8 @@ pub fn Matrix.into_values(take self) -> List<F64> {
 
 // Returns how far the nonzero entries lie from the main diagonal.
 pub fn Matrix.bandwidth(self) -> Band {
+  claim @has_bandwidth(result)
+
   diagonals = scanning.nonzero_diagonals(@source().stored)
   band = Band { below: -diagonals.start, above: diagonals.end - 1 }
   if @layout.is_mirrored() { band.with_mirror() } else { band }
@@ -167,6 +181,8 @@ fn Matrix.entry(self, row: Size, column: Size) -> Entry {
 }
 
 fn Matrix.source(self) -> Source {
+  claim every i: Int, j: Int { identical(result.entry(i, j), @at(i, j)) }
+
   stored = View {
     values: @values,
     lines: layouts.lines_of(@layout, @shape),
@@ -183,6 +199,15 @@ fn size_of(layout: Layout, shape: Shape) -> Size fails Problem {
 
 fn check_size(expected: Size, actual: Size) fails Problem {
   if actual != expected { fail :wrong_size(Mismatch { expected, actual }) }
+}
+
+// No nonzero entry is outside the band, and no narrower one would do.
+spec fn Matrix.has_bandwidth(self, band: Band) -> Bool {
+  (every i: Int, j: Int {
+    if @at(i, j) != 0.0 { -band.below <= j - i <= band.above }
+  })
+    and (band.below == 0 or any i: Int, j: Int { i - j == band.below and @at(i, j) != 0.0 })
+    and (band.above == 0 or any i: Int, j: Int { j - i == band.above and @at(i, j) != 0.0 })
 }
 
 spec fn reads_the_same(a: F64, b: F64) -> Bool { a == b or (a.is_nan() and b.is_nan()) }

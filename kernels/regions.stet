@@ -6,6 +6,12 @@ pub data Span { start: Int, end: Int }
 
 pub fn Span.of_band(band: Band) -> Span { Span { start: -band.below, end: band.above + 1 } }
 
+pub spec fn Span.has(self, n: Int) -> Bool { @start <= n < @end }
+
+pub spec fn Span.is_inside(self, other: Span) -> Bool {
+  other.start <= @start and @end <= other.end
+}
+
 pub fn Span.size(self) -> Int { max(@end - @start, 0) }
 pub fn Span.is_empty(self) -> Bool { @end <= @start }
 
@@ -65,6 +71,11 @@ pub fn Span.first_wanted(self, has_wanted: fn(Span) -> Bool) -> Int? {
 // A row and a column.
 pub type Cell = (Int, Int)
 
+// Whether a search has found this entry, or one that comes before it, reading by rows.
+pub spec fn is_found_by(found: Cell?, i: Int, j: Int) -> Bool {
+  found is some((row, column)) and (row < i or (row == i and column <= j))
+}
+
 // Returns whichever comes first, reading by rows.
 pub fn earlier(a: Cell?, b: Cell?) -> Cell? {
   if a is some(first) and b is some(second) and second < first { b } else { a else b }
@@ -72,6 +83,26 @@ pub fn earlier(a: Cell?, b: Cell?) -> Cell? {
 
 // The entries that are in all three spans. Rectangles, triangles and bands all have this form.
 pub data Region { rows: Span, columns: Span, diagonals: Span }
+
+pub spec fn Region.has(self, row: Int, column: Int) -> Bool {
+  @rows.has(row) and @columns.has(column) and @diagonals.has(column - row)
+}
+
+pub spec fn Region.is_inside(self, other: Region) -> Bool {
+  @rows.is_inside(other.rows)
+    and @columns.is_inside(other.columns)
+    and @diagonals.is_inside(other.diagonals)
+}
+
+// Whether it's a band around the main diagonal, each of whose diagonals starts in row or column 0.
+pub spec fn Region.is_band(self) -> Bool {
+  @diagonals.end <= @diagonals.start
+    or (@diagonals.has(0)
+      and @rows.start == 0
+      and @columns.start == 0
+      and -@diagonals.start < @rows.end
+      and @diagonals.end <= @columns.end)
+}
 
 fn Region.of_band(shape: Shape, band: Band) -> Region {
   Region {
@@ -86,10 +117,16 @@ pub fn Region.whole(shape: Shape) -> Region {
 }
 
 pub fn Region.stored_by(layout: Layout, shape: Shape) -> Region {
+  claim every i: Int, j: Int { result.has(i, j) == layout.stores(shape, i, j) }
+  claim result.is_band()
+
   Region.of_band(shape, layouts.stored_band(layout, shape))
 }
 
 pub fn Region.within(self, other: Region) -> Region {
+  claim every i: Int, j: Int { result.has(i, j) == (@has(i, j) and other.has(i, j)) }
+  claim result.is_inside(self) and result.is_inside(other)
+
   Region {
     rows: @rows.within(other.rows),
     columns: @columns.within(other.columns),
@@ -113,7 +150,7 @@ pub fn Region.on_lines(self, order: BandOrder, lines: Span) -> Region {
 
 // Drops the rows below an entry that a search has found, since they can't have an earlier one.
 pub fn Region.down_to(self, found: Cell?) -> Region {
-  if found is some((row, _)) { @on_rows(Span { start: 0, end: row + 1 }) } else { self }
+  if found is some((row, _)) { @on_rows(Span { ..@rows, end: row + 1 }) } else { self }
 }
 
 pub fn Region.transposed(self) -> Region {
@@ -125,6 +162,9 @@ pub fn Region.mirror(self) -> Region { @on_diagonals(@diagonals.without_zero()).
 
 // Drops the rows, columns and diagonals that have no entry, so that no loop visits them.
 fn Region.trimmed(self) -> Region {
+  claim every i: Int, j: Int { result.has(i, j) == @has(i, j) }
+  claim result.is_inside(self)
+
   Region {
     rows: @rows.within(@columns.minus(@diagonals)),
     columns: @columns.within(@rows.minus(@diagonals.negated())),
@@ -156,6 +196,15 @@ pub fn Outline.at_places(self, kept: Span) -> Outline {
   places = @places.within(kept)
   lines = if @slope > 0 { places.minus(@slant) } else { @slant.minus(places) }
   Outline { ..self, lines: @lines.within(lines), places }
+}
+
+// Returns the row, column or diagonal that an entry is on.
+pub spec fn line_of(order: BandOrder, row: Int, column: Int) -> Int {
+  match order {
+    :by_rows => row
+    :by_columns => column
+    :by_diagonals => column - row
+  }
 }
 
 pub fn Region.along(self, order: BandOrder) -> Outline {

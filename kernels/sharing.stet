@@ -25,6 +25,8 @@ pub type Cuts = [Int; most_parts + 1]
 // Cuts the lines into parts with about as many entries each, going by a sample of their lengths.
 // A part may be empty.
 pub fn cut(outline: Outline, parts: Parts) -> Cuts {
+  claim result[0] == outline.lines.start and result[parts] == outline.lines.end
+
   lines = outline.lines
   samples = 16 * parts
   step = if lines.size() <= samples { 1 } else { lines.size().ceil_div(samples).round_up(lanes) }
@@ -42,6 +44,8 @@ pub fn cut(outline: Outline, parts: Parts) -> Cuts {
     passed += next
   }
 
+  // The loop has put it there already, but only if its floats behaved.
+  cuts[0] = lines.start
   cuts
 }
 

@@ -4,7 +4,26 @@ import ./regions { Cell, Region, Span }
 // Some of a matrix's stored entries. A region never includes padding, so no kernel reads any.
 pub data View { values: [F64], lines: Lines, region: Region }
 
+// Returns the value at an index. Reading one that's out of range panics, so the 0.0 is never seen.
+pub spec fn value_at(values: [F64], at: Int) -> F64 { values.get(at) else 0.0 }
+
+pub spec fn View.value(self, row: Int, column: Int) -> F64 {
+  value_at(@values, @lines.at(row, column))
+}
+
+pub spec fn View.is_nonzero(self, row: Int, column: Int) -> Bool {
+  @region.has(row, column) and @value(row, column) != 0.0
+}
+
+pub spec fn View.has_nonzero_on(self, diagonal: Int) -> Bool {
+  any row: Int, column: Int { column - row == diagonal and @is_nonzero(row, column) }
+}
+
 pub fn View.transposed(self) -> View {
+  claim identical(result.values, @values) and result.region == @region.transposed()
+  claim every i: Int, j: Int { result.lines.at(i, j) == @lines.at(j, i) }
+  claim every i: Int, j: Int { result.is_nonzero(i, j) == @is_nonzero(j, i) }
+
   View { values: @values, lines: @lines.transposed(), region: @region.transposed() }
 }
 
@@ -17,6 +36,11 @@ pub fn View.down_to(self, found: Cell?) -> View { View { ..self, region: @region
 
 // Returns the values at some of a line's places.
 pub inline fn View.run(self, line: Int, places: Span) -> [F64] {
+  claim result.size == max(places.end - places.start, 0)
+  claim every place in places.start..places.end {
+    identical(result[place - places.start], value_at(@values, @lines.starts.at(line) + place))
+  }
+
   if places.is_empty() { return @values[..0] }
   start = @lines.starts.of_line(line)
   @values[start + places.start..start + places.end]
@@ -30,6 +54,13 @@ pub fn View.on_diagonals(self, diagonals: Span) -> View {
 
 // A whole matrix, as the kernels see it.
 pub data Source { stored: View, is_mirrored: Bool }
+
+// Returns any entry, whether it's stored, mirrored or left out as a zero.
+pub spec fn Source.entry(self, row: Int, column: Int) -> F64 {
+  if @stored.region.has(row, column) { return @stored.value(row, column) }
+  if @is_mirrored and @stored.region.has(column, row) { return @stored.value(column, row) }
+  0.0
+}
 
 // Returns the entries that are read from the other side of the main diagonal.
 pub fn Source.mirror(self) -> View {
