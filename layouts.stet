@@ -128,7 +128,11 @@ pub fn Starts.of_line(self, line: Int) -> Int {
 pub fn Starts.step_after(self, line: Int) -> Int { @stride + @growth * (line + 1) }
 
 // Shifts each line's places by the line's own number.
-pub fn Starts.sheared(self) -> Starts { Starts { ..self, stride: @stride + 1 } }
+pub fn Starts.sheared(self) -> Starts {
+  claim every line: Int { result.at(line) == @at(line) + line }
+
+  Starts { ..self, stride: @stride + 1 }
+}
 
 // This is `position` for claims.
 pub spec fn Lines.at(self, row: Int, column: Int) -> Int {
@@ -152,8 +156,20 @@ pub fn Lines.position(self, row: Int, column: Int) -> Int {
 // Returns the distance between neighbors on a diagonal, or none in a packed triangle, where it
 // varies. It's none too if it doesn't fit a Size, which can happen in a matrix with no entries.
 pub fn Lines.diagonal_step(self) -> Size? {
+  claim if result is some(step) { @has_diagonal_step(step) }
+
   if @starts.growth != 0 { return none }
   if @order is :by_diagonals { 1 } else { Size.of(@starts.stride + 1) }
+}
+
+pub spec fn Lines.has_diagonal_step(self, step: Int) -> Bool {
+  @starts.growth == 0 and step == if @order is :by_diagonals { 1 } else { @starts.stride + 1 }
+}
+
+pub proof fn steps_along_a_diagonal(lines: Lines, step: Int, row: Int, column: Int, count: Int) {
+  require lines.has_diagonal_step(step)
+
+  claim lines.at(row + count, column + count) == lines.at(row, column) + count * step
 }
 
 // Reads the same values as the matrix's transpose.

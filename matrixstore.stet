@@ -10,7 +10,7 @@ import ./kernels/products
 import ./kernels/regions { Region, Span }
 import ./kernels/scanning
 import ./kernels/small
-import ./kernels/views { Source, View, value_at }
+import ./kernels/views { Source, View, reads_the_same, value_at }
 import ./layouts
 import ./structures
 
@@ -209,5 +209,3 @@ spec fn Matrix.has_bandwidth(self, band: Band) -> Bool {
     and (band.below == 0 or any i: Int, j: Int { i - j == band.below and @at(i, j) != 0.0 })
     and (band.above == 0 or any i: Int, j: Int { j - i == band.above and @at(i, j) != 0.0 })
 }
-
-spec fn reads_the_same(a: F64, b: F64) -> Bool { a == b or (a.is_nan() and b.is_nan()) }

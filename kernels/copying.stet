@@ -1,7 +1,7 @@
 // Copies entries from one layout to another.
 import parallel
 import ../layouts { BandOrder, Layout, Lines, Shape, Starts }
-import ./pairing
+import ./pairing { Piece }
 import ./regions { Region }
 import ./sharing
 import ./vectors { lanes, load_transposed, store }
@@ -82,18 +82,32 @@ fn copy_region(source: Source, region: Region, edit target: [F64], lines: Lines)
 
 // Copies a view's entries to their positions in the target, which has to store all of them.
 simd fn copy_entries(source: View, edit target: [F64], target_lines: Lines) {
-  values = source.values
-  pairing.walk(source.region, source.lines, target_lines, piece => match piece {
-    :entry(from, to) => {
-      vectors.prefetch_ahead(values, from)
-      target[to] = values[from]
+  job = Copier { values: source.values }
+  pairing.walk(source.region, source.lines, target_lines, job, edit target)
+}
+
+data Copier { values: [F64] }
+
+// Nothing is claimed of copying yet.
+Copier is pairing.Job {
+  spec fn allows(self, _from: Int, _to: Int) -> Bool { true }
+  spec fn is_done(self, _target: [F64], _from: Int, _to: Int) -> Bool { true }
+  spec fn advances(self, _before: [F64], _after: [F64]) -> Bool { true }
+  spec fn may_fail(self) -> Bool { false }
+
+  inline fn visit(self, piece: Piece, edit target: [F64]) {
+    match piece {
+      :entry(from, to) => {
+        vectors.prefetch_ahead(@values, from)
+        target[to] = @values[from]
+      }
+      :run(from, to, size) => target[to..to + size].copy_from(@values[from..from + size])
+      :tile(from, to) => {
+        vectors.prefetch_across(@values, from)
+        vectors.prefetch_along(target, to)
+        tile = load_transposed(@values, from)
+        for row in 0..lanes { store(edit target, to[row], tile[row]) }
+      }
     }
-    :run(from, to, size) => target[to..to + size].copy_from(values[from..from + size])
-    :tile(from, to) => {
-      vectors.prefetch_across(values, from)
-      vectors.prefetch_along(target, to)
-      tile = load_transposed(values, from)
-      for row in 0..lanes { store(edit target, to[row], tile[row]) }
-    }
-  })
+  }
 }

@@ -1,11 +1,11 @@
 // Searches for an entry that differs from its mirror.
 import parallel
-import ./pairing
+import ./pairing { Piece }
 import ./regions { Cell, Region, Span, earlier }
 import ./scanning
 import ./sharing
 import ./vectors { TileStarts, Vector, lanes, load, load_transposed }
-import ./views { View }
+import ./views { View, reads_the_same, value_at }
 
 // Returns the first such entry in the window, reading by rows. What the view leaves out is zero.
 pub fn first_unequal(view: View, window: Region) -> Cell? {
@@ -75,20 +75,49 @@ fn search_singly(view: View) -> Cell? {
 
 type Unequal {}
 
-simd fn equals_its_transpose(view: View) -> Bool {
-  values = view.values
-  pairing.walk(view.region, view.lines, view.lines.transposed(), piece => {
+// The job of comparing each entry with its mirror.
+data Comparison { values: [F64], is_symmetric: ProofOnly<Bool> }
+
+Comparison is pairing.Job {
+  Failure = Unequal
+
+  spec fn allows(self, a: Int, b: Int) -> Bool { not @is_symmetric or @is_same(a, b) }
+  spec fn is_done(self, _target: [F64], a: Int, b: Int) -> Bool { @is_same(a, b) }
+  spec fn advances(self, _before: [F64], _after: [F64]) -> Bool { true }
+  spec fn may_fail(self) -> Bool { not @is_symmetric }
+
+  inline fn visit(self, piece: Piece, edit _target: [F64]) fails Unequal {
     is_unequal = match piece {
       :entry(a, b) => {
-        vectors.prefetch_ahead(values, a)
-        differ(values[a], values[b])
+        vectors.prefetch_ahead(@values, a)
+        differ(@values[a], @values[b])
       }
-      :run(a, b, size) => runs_differ(values[a..a + size], values[b..b + size])
-      :tile(a, b) => tiles_differ(values, a, b)
+      :run(a, b, size) => runs_differ(@values[a..a + size], @values[b..b + size])
+      :tile(a, b) => tiles_differ(@values, a, b)
     }
 
     if is_unequal { fail Unequal {} }
-  }) catch _ {
+  }
+}
+
+spec fn Comparison.is_same(self, a: Int, b: Int) -> Bool {
+  reads_the_same(value_at(@values, a), value_at(@values, b))
+}
+
+spec fn is_unequal(view: View, i: Int, j: Int) -> Bool {
+  view.region.has(i, j) and not reads_the_same(view.value(i, j), view.value(j, i))
+}
+
+spec fn has_no_unequal(view: View) -> Bool {
+  every i: Int, j: Int { not is_unequal(view, i, j) }
+}
+
+simd fn equals_its_transpose(view: View) -> Bool {
+  claim result == has_no_unequal(view)
+
+  job = Comparison { values: view.values, is_symmetric: proof_only(has_no_unequal(view)) }
+  var no_target = List<F64>()
+  pairing.walk(view.region, view.lines, view.lines.transposed(), job, edit no_target) catch _ {
     return false
   }
 
@@ -99,6 +128,9 @@ simd fn equals_its_transpose(view: View) -> Bool {
 inline fn differ(a: F64, b: F64) -> Bool { (a != b) & (not (a.is_nan() & b.is_nan())) }
 
 inline fn runs_differ(a: [F64], b: [F64]) -> Bool {
+  proved require a.size == b.size
+  claim result == not every k in 0..a.size { reads_the_same(a[k], b[k]) }
+
   whole = a.size - a.size % lanes
   for at in 0..whole by lanes {
     if unequal_lanes(load(a, at), load(b, at)) != 0 { return true }
@@ -112,6 +144,10 @@ inline fn runs_differ(a: [F64], b: [F64]) -> Bool {
 }
 
 inline fn tiles_differ(values: [F64], a: TileStarts, b: TileStarts) -> Bool {
+  claim result == not every k in 0..lanes, r in 0..lanes {
+    reads_the_same(value_at(values, a[k] + r), value_at(values, b[r] + k))
+  }
+
   vectors.prefetch_across(values, a)
   vectors.prefetch_along(values, b)
   tile = load_transposed(values, a)
@@ -121,6 +157,8 @@ inline fn tiles_differ(values: [F64], a: TileStarts, b: TileStarts) -> Bool {
 }
 
 inline fn unequal_lanes(a: Vector, b: Vector) -> u32 {
+  claim (result == 0) == every k in 0..lanes { reads_the_same(a[k], b[k]) }
+
   var found: u32 = 0
   for k in 0..lanes {
     found |= if differ(a[k], b[k]) { u32(1) << k } else { 0 }

@@ -176,6 +176,14 @@ fn Region.trimmed(self) -> Region {
 // `slope`, 1 or -1, from one line to the next.
 pub data Outline { lines: Span, places: Span, slant: Span, slope: Int = 1 }
 
+pub spec fn Outline.has(self, line: Int, place: Int) -> Bool {
+  @lines.has(line)
+    and @places.has(place)
+    and @slant.has(if @slope > 0 { place - line } else { place + line })
+}
+
+pub spec fn Outline.is_valid(self) -> Bool { @slope == 1 or @slope == -1 }
+
 pub fn Outline.places_on(self, line: Int) -> Span { @places.within(@slant.shifted(@slope * line)) }
 
 // Returns the places that any of the lines has. There has to be at least one line.
@@ -193,6 +201,11 @@ pub inline fn Outline.places_on_all(self, lines: Span) -> Span {
 
 // Keeps only some places, and the lines that have them.
 pub fn Outline.at_places(self, kept: Span) -> Outline {
+  claim result.slope == @slope and result.places == @places.within(kept)
+  claim every line: Int, place: Int {
+    result.has(line, place) == (@has(line, place) and kept.has(place))
+  }
+
   places = @places.within(kept)
   lines = if @slope > 0 { places.minus(@slant) } else { @slant.minus(places) }
   Outline { ..self, lines: @lines.within(lines), places }
@@ -219,9 +232,35 @@ pub fn Region.along(self, order: BandOrder) -> Outline {
 pub data StripStarts { first: Distance, step: Distance, growth: Int where -1 <= it <= 1 }
 
 pub inline fn StripStarts.of(starts: Starts, top: Int) -> StripStarts {
+  claim every r in 0..8 { result.at(r) == starts.at(top + r) } by {
+    later_line_starts(starts, top, r)
+  }
+
   StripStarts { first: starts.of_line(top), step: starts.step_after(top), growth: starts.growth }
 }
 
+proof fn later_line_starts(starts: Starts, top: Int, r: Int) {
+  require 0 <= r < 8
+
+  claim if -1 <= starts.growth <= 1 {
+    starts.at(top + r)
+      == starts.at(top)
+        + (starts.stride + starts.growth * (top + 1)) * r
+        + starts.growth * (r * (r - 1) / 2)
+  }
+
+  prove top * (top + 1) % 2 == 0
+
+  cases r
+}
+
+pub spec fn StripStarts.at(self, r: Int) -> Int {
+  opaque
+  @first + @step * r + @growth * (r * (r - 1) / 2)
+}
+
 pub inline fn StripStarts.of_line(self, r: Int) -> Int {
+  claim result == @at(r)
+
   @first + @step * r + @growth * (r * (r - 1) / 2)
 }

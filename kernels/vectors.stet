@@ -6,6 +6,9 @@ pub const lanes = 8
 pub type Vector = [F64; lanes]
 
 pub inline fn load(values: [F64], at: Int) -> Vector {
+  claim 0 <= at <= values.size - lanes
+  claim every k in 0..lanes { identical(result[k], values[at + k]) }
+
   part = values[at..at + lanes]
   var vector = [0.0; lanes]
   for k in 0..lanes { vector[k] = part[k] }
@@ -21,6 +24,11 @@ pub inline fn load_up_to(values: [F64]) -> Vector {
 }
 
 pub inline fn store(edit values: [F64], at: Int, vector: Vector) {
+  claim 0 <= at <= values.size - lanes
+  claim every n in 0..values.size {
+    identical(values[n], if at <= n < at + lanes { vector[n - at] } else { (old values)[n] })
+  }
+
   edit part = values[at..at + lanes]
   for k in 0..lanes { part[k] = vector[k] }
 }
@@ -87,6 +95,10 @@ pub type TileStart = Int where -(1 << 62) <= it <= 1 << 62
 
 // This compiles to eight loads and a network of shuffles.
 pub inline fn load_transposed(values: [F64], starts: TileStarts) -> Tile {
+  claim every row in 0..lanes, k in 0..lanes {
+    0 <= starts[k] + row < values.size and identical(result[row][k], values[starts[k] + row])
+  }
+
   var tile = [[0.0; lanes]; lanes], transposed = [[0.0; lanes]; lanes]
   for row in 0..lanes { tile[row] = load(values, starts[row]) }
   for row in 0..lanes {
