@@ -172,6 +172,15 @@ pub proof fn steps_along_a_diagonal(lines: Lines, step: Int, row: Int, column: I
   claim lines.at(row + count, column + count) == lines.at(row, column) + count * step
 }
 
+pub proof fn unpacked_lines_are_linear(lines: Lines, row: Int, column: Int) {
+  spec origin = lines.at(0, 0)
+
+  require lines.starts.growth == 0
+
+  claim lines.at(row, column)
+    == origin + row * (lines.at(1, 0) - origin) + column * (lines.at(0, 1) - origin)
+}
+
 // Reads the same values as the matrix's transpose.
 pub fn Lines.transposed(self) -> Lines {
   claim every i: Int, j: Int { result.at(i, j) == @at(j, i) }

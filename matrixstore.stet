@@ -110,6 +110,8 @@ pub fn Matrix.bandwidth(self) -> Band {
 
 // Whether the matrix is square, and each entry equals its mirror exactly.
 pub fn Matrix.is_symmetric(self) -> Bool {
+  claim result == @equals_its_transpose()
+
   if @layout.is_mirrored() { return true }
   if @shape.rows != @shape.columns { return false }
   above = Region.whole(@shape).on_diagonals(Span { start: 1, end: @shape.columns })
@@ -118,6 +120,9 @@ pub fn Matrix.is_symmetric(self) -> Bool {
 
 // Finds the bandwidth and the symmetry, from which the permitted layouts follow.
 pub fn Matrix.inspect(self) -> Structure {
+  claim result.shape == @shape and @has_bandwidth(result.bandwidth)
+  claim result.is_symmetric == @equals_its_transpose()
+
   bandwidth = @bandwidth()
   is_symmetric = bandwidth.below == bandwidth.above and @is_symmetric()
   Structure { shape: @shape, bandwidth, is_symmetric }
@@ -126,6 +131,9 @@ pub fn Matrix.inspect(self) -> Structure {
 // Fails unless the layout can hold this matrix. If it would discard entries, the failure names the
 // first of them, reading by rows.
 pub fn Matrix.check(self, layout: Layout) fails Problem {
+  claim succeeds == @fits(layout)
+  claim if fails problem { @is_refusal(layout, problem) }
+
   _ = size_of(layout, @shape)
   (row, column) = losses.first_lost(@source(), @shape, layout) else return
   if layouts.covered_band(layout, @shape).has(column - row) {
@@ -181,6 +189,7 @@ fn Matrix.entry(self, row: Size, column: Size) -> Entry {
 }
 
 fn Matrix.source(self) -> Source {
+  claim result.is_valid(@shape)
   claim every i: Int, j: Int { identical(result.entry(i, j), @at(i, j)) }
 
   stored = View {
@@ -199,6 +208,48 @@ fn size_of(layout: Layout, shape: Shape) -> Size fails Problem {
 
 fn check_size(expected: Size, actual: Size) fails Problem {
   if actual != expected { fail :wrong_size(Mismatch { expected, actual }) }
+}
+
+// Whether an entry would read differently if the matrix were forced into the layout.
+spec fn Matrix.loses(self, layout: Layout, i: Int, j: Int) -> Bool {
+  if layout.stores(@shape, i, j) { return false }
+  is_mirrored = layout.is_mirrored() and layout.stores(@shape, j, i)
+  not reads_the_same(@at(i, j), if is_mirrored { @at(j, i) } else { 0.0 })
+}
+
+spec fn Matrix.fits(self, layout: Layout) -> Bool {
+  layout.size(@shape) is not none and every i: Int, j: Int { not @loses(layout, i, j) }
+}
+
+// Whether the problem is the right reason to refuse the layout.
+spec fn Matrix.is_refusal(self, layout: Layout, problem: Problem) -> Bool {
+  match problem {
+    :nonzero(entry) => @loses_first(layout, entry)
+      and entry.value != 0.0
+      and not (layout.is_mirrored() and layout.stores(@shape, entry.column, entry.row))
+    :unequal_mirror(entry, mirror) => @loses_first(layout, entry)
+      and layout.is_mirrored()
+      and layout.stores(@shape, mirror.row, mirror.column)
+      and (mirror.row, mirror.column) == (entry.column, entry.row)
+      and identical(mirror.value, @at(mirror.row, mirror.column))
+    :not_square(shape) => shape == @shape and not layout.suits(shape)
+    :too_large(shape) => shape == @shape and layout.suits(shape) and layout.size(shape) is none
+    :wrong_size(_) => false
+  }
+}
+
+// Whether this is one of the matrix's entries, and the first that the layout would lose.
+spec fn Matrix.loses_first(self, layout: Layout, entry: Entry) -> Bool {
+  @shape.has(entry.row, entry.column)
+    and identical(entry.value, @at(entry.row, entry.column))
+    and @loses(layout, entry.row, entry.column)
+    and every i: Int, j: Int {
+      if @loses(layout, i, j) { entry.row < i or (entry.row == i and entry.column <= j) }
+    }
+}
+
+spec fn Matrix.equals_its_transpose(self) -> Bool {
+  @shape.rows == @shape.columns and every i: Int, j: Int { reads_the_same(@at(i, j), @at(j, i)) }
 }
 
 // No nonzero entry is outside the band, and no narrower one would do.

@@ -1,12 +1,24 @@
 // Finds the entries that a layout would discard.
 import ../layouts { Layout, Shape }
 import ./mirrors
-import ./regions { Cell, Region, Span, earlier }
+import ./regions { Cell, Region, Span, earlier, is_found_by }
 import ./scanning
-import ./views { Source }
+import ./views { Source, reads_the_same }
+
+pub spec fn is_lost(source: Source, shape: Shape, target: Layout, i: Int, j: Int) -> Bool {
+  if target.stores(shape, i, j) { return false }
+  is_mirrored = target.is_mirrored() and target.stores(shape, j, i)
+  not reads_the_same(source.entry(i, j), if is_mirrored { source.entry(j, i) } else { 0.0 })
+}
 
 // Returns the first entry, reading by rows, that wouldn't read the same in the target layout.
 pub fn first_lost(source: Source, shape: Shape, target: Layout) -> Cell? {
+  proved require source.is_valid(shape) and target.suits(shape)
+  claim if result is some((i, j)) { shape.has(i, j) and is_lost(source, shape, target, i, j) }
+  claim every i: Int, j: Int {
+    if is_lost(source, shape, target, i, j) { is_found_by(result, i, j) }
+  }
+
   kept = Span.of_band(layouts.covered_band(target, shape))
   first = scanning.first_nonzero_outside(source.stored, kept)
   if source.is_mirrored {

@@ -1,7 +1,8 @@
 // Searches for an entry that differs from its mirror.
 import parallel
+import ../layouts
 import ./pairing { Piece }
-import ./regions { Cell, Region, Span, earlier }
+import ./regions { Cell, Region, Span, earlier, is_found_by }
 import ./scanning
 import ./sharing
 import ./vectors { TileStarts, Vector, lanes, load, load_transposed }
@@ -9,6 +10,15 @@ import ./views { View, reads_the_same, value_at }
 
 // Returns the first such entry in the window, reading by rows. What the view leaves out is zero.
 pub fn first_unequal(view: View, window: Region) -> Cell? {
+  spec diagonals = view.region.diagonals
+
+  proved require view.region.rows == view.region.columns and not window.diagonals.has(0)
+  proved require view.lines.starts.growth == 0 or diagonals.start >= 0 or diagonals.end <= 1
+  claim if result is some((i, j)) { window.has(i, j) and differs_from_its_mirror(view, i, j) }
+  claim every i: Int, j: Int {
+    if window.has(i, j) and differs_from_its_mirror(view, i, j) { is_found_by(result, i, j) }
+  }
+
   stored = view.region.diagonals
   in_both = stored.within(stored.negated())
   if in_both == stored { return first_unequal_pair(view.within(window)) }
@@ -20,11 +30,26 @@ pub fn first_unequal(view: View, window: Region) -> Cell? {
   earlier(unpaired, first_unequal_pair(view.within(window).on_diagonals(in_both).down_to(unpaired)))
 }
 
+pub spec fn differs_from_its_mirror(view: View, i: Int, j: Int) -> Bool {
+  not reads_the_same(view.entry(i, j), view.entry(j, i))
+}
+
+// A packed triangle has no entry beside its mirror, except on the main diagonal.
+spec fn is_unpacked(view: View) -> Bool {
+  view.lines.starts.growth == 0 or every i: Int, j: Int { not view.region.has(i, j) }
+}
+
 // Up to this many rows and columns, setting up tiles takes longer than comparing singly.
 const few = 32
 
 // Here and below, the view's values have to include the mirror of each entry in its region.
 fn first_unequal_pair(view: View) -> Cell? {
+  proved require is_unpacked(view)
+  claim if result is some((i, j)) { is_unequal(view, i, j) }
+  claim every i: Int, j: Int {
+    if is_unequal(view, i, j) { is_found_by(result, i, j) }
+  }
+
   rows = view.region.rows
   if rows.is_empty() { return none }
   if rows.size() <= few and view.region.columns.size() <= few { return search_singly(view) }
@@ -33,36 +58,80 @@ fn first_unequal_pair(view: View) -> Cell? {
   if search_singly(view.on_row(rows.start)) is some(cell) { return cell }
   suspects = try first_unequal_part(view)
   row = suspects.first_wanted(some_rows => not equals_its_transpose(view.on_rows(some_rows)))
+  prove if row is some(first) { not has_no_unequal(view.on_row(first)) }
+  prove if row is some(first) {
+    every i: Int, j: Int {
+      if is_unequal(view, i, j) { first <= i }
+    }
+  }
+
   search_singly(view.on_row(row else panic("a part that has an unequal entry has a row that does")))
 }
 
 fn first_unequal_part(view: View) -> Span? {
+  claim every i: Int, j: Int {
+    if is_unequal(view, i, j) { result is some(rows) and rows.start <= i }
+  }
+
   parts = sharing.parts_of(view.region)
   if parts == 1 {
     return if equals_its_transpose(view) { none } else { view.region.rows }
   }
 
   cuts = sharing.cut(view.region.along(:by_rows), parts)
+  var is_equal = [false; sharing.most_parts]
   parallel.each_index(parts, k => {
-    rows = sharing.part_of(cuts, k)
-    if not equals_its_transpose(view.on_rows(rows)) { fail rows }
-  }) catch rows {
-    return rows
+    invariant every n in 0..parts {
+      if is_equal[n] { has_no_unequal_in(view, cuts[n], cuts[n + 1]) }
+    }
+
+    // Failing spares the later parts.
+    if not equals_its_transpose(view.on_rows(sharing.part_of(cuts, k))) { fail Unequal {} }
+    is_equal[k] = true
+  }) catch _ {}
+
+  for k in 0..parts {
+    invariant has_no_unequal_in(view, cuts[0], cuts[k])
+
+    if not is_equal[k] { return sharing.part_of(cuts, k) }
   }
 
   none
 }
 
+spec fn has_no_unequal_in(view: View, top: Int, bottom: Int) -> Bool {
+  every i: Int, j: Int {
+    if top <= i < bottom { not is_unequal(view, i, j) }
+  }
+}
+
 fn search_singly(view: View) -> Cell? {
+  proved require is_unpacked(view)
+  claim if result is some((i, j)) { is_unequal(view, i, j) }
+  claim every i: Int, j: Int {
+    if is_unequal(view, i, j) { is_found_by(result, i, j) }
+  }
+
   // A layout that stores both halves isn't packed, so these distances are the same everywhere.
   origin = view.lines.position(0, 0)
   (down, across) = (view.lines.position(1, 0) - origin, view.lines.position(0, 1) - origin)
   outline = view.region.along(:by_rows)
   for row in outline.lines.start..outline.lines.end {
+    invariant every i: Int, j: Int {
+      if i < row { not is_unequal(view, i, j) }
+    }
+
     columns = outline.places_on(row)
     var a = origin + row * down + columns.start * across
     var b = origin + columns.start * down + row * across
     for column in columns.start..columns.end {
+      invariant a == origin + row * down + column * across
+        and b == origin + column * down + row * across
+      invariant every j in columns.start..column { not is_unequal(view, row, j) }
+
+      prove view.region.has(row, column)
+      proof layouts.unpacked_lines_are_linear(view.lines, row, column)
+      proof layouts.unpacked_lines_are_linear(view.lines, column, row)
       (entry, mirror) = (view.values[a], view.values[b])
       if entry != mirror and differ(entry, mirror) { return (row, column) }
       a += across

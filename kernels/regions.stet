@@ -53,8 +53,18 @@ pub fn Span.minus(self, other: Span) -> Span {
 // Returns the least number that's wanted, given a test of whether a span has any. Where a test
 // takes time in proportion to its span, all of them together take about one test of the whole.
 pub fn Span.first_wanted(self, has_wanted: fn(Span) -> Bool) -> Int? {
+  claim if result is some(least) {
+    has_wanted(Span { start: least, end: least + 1 }) and every n in @start..least {
+      any part: Span { part.has(n) and not has_wanted(part) }
+    }
+  }
+
   var rest = self
   while not rest.is_empty() {
+    invariant every n in @start..rest.start {
+      any part: Span { part.has(n) and not has_wanted(part) }
+    }
+
     half = Span { start: rest.start, end: rest.start + rest.size().ceil_div(2) }
     if not has_wanted(half) {
       rest.start = half.end
@@ -113,6 +123,8 @@ fn Region.of_band(shape: Shape, band: Band) -> Region {
 }
 
 pub fn Region.whole(shape: Shape) -> Region {
+  claim every i: Int, j: Int { result.has(i, j) == shape.has(i, j) }
+
   Region.of_band(shape, Band { below: shape.rows, above: shape.columns })
 }
 
@@ -158,7 +170,14 @@ pub fn Region.transposed(self) -> Region {
 }
 
 // Reflects a region that's on one side of the main diagonal, and leaves that diagonal out.
-pub fn Region.mirror(self) -> Region { @on_diagonals(@diagonals.without_zero()).transposed() }
+pub fn Region.mirror(self) -> Region {
+  claim if @diagonals.start == 0 or @diagonals.end == 1 {
+    not result.diagonals.has(0)
+      and every i: Int, j: Int { result.has(i, j) == (i != j and @has(j, i)) }
+  }
+
+  @on_diagonals(@diagonals.without_zero()).transposed()
+}
 
 // Drops the rows, columns and diagonals that have no entry, so that no loop visits them.
 fn Region.trimmed(self) -> Region {

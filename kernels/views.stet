@@ -1,4 +1,4 @@
-import ../layouts { Lines }
+import ../layouts { Lines, Shape }
 import ./regions { Cell, Region, Span }
 
 // Some of a matrix's stored entries. A region never includes padding, so no kernel reads any.
@@ -11,6 +11,11 @@ pub spec fn value_at(values: [F64], at: Int) -> F64 { values.get(at) else 0.0 }
 
 pub spec fn View.value(self, row: Int, column: Int) -> F64 {
   value_at(@values, @lines.at(row, column))
+}
+
+// What the view leaves out is zero.
+pub spec fn View.entry(self, row: Int, column: Int) -> F64 {
+  if @region.has(row, column) { @value(row, column) } else { 0.0 }
 }
 
 pub spec fn View.is_nonzero(self, row: Int, column: Int) -> Bool {
@@ -31,7 +36,14 @@ pub fn View.transposed(self) -> View {
 
 pub fn View.within(self, region: Region) -> View { View { ..self, region: @region.within(region) } }
 
-pub fn View.on_rows(self, rows: Span) -> View { View { ..self, region: @region.on_rows(rows) } }
+pub fn View.on_rows(self, rows: Span) -> View {
+  claim identical(result.values, @values) and result.lines == @lines
+  claim every i: Int, j: Int {
+    result.region.has(i, j) == (@region.has(i, j) and rows.has(i))
+  }
+
+  View { ..self, region: @region.on_rows(rows) }
+}
 
 pub fn View.on_row(self, row: Int) -> View { @on_rows(Span { start: row, end: row + 1 }) }
 pub fn View.down_to(self, found: Cell?) -> View { View { ..self, region: @region.down_to(found) } }
@@ -57,6 +69,21 @@ pub fn View.on_diagonals(self, diagonals: Span) -> View {
 // A whole matrix, as the kernels see it.
 pub data Source { stored: View, is_mirrored: Bool }
 
+// It stores a band of the shape. If it's mirrored or packed, that's on one side of the main
+// diagonal.
+pub spec fn Source.is_valid(self, shape: Shape) -> Bool {
+  Region { rows, columns, diagonals } = @stored.region
+  is_one_sided = diagonals.start == 0 or diagonals.end == 1
+  @stored.region.is_band()
+    and 0 <= rows.start
+    and rows.end <= shape.rows
+    and 0 <= columns.start
+    and columns.end <= shape.columns
+    and (shape.rows != shape.columns or rows == columns)
+    and (not @is_mirrored or (shape.rows == shape.columns and is_one_sided))
+    and (@stored.lines.starts.growth == 0 or is_one_sided)
+}
+
 // Returns any entry, whether it's stored, mirrored or left out as a zero.
 pub spec fn Source.entry(self, row: Int, column: Int) -> F64 {
   if @stored.region.has(row, column) { return @stored.value(row, column) }
@@ -67,6 +94,8 @@ pub spec fn Source.entry(self, row: Int, column: Int) -> F64 {
 // Returns the entries that are read from the other side of the main diagonal.
 pub fn Source.mirror(self) -> View {
   require @is_mirrored
+  claim identical(result.values, @stored.values) and result.region == @stored.region.mirror()
+  claim every i: Int, j: Int { result.lines.at(i, j) == @stored.lines.at(j, i) }
 
   View { ..@stored.transposed(), region: @stored.region.mirror() }
 }
