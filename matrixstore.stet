@@ -122,6 +122,7 @@ pub fn Matrix.is_symmetric(self) -> Bool {
 pub fn Matrix.inspect(self) -> Structure {
   claim result.shape == @shape and @has_bandwidth(result.bandwidth)
   claim result.is_symmetric == @equals_its_transpose()
+  claim every layout: Layout { result.permits(layout) == @fits(layout) }
 
   bandwidth = @bandwidth()
   is_symmetric = bandwidth.below == bandwidth.above and @is_symmetric()

@@ -1,5 +1,6 @@
 // Laws about several calls. This file is only here for its proofs, and users can't import it.
 import ./layouts { Layout, Shape }
+import ./matrixstore { Matrix }
 import ./structures { Structure }
 
 pub proof fn positions_are_within_the_size(layout: Layout, shape: Shape, row: Size, column: Size) {
@@ -74,6 +75,35 @@ pub proof fn a_permitted_layout_drops_nothing(
     or (structure.is_symmetric
       and layout.is_mirrored()
       and layout.position(structure.shape, column, row) is not none)
+}
+
+// The laws that return a Bool make the real calls, and are proved to return true.
+pub fn permits_agrees_with_check(matrix: Matrix, layout: Layout) -> Bool {
+  claim result
+
+  matrix.inspect().permits(layout) == is_accepted(matrix, layout)
+}
+
+pub fn the_recommended_layout_is_accepted(matrix: Matrix) -> Bool {
+  claim result
+
+  structure = matrix.inspect()
+  prove structure.permits(matrix.layout)
+  is_accepted(matrix, structure.recommended())
+}
+
+pub fn no_accepted_layout_is_smaller(matrix: Matrix, other: Layout) -> Bool {
+  claim result
+
+  if not is_accepted(matrix, other) { return true }
+  least = matrix.inspect().recommended().size(matrix.shape) else return false
+  size = other.size(matrix.shape) else return false
+  least <= size
+}
+
+fn is_accepted(matrix: Matrix, layout: Layout) -> Bool {
+  matrix.check(layout) catch _ { return false }
+  true
 }
 
 // Of two lines of the same length, the earlier one ends before the later one starts.
