@@ -72,6 +72,13 @@ pub spec fn Layout.stores(self, shape: Shape, row: Int, column: Int) -> Bool {
   shape.has(row, column) and -band.below <= column - row <= band.above
 }
 
+// Whether an index among the values is some entry's, and not padding.
+pub spec fn Layout.has_entry_at(self, shape: Shape, at: Int) -> Bool {
+  any i: Int, j: Int {
+    @stores(shape, i, j) and lines_of(self, shape).at(i, j) == at
+  }
+}
+
 fn Band.width(self) -> Int { @below + 1 + @above }
 internal fn Band.has(self, diagonal: Int) -> Bool { -@below <= diagonal <= @above }
 
@@ -179,6 +186,13 @@ pub proof fn unpacked_lines_are_linear(lines: Lines, row: Int, column: Int) {
 
   claim lines.at(row, column)
     == origin + row * (lines.at(1, 0) - origin) + column * (lines.at(0, 1) - origin)
+}
+
+// Returns the lines of the values that start at an index.
+pub fn Lines.counted_from(self, at: Int) -> Lines {
+  claim every i: Int, j: Int { result.at(i, j) == @at(i, j) - at }
+
+  Lines { ..self, starts: Starts { ..@starts, origin: @starts.origin - at } }
 }
 
 // Reads the same values as the matrix's transpose.

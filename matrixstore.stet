@@ -147,9 +147,31 @@ pub fn Matrix.check(self, layout: Layout) fails Problem {
 // Returns the same matrix in another layout, or fails as `check` does. It allocates little but the
 // new layout's values, and leaves a band's padding as zeros.
 pub fn Matrix.convert(self, layout: Layout) -> Matrix fails Problem {
-  tested claim if succeeds {
+  claim succeeds == @fits(layout)
+  claim if fails problem { @is_refusal(layout, problem) }
+  claim if succeeds { result.shape == @shape and result.layout == layout }
+  claim if succeeds {
+    every i: Int, j: Int { reads_the_same(result.at(i, j), @at(i, j)) }
+  }
+
+  // What's stored keeps even the sign of a zero.
+  claim if succeeds {
+    every i: Int, j: Int {
+      if layout.stores(@shape, i, j) { identical(result.at(i, j), @at(i, j)) }
+    }
+  }
+
+  claim if succeeds and layout is :banded(_, _) | :symmetric_banded(_, _, _) {
+    every at, value in result.values { identical(value, 0.0) or layout.has_entry_at(@shape, at) }
+  }
+
+  claim if succeeds {
     every column in 0..@shape.columns {
-      every row in 0..@shape.rows { reads_the_same(result.get(row, column), @get(row, column)) }
+      every row in 0..@shape.rows {
+        if result.get(row, column) returns now and @get(row, column) returns was {
+          reads_the_same(now, was)
+        }
+      }
     }
   }
 

@@ -1,6 +1,7 @@
 // Laws about several calls. This file is only here for its proofs, and users can't import it.
 import ./layouts { Layout, Shape }
 import ./matrixstore { Matrix }
+import ./positions
 import ./structures { Structure }
 
 pub proof fn positions_are_within_the_size(layout: Layout, shape: Shape, row: Size, column: Size) {
@@ -10,20 +11,7 @@ pub proof fn positions_are_within_the_size(layout: Layout, shape: Shape, row: Si
     0 <= at < size
   }
 
-  match layout {
-    :full(_) => {}
-    :triangular(_, _) | :symmetric(_, _) => {
-      triangle_lines_are_apart(row, shape.rows, shape.rows)
-      triangle_lines_are_apart(column, shape.rows, shape.rows)
-    }
-    :banded(band, _) => {
-      lines_are_apart(row, shape.rows, band.below + 1 + band.above)
-      lines_are_apart(column, shape.columns, band.below + 1 + band.above)
-      lines_are_apart(band.above + row - column, band.below + 1 + band.above, shape.columns)
-    }
-    :symmetric_banded(_, reach, _) => lines_are_apart(column, shape.rows, reach + 1)
-    :diagonal => {}
-  }
+  positions.are_within_the_size(layout, shape, row, column)
 }
 
 pub proof fn entries_never_share_a_position(
@@ -39,26 +27,7 @@ pub proof fn entries_never_share_a_position(
     a == b
   }
 
-  match layout {
-    :full(_) => {
-      lines_are_apart(a.0, b.0, shape.columns)
-      lines_are_apart(a.1, b.1, shape.rows)
-    }
-    :triangular(_, _) | :symmetric(_, _) => {
-      triangle_lines_are_apart(a.0, b.0, shape.rows)
-      triangle_lines_are_apart(a.1, b.1, shape.rows)
-    }
-    :banded(band, _) => {
-      lines_are_apart(a.0, b.0, band.below + 1 + band.above)
-      lines_are_apart(a.1, b.1, band.below + 1 + band.above)
-      lines_are_apart(a.1 - a.0, b.1 - b.0, shape.columns)
-    }
-    :symmetric_banded(_, reach, _) => {
-      lines_are_apart(a.0, b.0, reach + 1)
-      lines_are_apart(a.1 - a.0, b.1 - b.0, shape.columns)
-    }
-    :diagonal => {}
-  }
+  positions.are_never_shared(layout, shape, a, b)
 }
 
 // Any entry that could be nonzero is stored, or else it equals its mirror, and that's stored.
@@ -104,28 +73,4 @@ pub fn no_accepted_layout_is_smaller(matrix: Matrix, other: Layout) -> Bool {
 fn is_accepted(matrix: Matrix, layout: Layout) -> Bool {
   matrix.check(layout) catch _ { return false }
   true
-}
-
-// Of two lines of the same length, the earlier one ends before the later one starts.
-proof fn lines_are_apart(a: Int, b: Int, length: Int) {
-  require length >= 0
-
-  claim if a < b { a * length + length <= b * length }
-  claim if b < a { b * length + length <= a * length }
-}
-
-// The same, for the lines of a packed triangle, whether they grow or shrink.
-proof fn triangle_lines_are_apart(a: Int, b: Int, side: Int) {
-  require 0 <= a <= side, 0 <= b <= side
-
-  claim a * (a + 1) % 2 == 0 and b * (b + 1) % 2 == 0
-  claim if a < b { a * (a + 1) + 2 * a < b * (b + 1) }
-  claim if b < a { b * (b + 1) + 2 * b < a * (a + 1) }
-  claim if a < b {
-    2 * side * (a + 1) - a * (a + 1) <= 2 * side * b - b * (b - 1)
-  }
-
-  claim if b < a {
-    2 * side * (b + 1) - b * (b + 1) <= 2 * side * a - a * (a - 1)
-  }
 }

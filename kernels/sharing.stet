@@ -55,3 +55,11 @@ inline fn weight(outline: Outline, first: Int, step: Int) -> F64 {
 }
 
 pub fn part_of(cuts: Cuts, k: Int) -> Span { Span { start: cuts[k], end: cuts[k + 1] } }
+
+pub proof fn earlier_lines_are_in_earlier_parts(cuts: Cuts, k: Int, line: Int) {
+  require 0 <= k <= most_parts
+
+  claim if cuts[0] <= line < cuts[k] {
+    any n in 0..k { cuts[n] <= line < cuts[n + 1] }
+  }
+}

@@ -84,6 +84,16 @@ pub spec fn Source.is_valid(self, shape: Shape) -> Bool {
     and (@stored.lines.starts.growth == 0 or is_one_sided)
 }
 
+pub spec fn Source.has(self, row: Int, column: Int) -> Bool {
+  @stored.region.has(row, column) or (@is_mirrored and @stored.region.has(column, row))
+}
+
+// A mirrored source stores one half of a square.
+pub spec fn Source.is_half_if_mirrored(self) -> Bool {
+  Region { rows, columns, diagonals } = @stored.region
+  not @is_mirrored or (rows == columns and (diagonals.start == 0 or diagonals.end == 1))
+}
+
 // Returns any entry, whether it's stored, mirrored or left out as a zero.
 pub spec fn Source.entry(self, row: Int, column: Int) -> F64 {
   if @stored.region.has(row, column) { return @stored.value(row, column) }
@@ -102,6 +112,12 @@ pub fn Source.mirror(self) -> View {
 
 // Returns the entries that are stored or mirrored.
 pub fn Source.covered(self) -> Region {
+  claim if @is_half_if_mirrored() {
+    every i: Int, j: Int {
+      if @has(i, j) { result.has(i, j) }
+    }
+  }
+
   region = @stored.region
   if not @is_mirrored { return region }
   reach = max(-region.diagonals.start, region.diagonals.end - 1)

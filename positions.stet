@@ -1,0 +1,82 @@
+// Lemmas about where a layout puts its entries.
+import ./layouts { Layout, Shape, lines_of, value_count }
+
+pub proof fn are_within_the_size(layout: Layout, shape: Shape, row: Size, column: Size) {
+  require layout.size(shape) is not none
+
+  claim if layout.stores(shape, row, column) {
+    0 <= lines_of(layout, shape).at(row, column) < value_count(layout, shape)
+  }
+
+  if not layout.stores(shape, row, column) { return }
+  match layout {
+    :full(_) => {}
+    :triangular(_, _) | :symmetric(_, _) => {
+      triangle_lines_are_apart(row, shape.rows, shape.rows)
+      triangle_lines_are_apart(column, shape.rows, shape.rows)
+    }
+    :banded(band, _) => {
+      lines_are_apart(row, shape.rows, band.below + 1 + band.above)
+      lines_are_apart(column, shape.columns, band.below + 1 + band.above)
+      lines_are_apart(band.above + row - column, band.below + 1 + band.above, shape.columns)
+    }
+    :symmetric_banded(_, reach, _) => lines_are_apart(column, shape.rows, reach + 1)
+    :diagonal => {}
+  }
+}
+
+pub proof fn are_never_shared(layout: Layout, shape: Shape, a: (Size, Size), b: (Size, Size)) {
+  spec lines = lines_of(layout, shape)
+
+  require layout.size(shape) is not none
+
+  claim if layout.stores(shape, a.0, a.1) and layout.stores(shape, b.0, b.1) and a != b {
+    lines.at(a.0, a.1) != lines.at(b.0, b.1)
+  }
+
+  if not layout.stores(shape, a.0, a.1) or not layout.stores(shape, b.0, b.1) { return }
+  match layout {
+    :full(_) => {
+      lines_are_apart(a.0, b.0, shape.columns)
+      lines_are_apart(a.1, b.1, shape.rows)
+    }
+    :triangular(_, _) | :symmetric(_, _) => {
+      triangle_lines_are_apart(a.0, b.0, shape.rows)
+      triangle_lines_are_apart(a.1, b.1, shape.rows)
+    }
+    :banded(band, _) => {
+      lines_are_apart(a.0, b.0, band.below + 1 + band.above)
+      lines_are_apart(a.1, b.1, band.below + 1 + band.above)
+      lines_are_apart(a.1 - a.0, b.1 - b.0, shape.columns)
+    }
+    :symmetric_banded(_, reach, _) => {
+      lines_are_apart(a.0, b.0, reach + 1)
+      lines_are_apart(a.1 - a.0, b.1 - b.0, shape.columns)
+    }
+    :diagonal => {}
+  }
+}
+
+// Of two lines of the same length, the earlier one ends before the later one starts.
+proof fn lines_are_apart(a: Int, b: Int, length: Int) {
+  require length >= 0
+
+  claim if a < b { a * length + length <= b * length }
+  claim if b < a { b * length + length <= a * length }
+}
+
+// The same, for the lines of a packed triangle, whether they grow or shrink.
+proof fn triangle_lines_are_apart(a: Int, b: Int, side: Int) {
+  require 0 <= a <= side, 0 <= b <= side
+
+  claim a * (a + 1) % 2 == 0 and b * (b + 1) % 2 == 0
+  claim if a < b { a * (a + 1) + 2 * a < b * (b + 1) }
+  claim if b < a { b * (b + 1) + 2 * b < a * (a + 1) }
+  claim if a < b {
+    2 * side * (a + 1) - a * (a + 1) <= 2 * side * b - b * (b - 1)
+  }
+
+  claim if b < a {
+    2 * side * (b + 1) - b * (b + 1) <= 2 * side * a - a * (a - 1)
+  }
+}
