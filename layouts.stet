@@ -131,6 +131,15 @@ pub fn Starts.of_line(self, line: Int) -> Int {
   @origin + @stride * line + @growth * line * (line + 1) / 2
 }
 
+// Whether `of_line` can't overflow, on the way to a result that fits.
+pub spec fn Starts.is_safe_at(self, line: Int) -> Bool {
+  -(1 << 57) <= @origin <= 1 << 57
+    and -(3 << 56) <= @stride <= 3 << 56
+    and -(1 << 57) <= line <= 1 << 57
+    and -(1 << 57) <= @at(line) <= 1 << 57
+    and (@growth == 0 or (-1 <= @growth <= 1 and 0 <= @stride <= 1 << 30 and 0 <= line <= 1 << 30))
+}
+
 // Returns the distance from a line's start to the next one's.
 pub fn Starts.step_after(self, line: Int) -> Int { @stride + @growth * (line + 1) }
 
@@ -139,6 +148,18 @@ pub fn Starts.sheared(self) -> Starts {
   claim every line: Int { result.at(line) == @at(line) + line }
 
   Starts { ..self, stride: @stride + 1 }
+}
+
+// These bounds hold for any layout whose size is a Size, and for its transpose.
+pub spec fn Lines.is_moderate(self) -> Bool {
+  Starts { origin, stride, growth } = @starts
+  -(1 << 57) <= origin <= 1 << 57
+    and (if @order is :by_diagonals {
+      -(1 << 56) - 1 <= stride <= 1 << 56
+    } else {
+      0 <= stride <= 1 << 57
+    })
+    and (growth == 0 or (-1 <= growth <= 1 and stride < 1 << 30))
 }
 
 // This is `position` for claims.

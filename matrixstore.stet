@@ -212,16 +212,11 @@ fn Matrix.entry(self, row: Size, column: Size) -> Entry {
 }
 
 fn Matrix.source(self) -> Source {
+  claim never panics
   claim result.is_valid(@shape)
   claim every i: Int, j: Int { identical(result.entry(i, j), @at(i, j)) }
 
-  stored = View {
-    values: @values,
-    lines: layouts.lines_of(@layout, @shape),
-    region: Region.stored_by(@layout, @shape),
-  }
-
-  Source { stored, is_mirrored: @layout.is_mirrored() }
+  Source { stored: View.of(@values, @layout, @shape), is_mirrored: @layout.is_mirrored() }
 }
 
 fn size_of(layout: Layout, shape: Shape) -> Size fails Problem {

@@ -57,6 +57,65 @@ pub proof fn are_never_shared(layout: Layout, shape: Shape, a: (Size, Size), b: 
   }
 }
 
+// Every line can be read at every place that some line has, whether or not it stores that place.
+pub proof fn near_the_band_are_within_the_size(
+  layout: Layout,
+  shape: Shape,
+  row: Int,
+  column: Int,
+) {
+  spec lines = lines_of(layout, shape)
+  spec band = layouts.stored_band(layout, shape)
+  spec has_row = 0 <= row < min(shape.rows, shape.columns + band.below)
+  spec has_column = 0 <= column < min(shape.columns, shape.rows + band.above)
+  spec has_diagonal =
+    shape.rows > 0 and shape.columns > 0 and -band.below <= column - row <= band.above
+  spec is_near = if lines.order is :by_diagonals {
+    has_diagonal and (has_row or has_column)
+  } else {
+    has_row and has_column
+  }
+
+  require layout.size(shape) is not none
+
+  claim if is_near { 0 <= lines.at(row, column) < value_count(layout, shape) }
+
+  if not shape.has(0, 0) { return }
+  match layout {
+    :full(_) => {
+      lines_are_apart(row, shape.rows, shape.columns)
+      lines_are_apart(column, shape.columns, shape.rows)
+    }
+    :triangular(_, _) | :symmetric(_, _) => if shape.has(row, column) {
+      are_within_the_size(layout, shape, row, row)
+      are_within_the_size(layout, shape, column, column)
+      triangle_lines_are_apart(row, shape.rows - 1, shape.rows)
+      triangle_lines_are_apart(column, shape.rows - 1, shape.rows)
+    }
+    :banded(_, _) | :symmetric_banded(_, _, _) => {
+      stored = layouts.stored_band(layout, shape)
+      lines_are_apart(row, shape.rows, stored.below + stored.above)
+      lines_are_apart(column, shape.columns, stored.below + stored.above)
+      lines_are_apart(
+        stored.above + row - column,
+        stored.below + 1 + stored.above,
+        shape.columns - 1,
+      )
+    }
+    :diagonal => {}
+  }
+}
+
+pub proof fn have_moderate_lines(layout: Layout, shape: Shape) {
+  require layout.size(shape) is not none
+
+  claim if layout is :triangular(_, _) | :symmetric(_, _) { shape.rows < 1 << 30 }
+  claim if layout is :banded(band, :by_diagonals) { 0 <= band.above * shape.columns <= 1 << 56 }
+  claim if layout is :symmetric_banded(_, reach, :by_diagonals) {
+    0 <= reach * shape.columns <= 1 << 56
+  }
+}
+
 // Of two lines of the same length, the earlier one ends before the later one starts.
 proof fn lines_are_apart(a: Int, b: Int, length: Int) {
   require length >= 0

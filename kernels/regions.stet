@@ -20,6 +20,11 @@ pub fn Span.is_within_sizes(self) -> Bool {
   -(1 << 56) <= @start <= 1 << 56 and -(1 << 56) <= @end <= 1 << 56
 }
 
+// Whether both ends are small enough that a few sums of them can't overflow.
+pub spec fn Span.is_moderate(self) -> Bool {
+  -(1 << 58) < @start <= 1 << 58 and -(1 << 58) < @end <= 1 << 58
+}
+
 // This has room for the sum or difference of a few Sizes.
 pub type Distance = Int where -(1 << 58) <= it <= 1 << 58
 
@@ -104,6 +109,37 @@ pub spec fn Region.is_inside(self, other: Region) -> Bool {
     and @diagonals.is_inside(other.diagonals)
 }
 
+pub spec fn Region.is_moderate(self) -> Bool {
+  @rows.is_moderate() and @columns.is_moderate() and @diagonals.is_moderate()
+}
+
+// Whether each of its rows, columns and diagonals has an entry.
+pub spec fn Region.is_trimmed(self) -> Bool {
+  Region { rows, columns, diagonals } = self
+  if rows.end <= rows.start {
+    return columns.end <= columns.start and diagonals.end <= diagonals.start
+  }
+
+  columns.start < columns.end
+    and diagonals.start < diagonals.end
+    and columns.start - diagonals.end < rows.start
+    and rows.end <= columns.end - diagonals.start
+    and rows.start + diagonals.start <= columns.start
+    and columns.end < rows.end + diagonals.end
+    and columns.start - rows.end < diagonals.start
+    and diagonals.end <= columns.end - rows.start
+}
+
+// Whether it's a trimmed part of some matrix.
+pub spec fn Region.is_sound(self) -> Bool {
+  @is_trimmed()
+    and @is_moderate()
+    and 0 <= @rows.start
+    and @rows.end <= 1 << 56
+    and 0 <= @columns.start
+    and @columns.end <= 1 << 56
+}
+
 // Whether it's a band around the main diagonal, each of whose diagonals starts in row or column 0.
 pub spec fn Region.is_band(self) -> Bool {
   @diagonals.end <= @diagonals.start
@@ -130,7 +166,7 @@ pub fn Region.whole(shape: Shape) -> Region {
 
 pub fn Region.stored_by(layout: Layout, shape: Shape) -> Region {
   claim every i: Int, j: Int { result.has(i, j) == layout.stores(shape, i, j) }
-  claim result.is_band()
+  claim result.is_band() and result.is_sound()
 
   Region.of_band(shape, layouts.stored_band(layout, shape))
 }
@@ -138,6 +174,7 @@ pub fn Region.stored_by(layout: Layout, shape: Shape) -> Region {
 pub fn Region.within(self, other: Region) -> Region {
   claim every i: Int, j: Int { result.has(i, j) == (@has(i, j) and other.has(i, j)) }
   claim result.is_inside(self) and result.is_inside(other)
+  claim if @is_sound() and other.is_moderate() { result.is_sound() }
 
   Region {
     rows: @rows.within(other.rows),
@@ -182,7 +219,7 @@ pub fn Region.mirror(self) -> Region {
 // Drops the rows, columns and diagonals that have no entry, so that no loop visits them.
 fn Region.trimmed(self) -> Region {
   claim every i: Int, j: Int { result.has(i, j) == @has(i, j) }
-  claim result.is_inside(self)
+  claim result.is_inside(self) and result.is_trimmed()
 
   Region {
     rows: @rows.within(@columns.minus(@diagonals)),

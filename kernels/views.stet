@@ -1,4 +1,5 @@
-import ../layouts { Lines, Shape }
+import ../layouts { Layout, Lines, Shape }
+import ../positions
 import ./regions { Cell, Region, Span }
 
 // Some of a matrix's stored entries. A region never includes padding, so no kernel reads any.
@@ -26,7 +27,51 @@ pub spec fn View.has_nonzero_on(self, diagonal: Int) -> Bool {
   any row: Int, column: Int { column - row == diagonal and @is_nonzero(row, column) }
 }
 
+// Whether the entry is on one of the region's lines, at a place that one of them has. A diagonal's
+// places can be counted by rows or by columns.
+pub spec fn View.spans(self, row: Int, column: Int) -> Bool {
+  Region { rows, columns, diagonals } = @region
+  if @lines.order is not :by_diagonals { return rows.has(row) and columns.has(column) }
+  diagonals.has(column - row) and (rows.has(row) or columns.has(column))
+}
+
+// Whether all that it spans can be read without leaving its values, even where it stores nothing.
+pub spec fn View.is_readable(self) -> Bool {
+  @region.is_sound()
+    and @lines.is_moderate()
+    and (@lines.starts.growth == 0
+      or (@region.rows.end < 1 << 30 and @region.columns.end < 1 << 30))
+    and every i: Int, j: Int {
+      if @spans(i, j) { 0 <= @lines.at(i, j) < @values.size }
+    }
+}
+
+// Returns all that a layout stores.
+pub fn View.of(values: [F64], layout: Layout, shape: Shape) -> View {
+  proved require layout.size(shape) == values.size
+  claim never panics
+  claim identical(result.values, values) and result.lines == layouts.lines_of(layout, shape)
+  claim result.region == Region.stored_by(layout, shape)
+  claim result.is_readable()
+
+  proof positions.have_moderate_lines(layout, shape)
+  view = View {
+    values,
+    lines: layouts.lines_of(layout, shape),
+    region: Region.stored_by(layout, shape),
+  }
+
+  prove every i: Int, j: Int {
+    if view.spans(i, j) { 0 <= view.lines.at(i, j) < values.size }
+  } by {
+    positions.near_the_band_are_within_the_size(layout, shape, i, j)
+  }
+
+  view
+}
+
 pub fn View.transposed(self) -> View {
+  claim if @is_readable() { result.is_readable() }
   claim identical(result.values, @values) and result.region == @region.transposed()
   claim every i: Int, j: Int { result.lines.at(i, j) == @lines.at(j, i) }
   claim every i: Int, j: Int { result.is_nonzero(i, j) == @is_nonzero(j, i) }
@@ -34,16 +79,19 @@ pub fn View.transposed(self) -> View {
   View { values: @values, lines: @lines.transposed(), region: @region.transposed() }
 }
 
-pub fn View.within(self, region: Region) -> View { View { ..self, region: @region.within(region) } }
-
-pub fn View.on_rows(self, rows: Span) -> View {
+pub fn View.within(self, region: Region) -> View {
   claim identical(result.values, @values) and result.lines == @lines
   claim every i: Int, j: Int {
-    result.region.has(i, j) == (@region.has(i, j) and rows.has(i))
+    result.region.has(i, j) == (@region.has(i, j) and region.has(i, j))
   }
 
-  View { ..self, region: @region.on_rows(rows) }
+  claim result.region.is_inside(@region) and result.region.is_inside(region)
+  claim if @is_readable() and region.is_moderate() { result.is_readable() }
+
+  View { ..self, region: @region.within(region) }
 }
+
+pub fn View.on_rows(self, rows: Span) -> View { @within(Region { ..@region, rows }) }
 
 pub fn View.on_row(self, row: Int) -> View { @on_rows(Span { start: row, end: row + 1 }) }
 pub fn View.down_to(self, found: Cell?) -> View { View { ..self, region: @region.down_to(found) } }
@@ -62,9 +110,7 @@ pub inline fn View.run(self, line: Int, places: Span) -> [F64] {
 
 pub fn View.on_columns(self, columns: Span) -> View { @within(Region { ..@region, columns }) }
 
-pub fn View.on_diagonals(self, diagonals: Span) -> View {
-  View { ..self, region: @region.on_diagonals(diagonals) }
-}
+pub fn View.on_diagonals(self, diagonals: Span) -> View { @within(Region { ..@region, diagonals }) }
 
 // A whole matrix, as the kernels see it.
 pub data Source { stored: View, is_mirrored: Bool }
@@ -75,6 +121,9 @@ pub spec fn Source.is_valid(self, shape: Shape) -> Bool {
   Region { rows, columns, diagonals } = @stored.region
   is_one_sided = diagonals.start == 0 or diagonals.end == 1
   @stored.region.is_band()
+    and @stored.is_readable()
+    and (diagonals.end <= diagonals.start
+      or rows.end == min(shape.rows, columns.end - diagonals.start))
     and 0 <= rows.start
     and rows.end <= shape.rows
     and 0 <= columns.start
@@ -104,6 +153,7 @@ pub spec fn Source.entry(self, row: Int, column: Int) -> F64 {
 // Returns the entries that are read from the other side of the main diagonal.
 pub fn Source.mirror(self) -> View {
   require @is_mirrored
+  claim if @stored.is_readable() { result.is_readable() }
   claim identical(result.values, @stored.values) and result.region == @stored.region.mirror()
   claim every i: Int, j: Int { result.lines.at(i, j) == @stored.lines.at(j, i) }
 
