@@ -131,13 +131,28 @@ pub fn Starts.of_line(self, line: Int) -> Int {
   @origin + @stride * line + @growth * line * (line + 1) / 2
 }
 
-// Whether `of_line` can't overflow, on the way to a result that fits.
-pub spec fn Starts.is_safe_at(self, line: Int) -> Bool {
+// These bounds hold for the lines of any layout whose size is a Size.
+pub spec fn Starts.is_moderate_on(self, first: Int, end: Int) -> Bool {
   -(1 << 57) <= @origin <= 1 << 57
     and -(3 << 56) <= @stride <= 3 << 56
+    and (@growth == 0
+      or (-1 <= @growth <= 1 and 0 <= @stride <= 1 << 30 and 0 <= first and end <= 1 << 30))
+}
+
+// Whether `of_line` can't overflow.
+pub spec fn Starts.is_safe_at(self, line: Int) -> Bool {
+  @is_moderate_on(line, line + 1)
     and -(1 << 57) <= line <= 1 << 57
     and -(1 << 57) <= @at(line) <= 1 << 57
-    and (@growth == 0 or (-1 <= @growth <= 1 and 0 <= @stride <= 1 << 30 and 0 <= line <= 1 << 30))
+}
+
+pub proof fn a_safe_start_fits(starts: Starts, line: Int) {
+  require starts.is_safe_at(line)
+
+  claim -(1 << 60) <= starts.stride * line <= 1 << 60
+  claim -(1 << 30) <= starts.growth * line <= 1 << 30
+  claim -(1 << 60) <= starts.growth * line * (line + 1) <= 1 << 60
+  claim -(1 << 30) <= starts.growth * (line + 1) <= 1 << 30
 }
 
 // Returns the distance from a line's start to the next one's.

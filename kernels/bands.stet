@@ -15,6 +15,8 @@ type Sums = [Vector; count]
 
 // Returns the part of `rows` that set_rows can take, which may be empty.
 pub fn middle_of(source: Source, rows: Span) -> Span {
+  claim result.is_inside(rows) or result.end <= result.start
+
   region = source.stored.region
   if rows.size() < 2 * height or not is_narrow(source.stored) {
     return Span { ..rows, end: rows.start }

@@ -12,8 +12,20 @@ const widest = 4096
 // With fewer lines than this, clearing and adding up the copies costs more than it saves.
 pub const fewest_lines = 256
 
+spec fn is_panel(sheet: Sheet, x_size: Int, y_size: Int) -> Bool {
+  sheet.is_readable()
+    and sheet.role.is_spread
+    and sheet.suits(x_size, y_size, 0)
+    and sheet.outline.places.end <= y_size
+    and (not sheet.role.has_dot or sheet.outline.lines.end <= y_size)
+}
+
 // Overwrites y with the product of a sheet whose lines are spread over it.
 pub fn set_product(sheet: Sheet, x: [F64], edit y: [F64]) {
+  proved require is_panel(sheet, x.size, y.size)
+  proved require sheet.role is not :folded or sheet.outline.lines == sheet.outline.places
+  claim never panics
+
   y.fill(0.0)
   Outline { lines, places, .. } = sheet.outline
   if places.size() <= widest / 4 { return add_panel<4, widest>(sheet, x, edit y) }
@@ -29,6 +41,8 @@ pub fn set_product(sheet: Sheet, x: [F64], edit y: [F64]) {
         places: places.piece(j, across),
       }
 
+      proof regions.pieces_are_even(lines, i, down, widest)
+      proof regions.pieces_are_even(places, j, across, widest)
       if outline.places_on_any(outline.lines).is_empty() { continue }
       add_panel<8, room_for_8>(Sheet { ..sheet, outline }, x, edit y)
     }
@@ -40,13 +54,40 @@ const room_for_8 = 8 * widest + widest
 
 // A simd function is never inlined, so only the products that come here take this much stack.
 simd fn add_panel<parts, room>(panel: Sheet, x: [F64], edit y: [F64]) {
+  spec width = panel.outline.places.end - panel.outline.places.start
+  spec height = panel.outline.lines.end - panel.outline.lines.start
+
+  proved require is_panel(panel, x.size, y.size)
+  proved require if panel.role.has_dot and panel.outline.lines != panel.outline.places {
+    width + height.ceil_div(parts) <= room / parts
+  } else {
+    width <= room / parts
+  }
+
+  claim never panics
+
   Outline { lines, places, .. } = panel.outline
 
   // On the main diagonal, a line's dot product goes to the sum of the place with the same number.
   are_dots_apart = panel.role.has_dot and lines != places
   var cuts = sharing.cut(panel.outline, parts)
   if are_dots_apart {
-    for k in 0..parts { cuts[k] = lines.piece(k, parts).start }
+    for k in 0..parts {
+      invariant every n in 0..k {
+        cuts[n] == lines.start + (lines.end - lines.start) * n / parts
+      }
+
+      invariant cuts[parts] == lines.end
+
+      cuts[k] = lines.piece(k, parts).start
+    }
+  }
+
+  prove every k in 0..parts { lines.start <= cuts[k] <= cuts[k + 1] <= lines.end }
+  prove if are_dots_apart {
+    every k in 0..parts {
+      places.end - places.start + cuts[k + 1] - cuts[k] <= room / parts
+    }
   }
 
   var all_sums = [0.0; room]

@@ -1,4 +1,5 @@
 // Multiplies by a vector, with the kernel and the division among threads that suit the layout.
+import ../layouts { Shape }
 import ./bands
 import ./panels
 import ./regions { Span }
@@ -9,9 +10,12 @@ import ./views { Source, View }
 
 // Overwrites y with the source times x.
 pub fn set_product(source: Source, x: [F64], edit y: [F64]) {
+  proved require source.is_valid(Shape { rows: y.size, columns: x.size })
+
   view = source.stored
+  shape: ProofOnly<Shape> = proof_only(Shape { rows: y.size, columns: x.size })
   parts = sharing.parts_of(view.region)
-  if parts == 1 { return set_part(source, x, edit y, 0) }
+  if parts == 1 { return set_part(source, shape, x, edit y, 0) }
 
   // Each part could own some rows. But it would then read short pieces of the long lines that cross
   // those rows, which are slow to fetch, and another part would read a folded line's pieces again.
@@ -24,26 +28,36 @@ pub fn set_product(source: Source, x: [F64], edit y: [F64]) {
   }
 
   size = y.size.ceil_div(parts).round_up(lanes)
-  y.parallel_chunks(size, (top, edit part) => set_part(source, x, edit part, top))
+  y.parallel_chunks(size, (top, edit part) => set_part(source, shape, x, edit part, top))
 }
 
 fn is_folded(source: Source) -> Bool {
   source.is_mirrored and source.stored.lines.order is not :by_diagonals
 }
 
-fn folded(half: View) -> Sheet { Sheet { ..Sheet.of(half), role: :folded } }
+fn folded(half: View) -> Sheet {
+  proved require half.is_readable()
+
+  Sheet { ..Sheet.of(half), role: :folded }
+}
 
 // Overwrites y with the products of the rows from `top`.
-fn set_part(source: Source, x: [F64], edit y: [F64], top: Int) {
+fn set_part(source: Source, shape: ProofOnly<Shape>, x: [F64], edit y: [F64], top: Int) {
+  proved require source.is_valid(shape) and x.size == shape.columns
+  proved require 0 <= top and top + y.size <= shape.rows <= 1 << 48
+
   middle = bands.middle_of(source, Span { start: top, end: top + y.size })
-  if middle.is_empty() { return set_rows(source, x, edit y, top) }
-  set_rows(source, x, edit y[..middle.start - top], top)
+  if middle.is_empty() { return set_rows(source, shape, x, edit y, top) }
+  set_rows(source, shape, x, edit y[..middle.start - top], top)
   bands.set_rows(source, x, edit y[middle.start - top..middle.end - top], middle.start)
-  set_rows(source, x, edit y[middle.end - top..], middle.end)
+  set_rows(source, shape, x, edit y[middle.end - top..], middle.end)
 }
 
 // The same, for rows that aren't the middle of a narrow band.
-fn set_rows(source: Source, x: [F64], edit y: [F64], top: Int) {
+fn set_rows(source: Source, shape: ProofOnly<Shape>, x: [F64], edit y: [F64], top: Int) {
+  proved require source.is_valid(shape) and x.size == shape.columns
+  proved require 0 <= top and top + y.size <= shape.rows <= 1 << 48
+
   if y.is_empty() { return }
   y.fill(0.0)
   if bands.has_short_lines(source.stored) { return bands.add_ends(source, x, edit y, top) }
@@ -77,6 +91,11 @@ const grouped_values = 1 << 14
 
 // Adds the view times x to y, whose first item is for the row `top`.
 fn add_view(view: View, x: [F64], edit y: [F64], top: Int) {
+  proved require view.is_readable() and view.region.columns.end <= x.size
+  proved require 0 <= top <= view.region.rows.start
+    and view.region.rows.end <= top + y.size <= 1 << 48
+  claim never panics
+
   rows = view.region.rows
   if rows.is_empty() { return }
   strips.add_product(Sheet.of(view), x, edit y[rows.start - top..rows.end - top])

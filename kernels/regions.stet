@@ -37,11 +37,28 @@ pub fn Span.negated(self) -> Span { Span { start: 1 - @end, end: 1 - @start } }
 
 // Returns one of `count` nearly equal pieces.
 pub fn Span.piece(self, number: Int, count: Int) -> Span {
+  proved require 0 <= number < count and @start <= @end and @is_moderate()
+  claim never panics
+  claim result.start == @start + (@end - @start) * number / count
+  claim result.end == @start + (@end - @start) * (number + 1) / count
+
+  proof pieces_are_even(self, number, count, 0)
   size = i128(@size())
   Span {
     start: @start + Int(size * number / count),
     end: @start + Int(size * (number + 1) / count),
   }
+}
+
+pub proof fn pieces_are_even(span: Span, number: Int, count: Int, most: Int) {
+  spec size = span.end - span.start
+  spec start = size * number / count
+  spec end = size * (number + 1) / count
+
+  require 0 <= number < count and size >= 0
+
+  claim 0 <= start <= end <= size
+  claim if size <= most * count { end - start <= most }
 }
 
 // Drops 0 from a span that starts or ends with it.

@@ -26,6 +26,11 @@ pub type Cuts = [Int; most_parts + 1]
 // A part may be empty.
 pub fn cut(outline: Outline, parts: Parts) -> Cuts {
   claim result[0] == outline.lines.start and result[parts] == outline.lines.end
+  claim if outline.lines.start <= outline.lines.end {
+    every n in 0..=most_parts, k in 0..=n {
+      outline.lines.start <= result[k] <= result[n] <= outline.lines.end
+    }
+  }
 
   lines = outline.lines
   samples = 16 * parts
@@ -35,6 +40,11 @@ pub fn cut(outline: Outline, parts: Parts) -> Cuts {
 
   var cuts = [lines.end; most_parts + 1], made = 0, passed = 0.0
   for first in lines.start..lines.end by step {
+    invariant 0 <= made <= parts
+    invariant every k in 0..made { lines.start <= cuts[k] <= first and cuts[k] < lines.end }
+    invariant every n in 0..made, k in 0..n { cuts[k] <= cuts[n] }
+    invariant every k in made..=most_parts { cuts[k] == lines.end }
+
     next = weight(outline, first, step)
     if made < parts and (passed + next / 2.0) * F64(parts) >= total * F64(made) {
       cuts[made] = first

@@ -16,12 +16,47 @@ pub table Role | has_dot: Bool | is_spread: Bool {
 }
 
 // Lines whose entry at a place is at starts.of_line(line) + place. A diagonal's places are rows.
-//
-// Any of the outline's lines can be read at any of its places without leaving `values`, even where
-// it stores nothing. So a ragged end is loaded as whole vectors, and the extra lanes are ignored.
 pub data Sheet { values: [F64], starts: Starts, outline: Outline, role: Role }
 
+// Any of the outline's lines can be read at any of its places without leaving `values`, even where
+// it stores nothing. So a ragged end is loaded as whole vectors, and the extra lanes are ignored.
+pub spec fn Sheet.is_readable(self) -> Bool {
+  Outline { lines, places, slant, slope } = @outline
+  slope == (if @role is :diagonal { -1 } else { 1 })
+    and is_small(lines)
+    and is_small(places)
+    and is_small(slant)
+    and 0 <= places.start < places.end
+    and @starts.is_moderate_on(lines.start, lines.end)
+    and every line in lines.start..lines.end { @can_read_from(@starts.at(line)) }
+}
+
+spec fn Sheet.can_read_from(self, start: Int) -> Bool {
+  0 <= start + @outline.places.start and start + @outline.places.end <= @values.size
+}
+
+// No slice is longer than 2^48.
+spec fn is_small(span: Span) -> Bool { -(1 << 48) <= span.start <= span.end <= 1 << 48 }
+
+// Whether x has an item for everything that the sheet multiplies by, and y for all that it adds to.
+pub spec fn Sheet.suits(self, x_size: Int, y_size: Int, dots_at: Int) -> Bool {
+  Outline { lines, places, slant, .. } = @outline
+  (not @role.has_dot or (places.end <= x_size and dots_at + lines.end - lines.start <= y_size))
+    and (not @role.is_spread or places.end - places.start <= y_size)
+    and (@role is :row | :diagonal or (0 <= lines.start and lines.end <= x_size))
+    and (@role is not :diagonal or (0 <= slant.start and slant.end <= x_size))
+}
+
 pub fn Sheet.of(view: View) -> Sheet {
+  spec rows = view.region.rows
+
+  proved require view.is_readable()
+  claim never panics
+  claim if rows.start < rows.end <= 1 << 48 and view.region.columns.end <= 1 << 48 {
+    result.is_readable()
+  }
+
+  proof every_line_is_readable(view)
   View { values, lines, region } = view
   match lines.order {
     :by_rows => Sheet { values, starts: lines.starts, outline: region.along(:by_rows), role: :row }
@@ -45,9 +80,48 @@ pub fn Sheet.of(view: View) -> Sheet {
   }
 }
 
+// It's enough to look at each line's first place and its last.
+proof fn every_line_is_readable(view: View) {
+  spec rows = view.region.rows
+  spec columns = view.region.columns
+  spec starts = view.lines.starts
+  spec size = view.values.size
+
+  require view.is_readable()
+
+  claim every i in rows.start..rows.end {
+    if view.lines.order is :by_rows {
+      0 <= starts.at(i) + columns.start and starts.at(i) + columns.end <= size
+    }
+  } by {
+    prove view.is_in_range(i, columns.start) and view.is_in_range(i, columns.end - 1)
+  }
+
+  claim every j in columns.start..columns.end {
+    if view.lines.order is :by_columns {
+      0 <= starts.at(j) + rows.start and starts.at(j) + rows.end <= size
+    }
+  } by {
+    prove view.is_in_range(rows.start, j) and view.is_in_range(rows.end - 1, j)
+  }
+
+  claim every d in view.region.diagonals.start..view.region.diagonals.end {
+    if view.lines.order is :by_diagonals {
+      0 <= starts.at(d) + d + rows.start and starts.at(d) + d + rows.end <= size
+    }
+  } by {
+    prove view.is_in_range(rows.start, rows.start + d)
+      and view.is_in_range(rows.end - 1, rows.end - 1 + d)
+  }
+}
+
 // Adds the sheet times x to y. The sums for its places start at y[0], and its lines' dot products
 // at y[dots_at].
 pub fn add_product(sheet: Sheet, x: [F64], edit y: [F64], dots_at: Size = 0) {
+  proved require sheet.outline.lines.end <= sheet.outline.lines.start
+    or (sheet.is_readable() and sheet.suits(x.size, y.size, dots_at))
+  claim never panics
+
   if sheet.outline.lines.is_empty() { return }
   if sheet.outline.places.size() < lanes { return add_singly(sheet, x, edit y, dots_at) }
 
@@ -61,27 +135,51 @@ pub fn add_product(sheet: Sheet, x: [F64], edit y: [F64], dots_at: Size = 0) {
   }
 }
 
+spec fn takes_strips(sheet: Sheet, role: Role, x_size: Int, y_size: Int, dots_at: Int) -> Bool {
+  sheet.role == role
+    and sheet.is_readable()
+    and sheet.suits(x_size, y_size, dots_at)
+    and sheet.outline.places.end - sheet.outline.places.start >= lanes
+    and (role is not :diagonal or x_size >= lanes)
+}
+
 simd fn add_rows(sheet: Sheet, x: [F64], edit y: [F64], dots_at: Size) {
+  proved require takes_strips(sheet, :row, x.size, y.size, dots_at)
+  claim never panics
+
   add_strips(sheet, :row, x, edit y, dots_at)
 }
 
 simd fn add_columns(sheet: Sheet, x: [F64], edit y: [F64]) {
+  proved require takes_strips(sheet, :column, x.size, y.size, 0)
+  claim never panics
+
   add_strips(sheet, :column, x, edit y, 0)
 }
 
 simd fn add_diagonals(sheet: Sheet, x: [F64], edit y: [F64]) {
+  proved require takes_strips(sheet, :diagonal, x.size, y.size, 0)
+  claim never panics
+
   add_strips(sheet, :diagonal, x, edit y, 0)
 }
 
 simd fn add_folded(sheet: Sheet, x: [F64], edit y: [F64], dots_at: Size) {
+  proved require takes_strips(sheet, :folded, x.size, y.size, dots_at)
+  claim never panics
+
   add_strips(sheet, :folded, x, edit y, dots_at)
 }
 
 // This is for lines that are too short for a vector.
 fn add_singly(sheet: Sheet, x: [F64], edit y: [F64], dots_at: Size) {
+  proved require sheet.is_readable() and sheet.suits(x.size, y.size, dots_at)
+  claim never panics
+
   Sheet { values, starts, outline, role } = sheet
   for line in outline.lines.start..outline.lines.end {
     places = outline.places_on(line)
+    proof layouts.a_safe_start_fits(starts, line)
     start = starts.of_line(line)
     var dot = 0.0
     for place in places.start..places.end {
@@ -100,10 +198,13 @@ inline fn add_strips(sheet: Sheet, role: Role, x: [F64], edit y: [F64], dots_at:
   // These hold for any matrix, and leave fewer sums to guard.
   require sheet.outline.lines.is_within_sizes(), sheet.outline.slant.is_within_sizes()
   require sheet.outline.places.is_within_sizes(), 0 <= sheet.outline.places.start
+  proved require takes_strips(sheet, role, x.size, y.size, dots_at)
+  claim never panics
 
   lines = sheet.outline.lines
   rest = lines.end - lines.size() % lanes
   for top in lines.start..rest by lanes {
+    prove top + lanes <= lines.end
     var dots = vectors.totals(strip<lanes>(sheet, role, top, x, edit y))
     if role.has_dot {
       vectors.add(edit dots, load(y, dots_at + top - lines.start))
@@ -130,6 +231,10 @@ inline fn strip<count>(
   x: [F64],
   edit y: [F64],
 ) -> [Vector; count] {
+  proved require takes_strips(sheet, role, x.size, y.size, 0) and count <= lanes
+  proved require sheet.outline.lines.start <= top <= sheet.outline.lines.end - count
+  claim never panics
+
   outline = Outline { ..sheet.outline, slope: if role is :diagonal { -1 } else { 1 } }
   lines = Span { start: top, end: top + count }
   reached = outline.places_on_any(lines)
@@ -140,7 +245,8 @@ inline fn strip<count>(
     if outline.slant.end == 1 { common.end = min(common.end, top) }
   }
 
-  starts = StripStarts.of(sheet.starts, top)
+  starts = starts_of_strip(sheet.starts, top)
+  prove every r in 0..count { sheet.can_read_from(starts.at(r)) }
   var dots = [[0.0; lanes]; count], scales = [[0.0; lanes]; count]
   if role is :column | :folded {
     items = x[top..top + count]
@@ -149,6 +255,8 @@ inline fn strip<count>(
 
   var place: Size = reached.start
   while place < reached.end {
+    invariant outline.places.start <= place
+
     if place < common.start or place + lanes > common.end {
       add_ragged<count>(sheet, role, starts, scales, top, place, x, edit y, edit dots)
       place += lanes
@@ -189,6 +297,15 @@ inline fn strip<count>(
   dots
 }
 
+inline fn starts_of_strip(starts: Starts, top: Int) -> StripStarts {
+  proved require starts.is_safe_at(top)
+  claim never panics
+  claim every r in 0..lanes { result.at(r) == starts.at(top + r) }
+
+  proof layouts.a_safe_start_fits(starts, top)
+  StripStarts.of(starts, top)
+}
+
 // Takes one vector of places, which each line may have only some of. At the last place the vector
 // is moved back, and skips those that are already done.
 inline fn add_ragged<count>(
@@ -202,6 +319,11 @@ inline fn add_ragged<count>(
   edit y: [F64],
   edit dots: [Vector; count],
 ) {
+  proved require takes_strips(sheet, role, x.size, y.size, 0) and count <= lanes
+  proved require every r in 0..count { sheet.can_read_from(starts.at(r)) }
+  proved require sheet.outline.lines.has(top) and sheet.outline.places.has(place)
+  claim never panics
+
   Outline { places, slant, .. } = sheet.outline
   slope = if role is :diagonal { -1 } else { 1 }
   spread = if role is :folded { slant.without_zero() } else { slant }

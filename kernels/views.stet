@@ -35,6 +35,10 @@ pub spec fn View.spans(self, row: Int, column: Int) -> Bool {
   diagonals.has(column - row) and (rows.has(row) or columns.has(column))
 }
 
+pub spec fn View.is_in_range(self, row: Int, column: Int) -> Bool {
+  0 <= @lines.at(row, column) < @values.size
+}
+
 // Whether all that it spans can be read without leaving its values, even where it stores nothing.
 pub spec fn View.is_readable(self) -> Bool {
   @region.is_sound()
@@ -42,7 +46,7 @@ pub spec fn View.is_readable(self) -> Bool {
     and (@lines.starts.growth == 0
       or (@region.rows.end < 1 << 30 and @region.columns.end < 1 << 30))
     and every i: Int, j: Int {
-      if @spans(i, j) { 0 <= @lines.at(i, j) < @values.size }
+      if @spans(i, j) { @is_in_range(i, j) }
     }
 }
 
@@ -62,7 +66,7 @@ pub fn View.of(values: [F64], layout: Layout, shape: Shape) -> View {
   }
 
   prove every i: Int, j: Int {
-    if view.spans(i, j) { 0 <= view.lines.at(i, j) < values.size }
+    if view.spans(i, j) { view.is_in_range(i, j) }
   } by {
     positions.near_the_band_are_within_the_size(layout, shape, i, j)
   }
