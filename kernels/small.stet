@@ -24,6 +24,11 @@ pub inline fn set_product(
   x: [F64],
   edit y: [F64],
 ) -> Bool {
+  proved require layout.size(shape) == values.size
+    and x.size == shape.columns
+    and y.size == shape.rows
+  claim never panics
+
   if shape.rows != shape.columns { return false }
   side = Side.of(shape.rows) else return false
   match (side + lanes - 1) / lanes {
@@ -42,6 +47,8 @@ simd fn set_vectors<count>(
   edit y: [F64],
 ) -> Bool {
   require (count - 1) * lanes < side <= count * lanes, x.size == side, y.size == side
+  proved require layout.size(Shape { rows: side, columns: side }) == values.size
+  claim never panics
 
   sums = match layout {
     :full(:by_rows) => along_lines<count>(values, :whole, :row, side, x)
@@ -87,6 +94,28 @@ inline fn load_line<count>(line: [F64]) -> [Vector; count] {
   loaded
 }
 
+// Returns where a line's place 0 is, or would be if the line stored it.
+spec fn start_of(extent: Extent, side: Int, line: Int) -> Int {
+  match extent {
+    :whole => side * line
+    :growing => line * (line + 1) / 2
+    :shrinking => side * line - line * (line + 1) / 2
+  }
+}
+
+proof fn lines_start_in_order(extent: Extent, side: Side, line: Int) {
+  require 0 <= line < side
+
+  claim 0 <= start_of(extent, side, line) <= start_of(extent, side, side - 1)
+  claim start_of(extent, side, line + 1) - start_of(extent, side, line) == match extent {
+    :whole => side
+    :growing => line + 1
+    :shrinking => side - line - 1
+  }
+
+  cases line
+}
+
 inline fn along_lines<count>(
   values: [F64],
   extent: Extent,
@@ -94,13 +123,22 @@ inline fn along_lines<count>(
   side: Side,
   x: [F64],
 ) -> [Vector; count] {
+  proved require (count - 1) * lanes < side <= count * lanes and x.size == side
+  proved require values.size >= start_of(extent, side, side - 1) + side
+  claim never panics
+
   factors = load_line<count>(x)
   var sums = [[0.0; lanes]; count], places = [[0; lanes]; count]
   for v in 0..count { places[v] = vectors.counting_from(place_of<count>(v, side)) }
 
   var start: Size = 0, dots = [[0.0; lanes]; lanes]
   for strip in 0..count {
+    invariant strip == count or start == start_of(extent, side, strip * lanes)
+
     for line in strip * lanes..if strip == count - 1 { side } else { (strip + 1) * lanes } {
+      invariant start == start_of(extent, side, line)
+
+      proof lines_start_in_order(extent, side, line)
       run = load_line<count>(values[start..][..side])
       scale = [x[line]; lanes]
       var dot = [0.0; lanes]
@@ -143,12 +181,26 @@ inline fn along_lines<count>(
   sums
 }
 
+proof fn diagonals_are_apart(side: Side, above: Int, below: Int, diagonal: Int, top: Int) {
+  spec at = (above - diagonal) * side + top + diagonal
+
+  require 0 <= above, 0 <= below, -below <= diagonal <= above, 0 <= top <= side - min(side, lanes)
+
+  claim 0 <= at and at + min(side, lanes) <= (above + 1 + below) * side
+
+  cases side
+}
+
 inline fn along_diagonals<count>(
   values: [F64],
   band: Band,
   side: Side,
   x: [F64],
 ) -> [Vector; count] {
+  proved require (count - 1) * lanes < side <= count * lanes and x.size == side
+  proved require values.size == (band.below + 1 + band.above) * side
+  claim never panics
+
   // A vector of rows meets a diagonal at columns that may be just outside the matrix.
   var padded = [0.0; (most_vectors + 2) * lanes], sums = [[0.0; lanes]; count]
   items = load_line<count>(x)
@@ -158,6 +210,7 @@ inline fn along_diagonals<count>(
 
   (below, above) = (min(band.below, side - 1), min(band.above, side - 1))
   stored = values[(band.above - above) * side..]
+  prove stored.size >= (above + 1 + below) * side
   for v in 0..count {
     top = place_of<count>(v, side)
     lowest = max(-below, 1 - top - lanes)
@@ -167,6 +220,10 @@ inline fn along_diagonals<count>(
       var columns = [0; lanes]
       for k in 0..lanes { columns[k] = first_columns[k] + done }
       at = first - done * (side - 1)
+      prove 0 <= at and at + min(side, lanes) <= stored.size by {
+        diagonals_are_apart(side, above, below, lowest + done, top)
+      }
+
       entries = if count == 1 { load_up_to(stored[at..]) } else { load(stored, at) }
       factors = load(padded, lanes + top + lowest + done)
       vectors.add_products_within(edit sums[v], entries, factors, columns, Span {
