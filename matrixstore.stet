@@ -196,6 +196,7 @@ pub fn Matrix.multiply(self, x: [F64]) -> List<F64> fails Problem {
 pub fn Matrix.multiply_into(self, x: [F64], edit y: [F64]) fails Problem {
   claim fails == (x.size != @shape.columns or y.size != @shape.rows)
   claim if fails { identical(y, old y) }
+  claim never panics
 
   check_size(@shape.columns, x.size)
   check_size(@shape.rows, y.size)
@@ -203,6 +204,9 @@ pub fn Matrix.multiply_into(self, x: [F64], edit y: [F64]) fails Problem {
 }
 
 inline fn Matrix.set_product(self, x: [F64], edit y: [F64]) {
+  proved require x.size == @shape.columns and y.size == @shape.rows
+  claim never panics
+
   if small.set_product(@values, @layout, @shape, x, edit y) { return }
   products.set_product(@source(), x, edit y)
 }

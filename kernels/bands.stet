@@ -1,6 +1,7 @@
 // Multiplies narrow bands. Their middle rows all have every diagonal, so no time goes on finding
 // where each line starts and ends, and each item of y is written just once.
-import ./regions { Distance, Span }
+import ../layouts { Lines, Shape }
+import ./regions { Distance, Region, Span }
 import ./vectors { Vector, lanes, load, store }
 import ./views { Source, View }
 
@@ -15,7 +16,12 @@ type Sums = [Vector; count]
 
 // Returns the part of `rows` that set_rows can take, which may be empty.
 pub fn middle_of(source: Source, rows: Span) -> Span {
-  claim result.is_inside(rows) or result.end <= result.start
+  proved require source.stored.is_readable() and source.is_half_if_mirrored() and rows.is_moderate()
+  claim never panics
+  claim result.end <= result.start
+    or (result.is_inside(rows)
+      and result.end - result.start >= height
+      and is_middle(source, result.start, result.end))
 
   region = source.stored.region
   if rows.size() < 2 * height or not is_narrow(source.stored) {
@@ -35,21 +41,51 @@ pub fn middle_of(source: Source, rows: Span) -> Span {
   Span { ..middle, end: middle.end - middle.size() % height }
 }
 
+// Whether these rows, and a vector of rows after them, have every diagonal of a narrow band.
+pub spec fn is_middle(source: Source, top: Int, bottom: Int) -> Bool {
+  Region { rows, columns, diagonals } = source.stored.region
+  reach = max(-diagonals.start, diagonals.end - 1)
+  (below, above) = if source.is_mirrored {
+    (reach, reach)
+  } else {
+    (-diagonals.start, diagonals.end - 1)
+  }
+
+  source.stored.lines.starts.growth == 0
+    and 0 < diagonals.end - diagonals.start <= widest
+    and below <= top
+    and bottom + lanes <= rows.end
+    and bottom + lanes + above < columns.end
+}
+
 pub fn is_narrow(view: View) -> Bool {
   view.lines.diagonal_step() is not none and 0 < view.region.diagonals.size() <= widest
 }
 
 // Overwrites y with the products of the rows from `top`.
 pub simd fn set_rows(source: Source, x: [F64], edit y: [F64], top: Size) {
-  stored = Diagonals.of(source.stored)
-  mirror = if source.is_mirrored { Diagonals.of(source.mirror()) } else { stored }
+  proved require source.stored.is_readable() and source.stored.region.is_band()
+  proved require source.is_half_if_mirrored() and source.stored.region.columns.end <= x.size
+  proved require is_middle(source, top, top + y.size) and y.size >= height
+  claim never panics
+
+  rows: ProofOnly<Span> = proof_only(Span { start: top, end: top + y.size })
+  stored = Diagonals.of(source.stored, rows)
+  has_mirror = source.is_mirrored and stored.width > 1
+  mirror = if has_mirror { Diagonals.of(source.mirror(), rows) } else { stored }
   values = source.stored.values
   for block in 0..y.size / height {
+    prove block * height + height <= y.size
     var sums = [[0.0; lanes]; count]
     row = Size(top + block * height)
+    prove stored.has_block(row, values.size) and mirror.has_block(row, values.size)
+    prove 0 <= row + stored.lowest
+      and row + stored.lowest + stored.width + height + lanes - 1 <= x.size
+    prove 0 <= row + mirror.lowest
+      and row + mirror.lowest + mirror.width + height + lanes - 1 <= x.size
     prefetch_after(values, stored, row)
     add_block(values, stored, row, x, edit sums)
-    if source.is_mirrored and mirror.width > 0 { add_block(values, mirror, row, x, edit sums) }
+    if has_mirror { add_block(values, mirror, row, x, edit sums) }
     for v in 0..count { store(edit y, block * height + v * lanes, sums[v]) }
   }
 }
@@ -59,7 +95,11 @@ pub fn has_short_lines(view: View) -> Bool { is_narrow(view) and view.region.dia
 
 // Adds the products of the rows from `top` to y, a diagonal at a time. It's for the rows outside
 // the middle.
-pub simd fn add_ends(source: Source, x: [F64], edit y: [F64], top: Size) {
+pub simd fn add_ends(source: Source, shape: ProofOnly<Shape>, x: [F64], edit y: [F64], top: Size) {
+  proved require source.is_valid(shape) and x.size == shape.columns and top + y.size <= shape.rows
+  proved require source.stored.lines.diagonal_step() is not none
+  claim never panics
+
   View { values, lines, region } = source.stored
   step = lines.diagonal_step() else panic("a narrow band isn't a packed triangle")
   covered = source.covered().diagonals
@@ -68,7 +108,11 @@ pub simd fn add_ends(source: Source, x: [F64], edit y: [F64], top: Size) {
     if rows.is_empty() { continue }
     (row, column) = (rows.start, rows.start + diagonal)
     is_stored = region.diagonals.start <= diagonal < region.diagonals.end
-    first = if is_stored { lines.position(row, column) } else { lines.position(column, row) }
+    (i, j) = if is_stored { (row, column) } else { (column, row) }
+    first = source.stored.position(i, j)
+    spec last = rows.end - 1 - row
+    proof layouts.steps_along_a_diagonal(lines, step, i, j, last)
+    prove source.stored.is_in_range(i + last, j + last)
     edit sums = y[row - top..rows.end - top]
     factors = x[column..][..sums.size]
     if step == 1 {
@@ -89,20 +133,101 @@ data Diagonals {
   across: Distance,
 }
 
-fn Diagonals.of(view: View) -> Diagonals {
-  lowest = view.region.diagonals.start
-  origin = view.lines.position(0, lowest)
-  Diagonals {
-    lowest,
-    width: view.region.diagonals.size(),
-    origin,
-    down: view.lines.diagonal_step() else panic("a narrow band isn't a packed triangle"),
-    across: view.lines.position(0, lowest + 1) - origin,
+// Whether the block of rows from `top`, and a vector of rows after it, are among the values.
+spec fn Diagonals.has_block(self, top: Int, size: Int) -> Bool {
+  opaque
+  first = @origin + top * @down
+  @width > 0 and 0 <= first < size and every n in 0..@width {
+    0 <= first + n * @across and first + n * @across + (height + lanes - 1) * @down < size
   }
+}
+
+// Its lines are diagonals, rows or columns.
+spec fn Diagonals.has_lines(self) -> Bool {
+  @down == 1 or (@down > 1 and (@across == 1 or @across == @down - 1))
+}
+
+fn Diagonals.of(view: View, rows: ProofOnly<Span>) -> Diagonals {
+  spec diagonals = view.region.diagonals
+  spec last = rows.end + lanes - 1
+
+  proved require view.is_readable() and view.lines.starts.growth == 0
+  proved require -widest < diagonals.start <= 1 and 0 < diagonals.end - diagonals.start <= widest
+  proved require rows.end - rows.start >= height
+  proved require view.region.has(rows.start, rows.start + diagonals.start)
+  proved require view.region.has(last, last + diagonals.end - 1)
+  claim never panics
+  claim result.lowest == diagonals.start and result.width == diagonals.end - diagonals.start
+  claim result.has_lines()
+  claim every top in rows.start..=rows.end - height { result.has_block(top, view.values.size) }
+
+  lowest = view.region.diagonals.start
+  down = view.lines.diagonal_step() else panic("a narrow band isn't a packed triangle")
+  proof first_row_is_near(view, rows.start, lowest, down)
+  origin = view.lines.position(0, lowest)
+  across = view.lines.position(0, lowest + 1) - origin
+  band = Diagonals { lowest, width: view.region.diagonals.size(), origin, down, across }
+  prove every top in rows.start..=rows.end - height { band.has_block(top, view.values.size) } by {
+    blocks_are_in_range(view, band, top)
+  }
+
+  band
+}
+
+// Row 0 may not have these diagonals, but where they would be doesn't overflow.
+proof fn first_row_is_near(view: View, top: Int, lowest: Int, down: Int) {
+  require view.is_readable() and view.lines.has_diagonal_step(down) and -widest < lowest <= 1
+  require view.region.has(top, top + lowest) and view.region.has(top + 1, top + 1 + lowest)
+
+  claim -(1 << 56) - (1 << 49) <= view.lines.at(0, lowest + 1) - view.lines.at(0, lowest) <= 1 << 57
+  claim -(1 << 58) <= view.lines.at(0, lowest) <= 1 << 58
+  claim -(1 << 58) <= view.lines.starts.stride * lowest <= 1 << 58
+  claim -(1 << 59) <= view.lines.starts.stride * (lowest + 1) <= 1 << 59
+
+  layouts.steps_along_a_diagonal(view.lines, down, top, top + lowest, 1)
+  prove view.is_in_range(top, top + lowest) and view.is_in_range(top + 1, top + 1 + lowest)
+}
+
+proof fn blocks_are_in_range(view: View, band: Diagonals, top: Int) {
+  spec last = top + height + lanes - 1
+
+  require view.is_readable() and view.lines.has_diagonal_step(band.down) and band.width > 0
+  require band.origin == view.lines.at(0, band.lowest)
+  require band.across == view.lines.at(0, band.lowest + 1) - band.origin
+  require view.region.has(top, top + band.lowest)
+  require view.region.has(last, last + band.lowest + band.width - 1)
+
+  claim band.has_block(top, view.values.size)
+
+  prove every n in 0..band.width {
+    at = band.origin + top * band.down + n * band.across
+    0 <= at and at + (height + lanes - 1) * band.down < view.values.size
+  } by {
+    entries_are_evenly_spaced(view.lines, band.lowest, band.down, top, n)
+    entries_are_evenly_spaced(view.lines, band.lowest, band.down, top + height + lanes - 1, n)
+    prove view.is_in_range(top, top + band.lowest + n)
+    prove view.is_in_range(top + height + lanes - 1, top + height + lanes - 1 + band.lowest + n)
+  }
+
+  entries_are_evenly_spaced(view.lines, band.lowest, band.down, top, 0)
+  prove view.is_in_range(top, top + band.lowest)
+  unfold band.has_block(top, view.values.size)
+}
+
+proof fn entries_are_evenly_spaced(lines: Lines, lowest: Int, down: Int, row: Int, n: Int) {
+  spec origin = lines.at(0, lowest)
+
+  require lines.has_diagonal_step(down)
+
+  claim lines.at(row, row + lowest + n)
+    == origin + row * down + n * (lines.at(0, lowest + 1) - origin)
 }
 
 // Asks for as many values as a block has, some blocks further on.
 inline fn prefetch_after(values: [F64], band: Diagonals, top: Size) {
+  proved require band.has_block(top, values.size)
+  claim never panics
+
   first = Size(band.origin + top * band.down)
   if band.down == 1 {
     for n in 0..band.width {
@@ -117,7 +242,13 @@ inline fn prefetch_after(values: [F64], band: Diagonals, top: Size) {
 }
 
 inline fn add_block(values: [F64], band: Diagonals, top: Size, x: [F64], edit sums: Sums) {
+  proved require band.has_block(top, values.size) and band.has_lines()
+  proved require 0 <= top + band.lowest
+    and top + band.lowest + band.width + height + lanes - 1 <= x.size
+  claim never panics
+
   first = Size(band.origin + top * band.down)
+  prove first + (band.width - 1) * band.across + (height + lanes - 1) * band.down < values.size
   window = x[top + band.lowest..][..band.width + height + lanes - 1]
   match band.down {
     1 => add_diagonals<1>(values, first, band, window, edit sums)
@@ -136,6 +267,13 @@ inline fn add_diagonals<step>(
   x: [F64],
   edit sums: Sums,
 ) {
+  proved require every n in 0..band.width {
+    0 <= first + n * band.across <= values.size - height * step
+  }
+
+  proved require x.size == band.width + height + lanes - 1
+  claim never panics
+
   for n in 0..band.width {
     run = values[first + n * band.across..][..height * step]
     for v in 0..count {
@@ -147,6 +285,10 @@ inline fn add_diagonals<step>(
 }
 
 inline fn add_rows(values: [F64], band: Diagonals, x: [F64], edit sums: Sums) {
+  proved require band.down > 0 and band.width + (height + lanes - 1) * band.down <= values.size
+  proved require x.size == band.width + height + lanes - 1
+  claim never panics
+
   last = max(band.width - 1, 0) / lanes * lanes
   numbers = vectors.counting_from(last)
   var totals = [0.0; height]
@@ -179,6 +321,11 @@ inline fn add_rows(values: [F64], band: Diagonals, x: [F64], edit sums: Sums) {
 
 // Each vector of rows meets its columns in the same pattern, so they share their masks.
 inline fn add_columns(values: [F64], band: Diagonals, x: [F64], edit sums: Sums) {
+  proved require band.width > 0 and band.down > 1 and band.across == band.down - 1
+  proved require (band.width - 1) * band.across + (height + lanes - 1) * band.down < values.size
+  proved require x.size == band.width + height + lanes - 1
+  claim never panics
+
   apart = lanes * band.down
   lane_numbers = vectors.counting_from(0)
   for n in 0..band.width + lanes - 1 {

@@ -46,6 +46,7 @@ pub fn converted(source: Source, shape: Shape, layout: Layout, size: Size) -> Li
 
 // Each part writes some of the target's lines, which are next to each other in memory.
 fn copy_in_parts(source: Source, region: Region, edit target: [F64], lines: Lines, goal: Goal) {
+  proved require source.stored.is_readable()
   proved require source.is_half_if_mirrored() and expects_entries(goal, source, region, lines)
   proved require goal.size == target.size
   claim nears(goal, old target, target) and has_entries(goal, target, source, region, lines)
@@ -116,6 +117,7 @@ fn parts_for(source: Source, order: BandOrder, lines: Int) -> sharing.Parts {
 }
 
 fn copy_region(source: Source, region: Region, edit target: [F64], lines: Lines, goal: Goal) {
+  proved require source.stored.is_readable()
   proved require source.is_half_if_mirrored() and expects_entries(goal, source, region, lines)
   claim nears(goal, old target, target) and has_entries(goal, target, source, region, lines)
 

@@ -11,6 +11,7 @@ import ./views { Source, View }
 // Overwrites y with the source times x.
 pub fn set_product(source: Source, x: [F64], edit y: [F64]) {
   proved require source.is_valid(Shape { rows: y.size, columns: x.size })
+  claim never panics
 
   view = source.stored
   shape: ProofOnly<Shape> = proof_only(Shape { rows: y.size, columns: x.size })
@@ -45,6 +46,7 @@ fn folded(half: View) -> Sheet {
 fn set_part(source: Source, shape: ProofOnly<Shape>, x: [F64], edit y: [F64], top: Int) {
   proved require source.is_valid(shape) and x.size == shape.columns
   proved require 0 <= top and top + y.size <= shape.rows <= 1 << 48
+  claim never panics
 
   middle = bands.middle_of(source, Span { start: top, end: top + y.size })
   if middle.is_empty() { return set_rows(source, shape, x, edit y, top) }
@@ -57,10 +59,11 @@ fn set_part(source: Source, shape: ProofOnly<Shape>, x: [F64], edit y: [F64], to
 fn set_rows(source: Source, shape: ProofOnly<Shape>, x: [F64], edit y: [F64], top: Int) {
   proved require source.is_valid(shape) and x.size == shape.columns
   proved require 0 <= top and top + y.size <= shape.rows <= 1 << 48
+  claim never panics
 
   if y.is_empty() { return }
   y.fill(0.0)
-  if bands.has_short_lines(source.stored) { return bands.add_ends(source, x, edit y, top) }
+  if bands.has_short_lines(source.stored) { return bands.add_ends(source, shape, x, edit y, top) }
 
   rows = Span { start: top, end: top + y.size }
   stored = source.stored.on_rows(rows)

@@ -12,10 +12,12 @@ const least_shared = 1 << 17
 
 // Returns how many parts to make of a pass over the region.
 pub fn parts_of(region: Region) -> Parts {
+  claim result == 1 or region.rows.start < region.rows.end
+
   // Any two of an entry's row, column and diagonal give the third, so the two shortest spans bound
   // how many entries there are.
   (a, b, c) = (region.rows.size(), region.columns.size(), region.diagonals.size())
-  entries = min(min(a, b), c) * max(min(a, b), min(max(a, b), c))
+  entries = i128(min(min(a, b), c)) * max(min(a, b), min(max(a, b), c))
   if entries < least_shared { 1 } else if entries < 16 * least_shared { 8 } else { most_parts }
 }
 

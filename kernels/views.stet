@@ -1,6 +1,6 @@
 import ../layouts { Layout, Lines, Shape }
 import ../positions
-import ./regions { Cell, Region, Span }
+import ./regions { Cell, Region, Span, line_of }
 
 // Some of a matrix's stored entries. A region never includes padding, so no kernel reads any.
 pub data View { values: [F64], lines: Lines, region: Region }
@@ -100,6 +100,16 @@ pub fn View.on_rows(self, rows: Span) -> View { @within(Region { ..@region, rows
 pub fn View.on_row(self, row: Int) -> View { @on_rows(Span { start: row, end: row + 1 }) }
 pub fn View.down_to(self, found: Cell?) -> View { View { ..self, region: @region.down_to(found) } }
 
+// Returns the index of one of its entries.
+pub inline fn View.position(self, row: Int, column: Int) -> Int {
+  proved require @is_readable() and @region.has(row, column)
+  claim never panics
+  claim result == @lines.at(row, column) and @is_in_range(row, column)
+
+  proof layouts.a_safe_start_fits(@lines.starts, line_of(@lines.order, row, column))
+  @lines.position(row, column)
+}
+
 // Returns the values at some of a line's places.
 pub inline fn View.run(self, line: Int, places: Span) -> [F64] {
   claim result.size == max(places.end - places.start, 0)
@@ -133,7 +143,8 @@ pub spec fn Source.is_valid(self, shape: Shape) -> Bool {
     and 0 <= columns.start
     and columns.end <= shape.columns
     and (shape.rows != shape.columns or rows == columns)
-    and (not @is_mirrored or (shape.rows == shape.columns and is_one_sided))
+    and (not @is_mirrored
+      or (shape.rows == shape.columns and rows.end == shape.rows and is_one_sided))
     and (@stored.lines.starts.growth == 0 or is_one_sided)
 }
 
@@ -157,7 +168,9 @@ pub spec fn Source.entry(self, row: Int, column: Int) -> F64 {
 // Returns the entries that are read from the other side of the main diagonal.
 pub fn Source.mirror(self) -> View {
   require @is_mirrored
-  claim if @stored.is_readable() { result.is_readable() }
+  proved require @stored.is_readable()
+  claim never panics
+  claim result.is_readable()
   claim identical(result.values, @stored.values) and result.region == @stored.region.mirror()
   claim every i: Int, j: Int { result.lines.at(i, j) == @stored.lines.at(j, i) }
 
