@@ -101,6 +101,7 @@ pub fn Matrix.into_values(take self) -> List<F64> {
 
 // Returns how far the nonzero entries lie from the main diagonal.
 pub fn Matrix.bandwidth(self) -> Band {
+  claim never panics
   claim @has_bandwidth(result)
 
   diagonals = scanning.nonzero_diagonals(@source().stored)

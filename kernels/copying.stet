@@ -46,7 +46,7 @@ pub fn converted(source: Source, shape: Shape, layout: Layout, size: Size) -> Li
 
 // Each part writes some of the target's lines, which are next to each other in memory.
 fn copy_in_parts(source: Source, region: Region, edit target: [F64], lines: Lines, goal: Goal) {
-  proved require source.stored.is_readable()
+  proved require source.stored.is_readable() and region.is_sound()
   proved require source.is_half_if_mirrored() and expects_entries(goal, source, region, lines)
   proved require goal.size == target.size
   claim nears(goal, old target, target) and has_entries(goal, target, source, region, lines)
@@ -82,6 +82,8 @@ fn spans_in_memory_order(
   parts: sharing.Parts,
   is_by_diagonals: Bool,
 ) -> List<Span> {
+  proved require outline.is_valid() and outline.is_moderate()
+  claim every span in result { span.is_moderate() }
   claim every line in outline.lines.start..outline.lines.end {
     any span in result { span.has(line) }
   }
@@ -117,7 +119,7 @@ fn parts_for(source: Source, order: BandOrder, lines: Int) -> sharing.Parts {
 }
 
 fn copy_region(source: Source, region: Region, edit target: [F64], lines: Lines, goal: Goal) {
-  proved require source.stored.is_readable()
+  proved require source.stored.is_readable() and region.is_sound()
   proved require source.is_half_if_mirrored() and expects_entries(goal, source, region, lines)
   claim nears(goal, old target, target) and has_entries(goal, target, source, region, lines)
 

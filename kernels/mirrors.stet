@@ -12,6 +12,7 @@ import ./views { View, reads_the_same, value_at }
 pub fn first_unequal(view: View, window: Region) -> Cell? {
   spec diagonals = view.region.diagonals
 
+  proved require view.is_readable() and window.is_moderate()
   proved require view.region.rows == view.region.columns and not window.diagonals.has(0)
   proved require view.lines.starts.growth == 0 or diagonals.start >= 0 or diagonals.end <= 1
   claim if result is some((i, j)) { window.has(i, j) and differs_from_its_mirror(view, i, j) }
@@ -44,7 +45,7 @@ const few = 32
 
 // Here and below, the view's values have to include the mirror of each entry in its region.
 fn first_unequal_pair(view: View) -> Cell? {
-  proved require is_unpacked(view)
+  proved require view.is_readable() and is_unpacked(view)
   claim if result is some((i, j)) { is_unequal(view, i, j) }
   claim every i: Int, j: Int {
     if is_unequal(view, i, j) { is_found_by(result, i, j) }
@@ -56,26 +57,24 @@ fn first_unequal_pair(view: View) -> Cell? {
 
   // In a matrix that's nothing like symmetric, the first row has one.
   if search_singly(view.on_row(rows.start)) is some(cell) { return cell }
-  suspects = try first_unequal_part(view)
-  row = suspects.first_wanted(some_rows => not equals_its_transpose(view.on_rows(some_rows)))
-  prove if row is some(first) { not has_no_unequal(view.on_row(first)) }
-  prove if row is some(first) {
-    every i: Int, j: Int {
-      if is_unequal(view, i, j) { first <= i }
-    }
-  }
-
-  search_singly(view.on_row(row else panic("a part that has an unequal entry has a row that does")))
+  search_singly(view.on_row(try first_unequal_row(view)))
 }
 
-fn first_unequal_part(view: View) -> Span? {
-  claim every i: Int, j: Int {
-    if is_unequal(view, i, j) { result is some(rows) and rows.start <= i }
-  }
+// Whether the answer is the first of these rows that has an unequal entry, or none if none does.
+spec fn is_first_unequal_row(found: Int?, view: View, rows: Span) -> Bool {
+  row = found else return has_no_unequal_in(view, rows.start, rows.end)
+  rows.has(row)
+    and has_no_unequal_in(view, rows.start, row)
+    and not has_no_unequal_in(view, row, row + 1)
+}
+
+fn first_unequal_row(view: View) -> Int? {
+  proved require view.is_readable()
+  claim is_first_unequal_row(result, view, view.region.rows)
 
   parts = sharing.parts_of(view.region)
   if parts == 1 {
-    return if equals_its_transpose(view) { none } else { view.region.rows }
+    return if equals_its_transpose(view) { none } else { search_by_halves(view, view.region.rows) }
   }
 
   cuts = sharing.cut(view.region.along(:by_rows), parts)
@@ -86,17 +85,50 @@ fn first_unequal_part(view: View) -> Span? {
     }
 
     // Failing spares the later parts.
-    if not equals_its_transpose(view.on_rows(sharing.part_of(cuts, k))) { fail Unequal {} }
+    if not are_equal(view, sharing.part_of(cuts, k)) { fail Unequal {} }
     is_equal[k] = true
   }) catch _ {}
 
   for k in 0..parts {
     invariant has_no_unequal_in(view, cuts[0], cuts[k])
 
-    if not is_equal[k] { return sharing.part_of(cuts, k) }
+    if is_equal[k] { continue }
+    if search_by_halves(view, sharing.part_of(cuts, k)) is some(row) { return row }
   }
 
   none
+}
+
+// All of its comparisons together take about as long as one of all the rows.
+fn search_by_halves(view: View, rows: Span) -> Int? {
+  proved require view.is_readable() and rows.is_moderate()
+  claim is_first_unequal_row(result, view, rows)
+
+  var rest = rows
+  while not rest.is_empty() {
+    invariant rest.is_inside(rows)
+      and rest.is_moderate()
+      and has_no_unequal_in(view, rows.start, rest.start)
+    invariant rest.end == rows.end or not has_no_unequal_in(view, rest.start, rest.end)
+
+    half = Span { start: rest.start, end: rest.start + rest.size().ceil_div(2) }
+    if are_equal(view, half) {
+      rest.start = half.end
+    } else if half.size() == 1 {
+      return half.start
+    } else {
+      rest.end = half.end
+    }
+  }
+
+  none
+}
+
+fn are_equal(view: View, rows: Span) -> Bool {
+  proved require view.is_readable() and rows.is_moderate()
+  claim result == has_no_unequal_in(view, rows.start, rows.end)
+
+  equals_its_transpose(view.on_rows(rows))
 }
 
 spec fn has_no_unequal_in(view: View, top: Int, bottom: Int) -> Bool {

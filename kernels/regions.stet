@@ -72,40 +72,16 @@ pub fn Span.minus(self, other: Span) -> Span {
   Span { start: @start - (other.end - 1), end: @end - other.start }
 }
 
-// Returns the least number that's wanted, given a test of whether a span has any. Where a test
-// takes time in proportion to its span, all of them together take about one test of the whole.
-pub fn Span.first_wanted(self, has_wanted: fn(Span) -> Bool) -> Int? {
-  claim if result is some(least) {
-    has_wanted(Span { start: least, end: least + 1 }) and every n in @start..least {
-      any part: Span { part.has(n) and not has_wanted(part) }
-    }
-  }
-
-  var rest = self
-  while not rest.is_empty() {
-    invariant every n in @start..rest.start {
-      any part: Span { part.has(n) and not has_wanted(part) }
-    }
-
-    half = Span { start: rest.start, end: rest.start + rest.size().ceil_div(2) }
-    if not has_wanted(half) {
-      rest.start = half.end
-    } else if half.size() == 1 {
-      return half.start
-    } else {
-      rest.end = half.end
-    }
-  }
-
-  none
-}
-
 // A row and a column.
 pub type Cell = (Int, Int)
 
 // Whether a search has found this entry, or one that comes before it, reading by rows.
 pub spec fn is_found_by(found: Cell?, i: Int, j: Int) -> Bool {
   found is some((row, column)) and (row < i or (row == i and column <= j))
+}
+
+pub spec fn is_moderate_if_found(found: Cell?) -> Bool {
+  if found is some((row, _)) { 0 <= row < 1 << 56 } else { true }
 }
 
 // Returns whichever comes first, reading by rows.
@@ -167,7 +143,7 @@ pub spec fn Region.is_band(self) -> Bool {
       and @diagonals.end <= @columns.end)
 }
 
-fn Region.of_band(shape: Shape, band: Band) -> Region {
+inline fn Region.of_band(shape: Shape, band: Band) -> Region {
   Region {
     rows: Span { start: 0, end: shape.rows },
     columns: Span { start: 0, end: shape.columns },
@@ -176,12 +152,15 @@ fn Region.of_band(shape: Shape, band: Band) -> Region {
 }
 
 pub fn Region.whole(shape: Shape) -> Region {
+  claim never panics
   claim every i: Int, j: Int { result.has(i, j) == shape.has(i, j) }
+  claim result.is_sound()
 
   Region.of_band(shape, Band { below: shape.rows, above: shape.columns })
 }
 
 pub fn Region.stored_by(layout: Layout, shape: Shape) -> Region {
+  claim never panics
   claim every i: Int, j: Int { result.has(i, j) == layout.stores(shape, i, j) }
   claim result.is_band() and result.is_sound()
 
@@ -189,9 +168,11 @@ pub fn Region.stored_by(layout: Layout, shape: Shape) -> Region {
 }
 
 pub fn Region.within(self, other: Region) -> Region {
+  proved require @is_moderate() and other.is_moderate()
+  claim never panics
   claim every i: Int, j: Int { result.has(i, j) == (@has(i, j) and other.has(i, j)) }
   claim result.is_inside(self) and result.is_inside(other)
-  claim if @is_sound() and other.is_moderate() { result.is_sound() }
+  claim if @is_sound() { result.is_sound() }
 
   Region {
     rows: @rows.within(other.rows),
@@ -200,13 +181,21 @@ pub fn Region.within(self, other: Region) -> Region {
   }.trimmed()
 }
 
-pub fn Region.on_rows(self, rows: Span) -> Region { @within(Region { ..self, rows }) }
+pub fn Region.on_rows(self, rows: Span) -> Region {
+  proved require @is_moderate() and rows.is_moderate()
+
+  @within(Region { ..self, rows })
+}
 
 pub fn Region.on_diagonals(self, diagonals: Span) -> Region {
+  proved require @is_moderate() and diagonals.is_moderate()
+
   @within(Region { ..self, diagonals })
 }
 
 pub fn Region.on_lines(self, order: BandOrder, lines: Span) -> Region {
+  proved require @is_moderate() and lines.is_moderate()
+
   match order {
     :by_rows => @on_rows(lines)
     :by_columns => @within(Region { ..self, columns: lines })
@@ -216,6 +205,8 @@ pub fn Region.on_lines(self, order: BandOrder, lines: Span) -> Region {
 
 // Drops the rows below an entry that a search has found, since they can't have an earlier one.
 pub fn Region.down_to(self, found: Cell?) -> Region {
+  proved require @is_moderate() and is_moderate_if_found(found)
+
   if found is some((row, _)) { @on_rows(Span { ..@rows, end: row + 1 }) } else { self }
 }
 
@@ -225,6 +216,9 @@ pub fn Region.transposed(self) -> Region {
 
 // Reflects a region that's on one side of the main diagonal, and leaves that diagonal out.
 pub fn Region.mirror(self) -> Region {
+  proved require @is_sound()
+  claim never panics
+  claim result.is_sound()
   claim if @diagonals.start == 0 or @diagonals.end == 1 {
     not result.diagonals.has(0)
       and every i: Int, j: Int { result.has(i, j) == (i != j and @has(j, i)) }
@@ -235,6 +229,8 @@ pub fn Region.mirror(self) -> Region {
 
 // Drops the rows, columns and diagonals that have no entry, so that no loop visits them.
 fn Region.trimmed(self) -> Region {
+  proved require @is_moderate()
+  claim never panics
   claim every i: Int, j: Int { result.has(i, j) == @has(i, j) }
   claim result.is_inside(self) and result.is_trimmed()
 
@@ -253,6 +249,10 @@ pub spec fn Outline.has(self, line: Int, place: Int) -> Bool {
   @lines.has(line)
     and @places.has(place)
     and @slant.has(if @slope > 0 { place - line } else { place + line })
+}
+
+pub spec fn Outline.is_moderate(self) -> Bool {
+  @lines.is_moderate() and @places.is_moderate() and @slant.is_moderate()
 }
 
 pub spec fn Outline.is_valid(self) -> Bool { @slope == 1 or @slope == -1 }

@@ -19,8 +19,3 @@ test "trimming keeps every entry, and only the lines that have one" (a: Ends, b:
   expect Set.of(trimmed.columns.numbers()) == Set.of(cells.map(((_, j)) => j))
   expect Set.of(trimmed.diagonals.numbers()) == Set.of(cells.map(((i, j)) => j - i))
 }
-
-test "halving finds what a search from the start does" (ends: Ends, wanted: List<Small>) {
-  found = span(ends).first_wanted(part => part.numbers().any(n => wanted.any(w => w == n)))
-  expect found == span(ends).numbers().filter(n => wanted.any(w => w == n)).min()
-}

@@ -8,6 +8,8 @@ import ./views { View }
 // Returns the diagonals from the lowest with a nonzero entry to the highest, and the main one.
 pub fn nonzero_diagonals(view: View) -> Span {
   proved require view.region.is_band()
+  proved require view.is_readable()
+  claim never panics
   claim is_tight(result, view) and covers(result, view)
 
   if view.lines.order is :by_columns { return search_inward(view.transposed()).negated() }
@@ -29,6 +31,8 @@ pub spec fn covers(diagonals: Span, view: View) -> Bool {
 
 fn search_inward(view: View) -> Span {
   proved require view.region.is_band() and view.lines.order is not :by_columns
+  proved require view.is_readable()
+  claim never panics
   claim is_tight(result, view) and covers(result, view)
 
   var known = Span { start: 0, end: 1 }
@@ -73,10 +77,12 @@ fn search_inward(view: View) -> Span {
 
 fn starts_with_nonzero(view: View, diagonal: Int) -> Bool {
   proved require view.region.is_band() and view.region.diagonals.has(diagonal)
+  proved require view.is_readable()
+  claim never panics
   claim if result { view.has_nonzero_on(diagonal) }
 
   row = max(-diagonal, 0)
-  view.values[view.lines.position(row, row + diagonal)] != 0.0
+  view.values[view.position(row, row + diagonal)] != 0.0
 }
 
 // Each end has stayed where it was, or has moved out to a nonzero entry.
@@ -89,6 +95,8 @@ spec fn is_widening(span: Span, known: Span, view: View) -> Bool {
 // Widens a span of diagonals to take in the view's nonzero entries, and reads nothing inside it.
 simd fn widened(known: Span, view: View) -> Span {
   proved require view.lines.order is not :by_columns
+  proved require view.is_readable() and known.is_moderate()
+  claim never panics
   claim is_widening(result, known, view) and covers(result, view)
 
   var found = known
@@ -154,6 +162,8 @@ simd fn widened(known: Span, view: View) -> Span {
 inline fn has_nonzero_on(view: View, outline: Outline, diagonal: Int) -> Bool {
   proved require view.lines.order is :by_diagonals and outline == view.region.along(:by_diagonals)
   proved require view.region.diagonals.has(diagonal)
+  proved require view.is_readable()
+  claim never panics
   claim result == view.has_nonzero_on(diagonal)
 
   columns = outline.places_on(diagonal)
@@ -164,6 +174,8 @@ inline fn has_nonzero_on(view: View, outline: Outline, diagonal: Int) -> Bool {
 
 // Returns the first nonzero entry, reading by rows, that isn't on one of the diagonals.
 pub fn first_nonzero_outside(view: View, diagonals: Span) -> Cell? {
+  proved require view.is_readable() and diagonals.is_moderate()
+  claim never panics
   claim if result is some((i, j)) { view.is_nonzero(i, j) and not diagonals.has(j - i) }
   claim every i: Int, j: Int {
     if view.is_nonzero(i, j) and not diagonals.has(j - i) { is_found_by(result, i, j) }
@@ -181,6 +193,8 @@ pub fn first_nonzero_outside(view: View, diagonals: Span) -> Cell? {
 }
 
 fn first_nonzero(view: View) -> Cell? {
+  proved require view.is_readable()
+  claim never panics
   claim if result is some((i, j)) { view.is_nonzero(i, j) }
   claim every i: Int, j: Int {
     if view.is_nonzero(i, j) { is_found_by(result, i, j) }
@@ -205,10 +219,8 @@ fn first_nonzero(view: View) -> Cell? {
       }
     }
 
-    found[k] = search_lines(View {
-      ..view,
-      region: view.region.on_lines(view.lines.order, sharing.part_of(cuts, k)),
-    })
+    part = view.region.on_lines(view.lines.order, sharing.part_of(cuts, k))
+    found[k] = search_lines(View { ..view, region: part })
   })
 
   for k, cell in found {
@@ -225,6 +237,8 @@ fn first_nonzero(view: View) -> Cell? {
 
 // Once it has found an entry, it searches the later lines only in the rows above that one.
 simd fn search_lines(view: View) -> Cell? {
+  proved require view.is_readable()
+  claim never panics
   claim if result is some((i, j)) { view.is_nonzero(i, j) }
   claim every i: Int, j: Int {
     if view.is_nonzero(i, j) { is_found_by(result, i, j) }
@@ -245,6 +259,7 @@ simd fn search_lines(view: View) -> Cell? {
     }
 
     invariant outline == unsearched.along(view.lines.order) and unsearched.is_inside(view.region)
+    invariant unsearched.is_sound()
     invariant if first is some((row, _)) { unsearched.rows.end <= row }
     invariant every i: Int, j: Int {
       if view.region.has(i, j) and (first is none or (first is some((row, _)) and i < row)) {
@@ -275,6 +290,7 @@ simd fn search_lines(view: View) -> Cell? {
 const block = 4 * lanes
 
 inline fn find_nonzero(run: [F64]) -> Int? {
+  claim never panics
   claim if result is some(k) { 0 <= k < run.size and run[k] != 0.0 }
   claim every k in 0..(result else run.size) { run[k] == 0.0 }
 
@@ -289,6 +305,7 @@ inline fn find_nonzero(run: [F64]) -> Int? {
 }
 
 inline fn find_last_nonzero(run: [F64]) -> Int? {
+  claim never panics
   claim if result is some(k) { 0 <= k < run.size and run[k] != 0.0 }
   claim every k in (result else -1) + 1..run.size { run[k] == 0.0 }
 

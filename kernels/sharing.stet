@@ -12,6 +12,8 @@ const least_shared = 1 << 17
 
 // Returns how many parts to make of a pass over the region.
 pub fn parts_of(region: Region) -> Parts {
+  proved require region.is_moderate()
+  claim never panics
   claim result == 1 or region.rows.start < region.rows.end
 
   // Any two of an entry's row, column and diagonal give the third, so the two shortest spans bound
@@ -27,7 +29,13 @@ pub type Cuts = [Int; most_parts + 1]
 // Cuts the lines into parts with about as many entries each, going by a sample of their lengths.
 // A part may be empty.
 pub fn cut(outline: Outline, parts: Parts) -> Cuts {
+  proved require outline.is_valid() and outline.is_moderate()
+  claim never panics
   claim result[0] == outline.lines.start and result[parts] == outline.lines.end
+  claim every cut in result {
+    cut == outline.lines.end or cut == outline.lines.start or outline.lines.has(cut)
+  }
+
   claim if outline.lines.start <= outline.lines.end {
     every n in 0..=most_parts, k in 0..=n {
       outline.lines.start <= result[k] <= result[n] <= outline.lines.end

@@ -75,7 +75,9 @@ pub fn View.of(values: [F64], layout: Layout, shape: Shape) -> View {
 }
 
 pub fn View.transposed(self) -> View {
-  claim if @is_readable() { result.is_readable() }
+  proved require @is_readable()
+  claim never panics
+  claim result.is_readable()
   claim identical(result.values, @values) and result.region == @region.transposed()
   claim every i: Int, j: Int { result.lines.at(i, j) == @lines.at(j, i) }
   claim every i: Int, j: Int { result.is_nonzero(i, j) == @is_nonzero(j, i) }
@@ -84,21 +86,36 @@ pub fn View.transposed(self) -> View {
 }
 
 pub fn View.within(self, region: Region) -> View {
+  proved require @is_readable() and region.is_moderate()
+  claim never panics
   claim identical(result.values, @values) and result.lines == @lines
   claim every i: Int, j: Int {
     result.region.has(i, j) == (@region.has(i, j) and region.has(i, j))
   }
 
   claim result.region.is_inside(@region) and result.region.is_inside(region)
-  claim if @is_readable() and region.is_moderate() { result.is_readable() }
+  claim result.is_readable()
 
   View { ..self, region: @region.within(region) }
 }
 
-pub fn View.on_rows(self, rows: Span) -> View { @within(Region { ..@region, rows }) }
+pub fn View.on_rows(self, rows: Span) -> View {
+  proved require @is_readable() and rows.is_moderate()
 
-pub fn View.on_row(self, row: Int) -> View { @on_rows(Span { start: row, end: row + 1 }) }
-pub fn View.down_to(self, found: Cell?) -> View { View { ..self, region: @region.down_to(found) } }
+  @within(Region { ..@region, rows })
+}
+
+pub fn View.on_row(self, row: Int) -> View {
+  proved require @is_readable() and 0 <= row < 1 << 56
+
+  @on_rows(Span { start: row, end: row + 1 })
+}
+
+pub fn View.down_to(self, found: Cell?) -> View {
+  proved require @is_readable() and regions.is_moderate_if_found(found)
+
+  if found is some((row, _)) { @on_rows(Span { ..@region.rows, end: row + 1 }) } else { self }
+}
 
 // Returns the index of one of its entries.
 pub inline fn View.position(self, row: Int, column: Int) -> Int {
@@ -110,21 +127,46 @@ pub inline fn View.position(self, row: Int, column: Int) -> Int {
   @lines.position(row, column)
 }
 
+pub spec fn View.has_run(self, line: Int, places: Span) -> Bool {
+  outline = @region.along(@lines.order)
+  outline.lines.has(line) and places.is_inside(outline.places)
+}
+
 // Returns the values at some of a line's places.
 pub inline fn View.run(self, line: Int, places: Span) -> [F64] {
+  proved require @is_readable()
+  proved require places.end <= places.start or @has_run(line, places)
+  claim never panics
   claim result.size == max(places.end - places.start, 0)
   claim every place in places.start..places.end {
     identical(result[place - places.start], value_at(@values, @lines.starts.at(line) + place))
   }
 
   if places.is_empty() { return @values[..0] }
+  prove every place in [places.start, places.end - 1] {
+    match @lines.order {
+      :by_rows => @is_in_range(line, place)
+      :by_columns => @is_in_range(place, line)
+      :by_diagonals => @is_in_range(place - line, place)
+    }
+  }
+
+  proof layouts.a_safe_start_fits(@lines.starts, line)
   start = @lines.starts.of_line(line)
   @values[start + places.start..start + places.end]
 }
 
-pub fn View.on_columns(self, columns: Span) -> View { @within(Region { ..@region, columns }) }
+pub fn View.on_columns(self, columns: Span) -> View {
+  proved require @is_readable() and columns.is_moderate()
 
-pub fn View.on_diagonals(self, diagonals: Span) -> View { @within(Region { ..@region, diagonals }) }
+  @within(Region { ..@region, columns })
+}
+
+pub fn View.on_diagonals(self, diagonals: Span) -> View {
+  proved require @is_readable() and diagonals.is_moderate()
+
+  @within(Region { ..@region, diagonals })
+}
 
 // A whole matrix, as the kernels see it.
 pub data Source { stored: View, is_mirrored: Bool }
