@@ -2,6 +2,7 @@
 //
 // Rows and columns count from 0. Diagonal d holds the entries whose column - row is d, so the main
 // diagonal is 0, and those above it are positive.
+import ./positions
 
 pub data Shape { rows: Size, columns: Size }
 
@@ -56,11 +57,14 @@ pub fn value_count(layout: Layout, shape: Shape) -> i128 {
 // Returns the index of an entry among the layout's values, or none if the layout leaves it out.
 pub fn Layout.position(self, shape: Shape, row: Size, column: Size) -> Int? {
   require @size(shape) is not none, row < shape.rows, column < shape.columns
+  claim never panics
   claim (result is not none) == @stores(shape, row, column)
   claim if result is some(at) { at == lines_of(self, shape).at(row, column) }
+  claim if result is some(at) { 0 <= at < value_count(self, shape) }
 
   if not stored_band(self, shape).has(column - row) { return none }
-  lines_of(self, shape).position(row, column)
+  proof positions.are_within_the_size(self, shape, row, column)
+  lines_within_size(self, shape).position(row, column)
 }
 
 pub spec fn Shape.has(self, row: Int, column: Int) -> Bool {
@@ -126,8 +130,11 @@ pub spec fn Starts.at(self, line: Int) -> Int {
 }
 
 pub fn Starts.of_line(self, line: Int) -> Int {
+  proved require @is_safe_at(line)
+  claim never panics
   claim result == @at(line)
 
+  proof a_safe_start_fits(self, line)
   @origin + @stride * line + @growth * line * (line + 1) / 2
 }
 
@@ -143,7 +150,7 @@ pub spec fn Starts.is_moderate_on(self, first: Int, end: Int) -> Bool {
 pub spec fn Starts.is_safe_at(self, line: Int) -> Bool {
   @is_moderate_on(line, line + 1)
     and -(1 << 57) <= line <= 1 << 57
-    and -(1 << 57) <= @at(line) <= 1 << 57
+    and -(1 << 58) <= @at(line) <= 1 << 58
 }
 
 pub proof fn a_safe_start_fits(starts: Starts, line: Int) {
@@ -165,6 +172,25 @@ pub fn Starts.sheared(self) -> Starts {
   Starts { ..self, stride: @stride + 1 }
 }
 
+// Returns the row, column or diagonal that an entry is on.
+pub spec fn line_of(order: BandOrder, row: Int, column: Int) -> Int {
+  match order {
+    :by_rows => row
+    :by_columns => column
+    :by_diagonals => column - row
+  }
+}
+
+// Whether the first entry's line comes before the second's. The highest diagonal is first in
+// memory.
+pub spec fn Lines.comes_before(self, i: Int, j: Int, row: Int, column: Int) -> Bool {
+  match @order {
+    :by_rows => i < row
+    :by_columns => j < column
+    :by_diagonals => j - i > column - row
+  }
+}
+
 // These bounds hold for any layout whose size is a Size, and for its transpose.
 pub spec fn Lines.is_moderate(self) -> Bool {
   Starts { origin, stride, growth } = @starts
@@ -177,6 +203,13 @@ pub spec fn Lines.is_moderate(self) -> Bool {
     and (growth == 0 or (-1 <= growth <= 1 and stride < 1 << 30))
 }
 
+// Whether `position` can't overflow.
+pub spec fn Lines.is_safe_at(self, row: Int, column: Int) -> Bool {
+  -(1 << 57) <= row <= 1 << 57
+    and -(1 << 57) <= column <= 1 << 57
+    and @starts.is_safe_at(line_of(@order, row, column))
+}
+
 // This is `position` for claims.
 pub spec fn Lines.at(self, row: Int, column: Int) -> Int {
   match @order {
@@ -187,6 +220,8 @@ pub spec fn Lines.at(self, row: Int, column: Int) -> Int {
 }
 
 pub fn Lines.position(self, row: Int, column: Int) -> Int {
+  proved require @is_safe_at(row, column)
+  claim never panics
   claim result == @at(row, column)
 
   match @order {
@@ -199,6 +234,8 @@ pub fn Lines.position(self, row: Int, column: Int) -> Int {
 // Returns the distance between neighbors on a diagonal, or none in a packed triangle, where it
 // varies. It's none too if it doesn't fit a Size, which can happen in a matrix with no entries.
 pub fn Lines.diagonal_step(self) -> Size? {
+  proved require @is_moderate()
+  claim never panics
   claim if result is some(step) { @has_diagonal_step(step) }
 
   if @starts.growth != 0 { return none }
@@ -215,17 +252,17 @@ pub proof fn steps_along_a_diagonal(lines: Lines, step: Int, row: Int, column: I
   claim lines.at(row + count, column + count) == lines.at(row, column) + count * step
 }
 
-pub proof fn unpacked_lines_are_linear(lines: Lines, row: Int, column: Int) {
-  spec origin = lines.at(0, 0)
-
+pub proof fn unpacked_steps_are_even(lines: Lines, row: Int, column: Int) {
   require lines.starts.growth == 0
 
-  claim lines.at(row, column)
-    == origin + row * (lines.at(1, 0) - origin) + column * (lines.at(0, 1) - origin)
+  claim lines.at(row + 1, column) - lines.at(row, column) == lines.at(1, 0) - lines.at(0, 0)
+  claim lines.at(row, column + 1) - lines.at(row, column) == lines.at(0, 1) - lines.at(0, 0)
 }
 
 // Returns the lines of the values that start at an index.
 pub fn Lines.counted_from(self, at: Int) -> Lines {
+  proved require @is_moderate() and 0 <= @starts.origin and 0 <= at <= 1 << 56
+  claim never panics
   claim every i: Int, j: Int { result.at(i, j) == @at(i, j) - at }
 
   Lines { ..self, starts: Starts { ..@starts, origin: @starts.origin - at } }
@@ -233,6 +270,9 @@ pub fn Lines.counted_from(self, at: Int) -> Lines {
 
 // Reads the same values as the matrix's transpose.
 pub fn Lines.transposed(self) -> Lines {
+  proved require @is_moderate()
+  claim never panics
+  claim result.is_moderate() and result.starts.growth == @starts.growth
   claim every i: Int, j: Int { result.at(i, j) == @at(j, i) }
 
   match @order {
@@ -241,6 +281,18 @@ pub fn Lines.transposed(self) -> Lines {
     // Diagonal d becomes -d, and its places shift by d, as rows and columns change roles.
     :by_diagonals => Lines { ..self, starts: Starts { ..@starts, stride: -@starts.stride - 1 } }
   }
+}
+
+// Code calls this in place of `lines_of`, which can overflow if the layout is too large.
+pub inline fn lines_within_size(layout: Layout, shape: Shape) -> Lines {
+  proved require layout.size(shape) is not none
+  claim never panics
+  claim result == lines_of(layout, shape)
+  claim result.is_moderate() and result.starts.origin >= 0
+  claim result.starts.growth == 0 or (shape.rows < 1 << 30 and shape.columns < 1 << 30)
+
+  proof positions.have_moderate_lines(layout, shape)
+  lines_of(layout, shape)
 }
 
 pub fn lines_of(layout: Layout, shape: Shape) -> Lines {
@@ -266,7 +318,7 @@ fn packed_lines(half: Half, order: Order, side: Size) -> Lines {
   }
 }
 
-fn band_lines(band: Band, order: BandOrder, columns: Size) -> Lines {
+inline fn band_lines(band: Band, order: BandOrder, columns: Size) -> Lines {
   starts = match order {
     :by_rows => Starts { origin: band.below, stride: band.width() - 1 }
     :by_columns => Starts { origin: band.above, stride: band.width() - 1 }

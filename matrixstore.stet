@@ -72,6 +72,7 @@ pub fn Matrix.from_rows(rows: [List<F64>]) -> Matrix fails Problem {
 // Returns any entry, whether it's stored, mirrored or left out as a zero.
 pub fn Matrix.get(self, row: Size, column: Size) -> F64 {
   require row < @shape.rows, column < @shape.columns
+  claim never panics
   claim identical(result, @at(row, column))
 
   if @layout.position(@shape, row, column) is some(at) { return @values[at] }
@@ -111,6 +112,7 @@ pub fn Matrix.bandwidth(self) -> Band {
 
 // Whether the matrix is square, and each entry equals its mirror exactly.
 pub fn Matrix.is_symmetric(self) -> Bool {
+  claim never panics
   claim result == @equals_its_transpose()
 
   if @layout.is_mirrored() { return true }
@@ -121,6 +123,7 @@ pub fn Matrix.is_symmetric(self) -> Bool {
 
 // Finds the bandwidth and the symmetry, from which the permitted layouts follow.
 pub fn Matrix.inspect(self) -> Structure {
+  claim never panics
   claim result.shape == @shape and @has_bandwidth(result.bandwidth)
   claim result.is_symmetric == @equals_its_transpose()
   claim every layout: Layout { result.permits(layout) == @fits(layout) }
@@ -133,6 +136,7 @@ pub fn Matrix.inspect(self) -> Structure {
 // Fails unless the layout can hold this matrix. If it would discard entries, the failure names the
 // first of them, reading by rows.
 pub fn Matrix.check(self, layout: Layout) fails Problem {
+  claim never panics
   claim succeeds == @fits(layout)
   claim if fails problem { @is_refusal(layout, problem) }
 
@@ -148,6 +152,7 @@ pub fn Matrix.check(self, layout: Layout) fails Problem {
 // Returns the same matrix in another layout, or fails as `check` does. It allocates little but the
 // new layout's values, and leaves a band's padding as zeros.
 pub fn Matrix.convert(self, layout: Layout) -> Matrix fails Problem {
+  claim never panics
   claim succeeds == @fits(layout)
   claim if fails problem { @is_refusal(layout, problem) }
   claim if succeeds { result.shape == @shape and result.layout == layout }

@@ -34,6 +34,21 @@ pub proof fn are_never_shared(layout: Layout, shape: Shape, a: (Size, Size), b: 
     lines.at(a.0, a.1) != lines.at(b.0, b.1)
   }
 
+  are_in_order(layout, shape, a, b)
+  are_in_order(layout, shape, b, a)
+}
+
+pub proof fn are_in_order(layout: Layout, shape: Shape, a: (Size, Size), b: (Size, Size)) {
+  spec lines = lines_of(layout, shape)
+
+  require layout.size(shape) is not none
+
+  claim if layout.stores(shape, a.0, a.1)
+      and layout.stores(shape, b.0, b.1)
+      and lines.comes_before(a.0, a.1, b.0, b.1) {
+    lines.at(a.0, a.1) < lines.at(b.0, b.1)
+  }
+
   if not layout.stores(shape, a.0, a.1) or not layout.stores(shape, b.0, b.1) { return }
   match layout {
     :full(_) => {

@@ -59,6 +59,8 @@ pub spec fn is_middle(source: Source, top: Int, bottom: Int) -> Bool {
 }
 
 pub fn is_narrow(view: View) -> Bool {
+  proved require view.is_readable()
+
   view.lines.diagonal_step() is not none and 0 < view.region.diagonals.size() <= widest
 }
 
@@ -91,7 +93,11 @@ pub simd fn set_rows(source: Source, x: [F64], edit y: [F64], top: Size) {
 }
 
 // Whether add_ends suits the view. With more diagonals, masked vectors are quicker.
-pub fn has_short_lines(view: View) -> Bool { is_narrow(view) and view.region.diagonals.size() < 12 }
+pub fn has_short_lines(view: View) -> Bool {
+  proved require view.is_readable()
+
+  is_narrow(view) and view.region.diagonals.size() < 12
+}
 
 // Adds the products of the rows from `top` to y, a diagonal at a time. It's for the rows outside
 // the middle.

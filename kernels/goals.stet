@@ -71,13 +71,8 @@ pub spec fn holds(values: [F64], at: Int, value: F64) -> Bool {
   0 <= at < values.size and identical(values[at], value)
 }
 
-// A write that's out of range panics, so it may be of any value.
-pub spec fn expects(goal: [F64], at: Int, value: F64) -> Bool {
-  not 0 <= at < goal.size or identical(goal[at], value)
-}
-
 pub spec fn agrees_at(goal: [F64], target: [F64], at: Int) -> Bool {
-  0 <= at < target.size and expects(goal, at, target[at])
+  0 <= at < target.size and holds(goal, at, target[at])
 }
 
 // Each value is as it was, or else is now the goal's.
@@ -89,7 +84,7 @@ pub spec fn nears(goal: [F64], before: [F64], after: [F64]) -> Bool {
 
 pub spec fn expects_entries(goal: [F64], source: Source, region: Region, lines: Lines) -> Bool {
   every i: Int, j: Int {
-    if region.has(i, j) { expects(goal, lines.at(i, j), source.entry(i, j)) }
+    if region.has(i, j) { holds(goal, lines.at(i, j), source.entry(i, j)) }
   }
 }
 

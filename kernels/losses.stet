@@ -14,6 +14,7 @@ pub spec fn is_lost(source: Source, shape: Shape, target: Layout, i: Int, j: Int
 // Returns the first entry, reading by rows, that wouldn't read the same in the target layout.
 pub fn first_lost(source: Source, shape: Shape, target: Layout) -> Cell? {
   proved require source.is_valid(shape) and target.suits(shape)
+  claim never panics
   claim if result is some((i, j)) { shape.has(i, j) and is_lost(source, shape, target, i, j) }
   claim every i: Int, j: Int {
     if is_lost(source, shape, target, i, j) { is_found_by(result, i, j) }

@@ -15,6 +15,7 @@ pub fn first_unequal(view: View, window: Region) -> Cell? {
   proved require view.is_readable() and window.is_moderate()
   proved require view.region.rows == view.region.columns and not window.diagonals.has(0)
   proved require view.lines.starts.growth == 0 or diagonals.start >= 0 or diagonals.end <= 1
+  claim never panics
   claim if result is some((i, j)) { window.has(i, j) and differs_from_its_mirror(view, i, j) }
   claim every i: Int, j: Int {
     if window.has(i, j) and differs_from_its_mirror(view, i, j) { is_found_by(result, i, j) }
@@ -35,6 +36,13 @@ pub spec fn differs_from_its_mirror(view: View, i: Int, j: Int) -> Bool {
   not reads_the_same(view.entry(i, j), view.entry(j, i))
 }
 
+// Whether the view's values include the mirror of each entry in its region.
+spec fn has_mirrors(view: View) -> Bool {
+  view.is_readable() and every i: Int, j: Int {
+    if view.region.has(i, j) { view.is_in_range(j, i) }
+  }
+}
+
 // A packed triangle has no entry beside its mirror, except on the main diagonal.
 spec fn is_unpacked(view: View) -> Bool {
   view.lines.starts.growth == 0 or every i: Int, j: Int { not view.region.has(i, j) }
@@ -43,9 +51,9 @@ spec fn is_unpacked(view: View) -> Bool {
 // Up to this many rows and columns, setting up tiles takes longer than comparing singly.
 const few = 32
 
-// Here and below, the view's values have to include the mirror of each entry in its region.
 fn first_unequal_pair(view: View) -> Cell? {
-  proved require view.is_readable() and is_unpacked(view)
+  proved require has_mirrors(view) and is_unpacked(view)
+  claim never panics
   claim if result is some((i, j)) { is_unequal(view, i, j) }
   claim every i: Int, j: Int {
     if is_unequal(view, i, j) { is_found_by(result, i, j) }
@@ -53,6 +61,10 @@ fn first_unequal_pair(view: View) -> Cell? {
 
   rows = view.region.rows
   if rows.is_empty() { return none }
+  prove view.region.has(
+    rows.start,
+    max(view.region.columns.start, rows.start + view.region.diagonals.start),
+  )
   if rows.size() <= few and view.region.columns.size() <= few { return search_singly(view) }
 
   // In a matrix that's nothing like symmetric, the first row has one.
@@ -69,7 +81,8 @@ spec fn is_first_unequal_row(found: Int?, view: View, rows: Span) -> Bool {
 }
 
 fn first_unequal_row(view: View) -> Int? {
-  proved require view.is_readable()
+  proved require has_mirrors(view)
+  claim never panics
   claim is_first_unequal_row(result, view, view.region.rows)
 
   parts = sharing.parts_of(view.region)
@@ -101,7 +114,8 @@ fn first_unequal_row(view: View) -> Int? {
 
 // All of its comparisons together take about as long as one of all the rows.
 fn search_by_halves(view: View, rows: Span) -> Int? {
-  proved require view.is_readable() and rows.is_moderate()
+  proved require has_mirrors(view) and rows.is_moderate()
+  claim never panics
   claim is_first_unequal_row(result, view, rows)
 
   var rest = rows
@@ -125,7 +139,8 @@ fn search_by_halves(view: View, rows: Span) -> Int? {
 }
 
 fn are_equal(view: View, rows: Span) -> Bool {
-  proved require view.is_readable() and rows.is_moderate()
+  proved require has_mirrors(view) and rows.is_moderate()
+  claim never panics
   claim result == has_no_unequal_in(view, rows.start, rows.end)
 
   equals_its_transpose(view.on_rows(rows))
@@ -138,7 +153,8 @@ spec fn has_no_unequal_in(view: View, top: Int, bottom: Int) -> Bool {
 }
 
 fn search_singly(view: View) -> Cell? {
-  proved require is_unpacked(view)
+  proved require has_mirrors(view) and view.lines.starts.growth == 0
+  claim never panics
   claim if result is some((i, j)) { is_unequal(view, i, j) }
   claim every i: Int, j: Int {
     if is_unequal(view, i, j) { is_found_by(result, i, j) }
@@ -147,6 +163,8 @@ fn search_singly(view: View) -> Cell? {
   // A layout that stores both halves isn't packed, so these distances are the same everywhere.
   origin = view.lines.position(0, 0)
   (down, across) = (view.lines.position(1, 0) - origin, view.lines.position(0, 1) - origin)
+  transposed = view.lines.transposed()
+  prove view.region.has_positions(transposed)
   outline = view.region.along(:by_rows)
   for row in outline.lines.start..outline.lines.end {
     invariant every i: Int, j: Int {
@@ -154,16 +172,16 @@ fn search_singly(view: View) -> Cell? {
     }
 
     columns = outline.places_on(row)
-    var a = origin + row * down + columns.start * across
-    var b = origin + columns.start * down + row * across
+    prove view.region.has(row, columns.start)
+    var a = view.position(row, columns.start)
+    var b = view.region.position_in(transposed, row, columns.start)
     for column in columns.start..columns.end {
-      invariant a == origin + row * down + column * across
-        and b == origin + column * down + row * across
+      invariant a == view.lines.at(row, column) and b == view.lines.at(column, row)
       invariant every j in columns.start..column { not is_unequal(view, row, j) }
 
       prove view.region.has(row, column)
-      proof layouts.unpacked_lines_are_linear(view.lines, row, column)
-      proof layouts.unpacked_lines_are_linear(view.lines, column, row)
+      proof layouts.unpacked_steps_are_even(view.lines, row, column)
+      proof layouts.unpacked_steps_are_even(view.lines, column, row)
       (entry, mirror) = (view.values[a], view.values[b])
       if entry != mirror and differ(entry, mirror) { return (row, column) }
       a += across
@@ -182,7 +200,12 @@ data Comparison { values: [F64], is_symmetric: ProofOnly<Bool> }
 Comparison is pairing.Job {
   Failure = Unequal
 
-  spec fn allows(self, a: Int, b: Int) -> Bool { not @is_symmetric or @is_same(a, b) }
+  spec fn suits(self, _target: [F64]) -> Bool { true }
+
+  spec fn allows(self, a: Int, b: Int) -> Bool {
+    0 <= a < @values.size and 0 <= b < @values.size and (not @is_symmetric or @is_same(a, b))
+  }
+
   spec fn is_done(self, _target: [F64], a: Int, b: Int) -> Bool { @is_same(a, b) }
   spec fn advances(self, _before: [F64], _after: [F64]) -> Bool { true }
   spec fn may_fail(self) -> Bool { not @is_symmetric }
@@ -214,6 +237,8 @@ spec fn has_no_unequal(view: View) -> Bool {
 }
 
 simd fn equals_its_transpose(view: View) -> Bool {
+  proved require has_mirrors(view)
+  claim never panics
   claim result == has_no_unequal(view)
 
   job = Comparison { values: view.values, is_symmetric: proof_only(has_no_unequal(view)) }
@@ -230,6 +255,7 @@ inline fn differ(a: F64, b: F64) -> Bool { (a != b) & (not (a.is_nan() & b.is_na
 
 inline fn runs_differ(a: [F64], b: [F64]) -> Bool {
   proved require a.size == b.size
+  claim never panics
   claim result == not every k in 0..a.size { reads_the_same(a[k], b[k]) }
 
   whole = a.size - a.size % lanes
@@ -245,6 +271,11 @@ inline fn runs_differ(a: [F64], b: [F64]) -> Bool {
 }
 
 inline fn tiles_differ(values: [F64], a: TileStarts, b: TileStarts) -> Bool {
+  proved require every k in 0..lanes {
+    0 <= a[k] <= values.size - lanes and 0 <= b[k] <= values.size - lanes
+  }
+
+  claim never panics
   claim result == not every k in 0..lanes, r in 0..lanes {
     reads_the_same(value_at(values, a[k] + r), value_at(values, b[r] + k))
   }

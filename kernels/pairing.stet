@@ -1,7 +1,7 @@
 // Walks a region in two layouts at once, in pieces that suit vector instructions. Copying and
 // comparing both use it.
-import ../layouts { Lines, Starts }
-import ./regions { Distance, Outline, Region, Span, StripStarts, line_of }
+import ../layouts { Lines, Starts, line_of }
+import ./regions { Distance, Outline, Region, Span, StripStarts, are_safe }
 import ./vectors { TileStarts, lanes }
 
 // Each case has positions in the first layout, and then those of the same entries in the second.
@@ -16,6 +16,8 @@ pub type Piece =
 pub trait Job {
   type Failure
 
+  spec suits(self, target: [F64]) -> Bool
+
   // Whether it may be given this pair of positions, one in each layout.
   spec allows(self, a: Int, b: Int) -> Bool
 
@@ -28,7 +30,10 @@ pub trait Job {
   spec may_fail(self) -> Bool
 
   visit(self, piece: Piece, edit target: [F64]) fails Self.Failure
+    proved require @suits(target)
     proved require piece.all_pairs((a, b) => @allows(a, b))
+    proved require piece.end_pairs((a, b) => @allows(a, b))
+    claim never panics
     claim @advances(old target, target)
     claim if succeeds { piece.all_pairs((a, b) => @is_done(target, a, b)) } else { @may_fail() }
 }
@@ -38,6 +43,21 @@ pub spec fn Piece.all_pairs(self, holds: fn(Int, Int) -> Bool) -> Bool {
     :entry(a, b) => holds(a, b)
     :run(a, b, size) => every k in 0..size { holds(a + k, b + k) }
     :tile(a, b) => every k in 0..lanes, r in 0..lanes { holds(a[k] + r, b[r] + k) }
+  }
+}
+
+// The same, for just the pairs at the ends of its run or its vectors, which show that it's in
+// range.
+pub spec fn Piece.end_pairs(self, holds: fn(Int, Int) -> Bool) -> Bool {
+  match self {
+    :entry(a, b) => holds(a, b)
+    :run(a, b, size) => holds(a, b) and holds(a + size - 1, b + size - 1)
+    :tile(a, b) => every k in 0..lanes {
+      holds(a[k], b[0] + k)
+        and holds(a[k] + lanes - 1, b[lanes - 1] + k)
+        and holds(a[0] + k, b[k])
+        and holds(a[lanes - 1] + k, b[k] + lanes - 1)
+    }
   }
 }
 
@@ -53,10 +73,12 @@ const diagonal_panel = 128
 // Visits every entry of the region. Tiles overlap at the edges, so it may visit one twice.
 pub inline fn walk<J: Job>(region: Region, first: Lines, second: Lines, job: J, edit target: [F64])
     fails J.Failure {
+  proved require job.suits(target) and region.has_positions(first) and region.has_positions(second)
   proved require every i: Int, j: Int {
     if region.has(i, j) { job.allows(first.at(i, j), second.at(i, j)) }
   }
 
+  claim never panics
   claim job.advances(old target, target)
   claim if fails { job.may_fail() }
   claim if succeeds {
@@ -74,6 +96,9 @@ pub inline fn walk<J: Job>(region: Region, first: Lines, second: Lines, job: J, 
     (region, first, second)
   }
 
+  prove area.has_positions(from) and area.has_positions(to)
+  proof regions.lines_start_nearby(area, from)
+  proof regions.lines_start_nearby(area, to)
   are_both_diagonals = from.order is :by_diagonals and to.order is :by_diagonals
   has_diagonals = from.order is :by_diagonals or to.order is :by_diagonals
 
@@ -98,10 +123,12 @@ inline fn walk_diagonals<J: Job>(
   edit target: [F64],
 ) fails J.Failure {
   proved require first.has_diagonal_step(steps.0) and second.has_diagonal_step(steps.1)
+  proved require job.suits(target) and region.has_positions(first) and region.has_positions(second)
   proved require every i: Int, j: Int {
     if region.has(i, j) { job.allows(first.at(i, j), second.at(i, j)) }
   }
 
+  claim never panics
   claim job.advances(old target, target)
   claim if fails { job.may_fail() }
   claim if succeeds {
@@ -127,8 +154,8 @@ inline fn walk_diagonals<J: Job>(
 
       part = rows.within(region.columns.shifted(-diagonal))
       if part.is_empty() { continue }
-      a = first.position(part.start, part.start + diagonal)
-      b = second.position(part.start, part.start + diagonal)
+      a = region.position_in(first, part.start, part.start + diagonal)
+      b = region.position_in(second, part.start, part.start + diagonal)
       for k in 0..part.size() {
         invariant job.advances(old target, target)
         invariant every i: Int, j: Int {
@@ -156,11 +183,18 @@ inline fn walk_runs<J: Job>(
   job: J,
   edit target: [F64],
 ) fails J.Failure {
-  proved require outline.is_valid()
+  proved require job.suits(target) and outline.is_valid() and outline.is_moderate()
+  proved require are_safe(first, outline.lines) and are_safe(second, outline.lines)
+  proved require every l in outline.lines.start..outline.lines.end {
+    outline.has(l, outline.first_place(l))
+  }
+
+  proved require 0 <= outline.places.start and outline.places.end <= 1 << 56
   proved require every l: Int, p: Int {
     if outline.has(l, p) { job.allows(first.at(l) + p, second.at(l) + p) }
   }
 
+  claim never panics
   claim job.advances(old target, target)
   claim if fails { job.may_fail() }
   claim if succeeds {
@@ -176,7 +210,12 @@ inline fn walk_runs<J: Job>(
     }
 
     places = outline.places_on(line)
+    prove outline.has(line, places.start) and outline.has(line, places.end - 1)
     (a, b) = (first.of_line(line) + places.start, second.of_line(line) + places.start)
+    prove every k in 0..places.end - places.start { job.allows(a + k, b + k) } by {
+      prove outline.has(line, places.start + k)
+    }
+
     job.visit(:run(a, b, places.size()), edit target)
   }
 }
@@ -184,6 +223,13 @@ inline fn walk_runs<J: Job>(
 // Two layouts whose lines cross. The entry at `place` on the first's `line` is at
 // first.of_line(line) + place, and at second.of_line(place) + line.
 data Crossing { outline: Outline, first: Starts, second: Starts }
+
+spec fn Crossing.is_safe(self) -> Bool {
+  @outline.is_valid()
+    and @outline.is_moderate()
+    and are_safe(@first, @outline.lines)
+    and are_safe(@second, @outline.places)
+}
 
 spec fn Crossing.pairs(self, line: Int, place: Int, a: Int, b: Int) -> Bool {
   @outline.has(line, place) and a == @first.at(line) + place and b == @second.at(place) + line
@@ -195,7 +241,9 @@ fn crossing(region: Region, first: Lines, second: Lines) -> Crossing {
   proved require first.order != second.order
   proved require first.order is :by_rows
     or (first.order is :by_diagonals and second.order is :by_rows)
-  claim result.outline.is_valid()
+  proved require region.has_positions(first) and region.has_positions(second)
+  claim never panics
+  claim result.is_safe()
   claim every i: Int, j: Int {
     (line, place) = (line_of(first.order, i, j), line_of(second.order, i, j))
     if region.has(i, j) { result.pairs(line, place, first.at(i, j), second.at(i, j)) }
@@ -209,6 +257,8 @@ fn crossing(region: Region, first: Lines, second: Lines) -> Crossing {
     }
   }
 
+  proof regions.lines_start_nearby(region, first)
+  proof regions.lines_start_nearby(region, second)
   if second.order is :by_columns {
     return Crossing { outline: region.along(:by_rows), first: first.starts, second: second.starts }
   }
@@ -227,13 +277,14 @@ fn crossing(region: Region, first: Lines, second: Lines) -> Crossing {
 }
 
 inline fn walk_tiles<J: Job>(crossing: Crossing, job: J, edit target: [F64]) fails J.Failure {
-  proved require crossing.outline.is_valid()
+  proved require job.suits(target) and crossing.is_safe()
   proved require every l: Int, p: Int {
     if crossing.outline.has(l, p) {
       job.allows(crossing.first.at(l) + p, crossing.second.at(p) + l)
     }
   }
 
+  claim never panics
   claim job.advances(old target, target)
   claim if fails { job.may_fail() }
   claim if succeeds {
@@ -293,7 +344,8 @@ inline fn walk_strip<J: Job>(
   job: J,
   edit target: [F64],
 ) fails J.Failure {
-  proved require part.is_valid() and strip.is_inside(part.lines)
+  proved require job.suits(target) and part.is_valid() and strip.is_inside(part.lines)
+  proved require part.is_moderate() and strip.start < strip.end and are_safe(first, strip)
   proved require part.places.end - part.places.start <= panel
   proved require every p in part.places.start..part.places.end {
     second_starts[p - part.places.start] == second.at(p)
@@ -303,6 +355,7 @@ inline fn walk_strip<J: Job>(
     if part.has(l, p) and strip.has(l) { job.allows(first.at(l) + p, second.at(p) + l) }
   }
 
+  claim never panics
   claim job.advances(old target, target)
   claim if fails { job.may_fail() }
   claim if succeeds {

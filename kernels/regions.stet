@@ -1,5 +1,5 @@
 // The parts of a matrix that the kernels work on.
-import ../layouts { Band, BandOrder, Layout, Shape, Starts }
+import ../layouts { Band, BandOrder, Layout, Lines, Shape, Starts }
 
 // The numbers in start..end. It's empty unless start < end.
 pub data Span { start: Int, end: Int }
@@ -255,6 +255,10 @@ pub spec fn Outline.is_moderate(self) -> Bool {
   @lines.is_moderate() and @places.is_moderate() and @slant.is_moderate()
 }
 
+pub spec fn Outline.first_place(self, line: Int) -> Int {
+  max(@places.start, @slant.start + if @slope > 0 { line } else { -line })
+}
+
 pub spec fn Outline.is_valid(self) -> Bool { @slope == 1 or @slope == -1 }
 
 pub fn Outline.places_on(self, line: Int) -> Span { @places.within(@slant.shifted(@slope * line)) }
@@ -274,6 +278,9 @@ pub inline fn Outline.places_on_all(self, lines: Span) -> Span {
 
 // Keeps only some places, and the lines that have them.
 pub fn Outline.at_places(self, kept: Span) -> Outline {
+  proved require @is_valid() and @is_moderate() and kept.is_moderate()
+  claim never panics
+  claim result.lines.is_inside(@lines) and result.slant == @slant
   claim result.slope == @slope and result.places == @places.within(kept)
   claim every line: Int, place: Int {
     result.has(line, place) == (@has(line, place) and kept.has(place))
@@ -284,12 +291,12 @@ pub fn Outline.at_places(self, kept: Span) -> Outline {
   Outline { ..self, lines: @lines.within(lines), places }
 }
 
-// Returns the row, column or diagonal that an entry is on.
-pub spec fn line_of(order: BandOrder, row: Int, column: Int) -> Int {
+// Returns the entry at one of a line's places.
+pub inline fn cell_at(order: BandOrder, line: Int, place: Int) -> Cell {
   match order {
-    :by_rows => row
-    :by_columns => column
-    :by_diagonals => column - row
+    :by_rows => (line, place)
+    :by_columns => (place, line)
+    :by_diagonals => (place - line, place)
   }
 }
 
@@ -301,14 +308,65 @@ pub fn Region.along(self, order: BandOrder) -> Outline {
   }
 }
 
+// Whether all of the region's entries have positions that could be in a slice.
+pub spec fn Region.has_positions(self, lines: Lines) -> Bool {
+  @is_sound()
+    and lines.is_moderate()
+    and (lines.starts.growth == 0 or (@rows.end < 1 << 30 and @columns.end < 1 << 30))
+    and every i: Int, j: Int {
+      if @has(i, j) { 0 <= lines.at(i, j) < 1 << 48 }
+    }
+}
+
+// Returns the index of one of the region's entries.
+pub inline fn Region.position_in(self, lines: Lines, row: Int, column: Int) -> Int {
+  proved require @has_positions(lines) and @has(row, column)
+  claim never panics
+  claim result == lines.at(row, column)
+
+  lines.position(row, column)
+}
+
+pub spec fn are_safe(starts: Starts, lines: Span) -> Bool {
+  every line in lines.start..lines.end { starts.is_safe_at(line) }
+}
+
+// Each line has an entry, so it can't start far from the values.
+pub proof fn lines_start_nearby(region: Region, lines: Lines) {
+  spec span = match lines.order {
+    :by_rows => region.rows
+    :by_columns => region.columns
+    :by_diagonals => region.diagonals
+  }
+
+  require region.has_positions(lines)
+
+  claim every line in span.start..span.end {
+    lines.starts.is_safe_at(line) and -(1 << 56) <= lines.starts.at(line) <= 1 << 48
+  } by {
+    Region { rows, columns, diagonals } = region
+    (i, j) = match lines.order {
+      :by_rows => (line, max(columns.start, line + diagonals.start))
+      :by_columns => (max(rows.start, line - diagonals.end + 1), line)
+      :by_diagonals =>
+        (max(rows.start, columns.start - line), max(rows.start + line, columns.start))
+    }
+
+    prove region.has(i, j) and 0 <= lines.at(i, j) < 1 << 48
+  }
+}
+
 // Where place 0 is on each of a few neighboring lines, which are numbered from 0.
 pub data StripStarts { first: Distance, step: Distance, growth: Int where -1 <= it <= 1 }
 
 pub inline fn StripStarts.of(starts: Starts, top: Int) -> StripStarts {
+  proved require starts.is_safe_at(top)
+  claim never panics
   claim every r in 0..8 { result.at(r) == starts.at(top + r) } by {
     later_line_starts(starts, top, r)
   }
 
+  proof layouts.a_safe_start_fits(starts, top)
   StripStarts { first: starts.of_line(top), step: starts.step_after(top), growth: starts.growth }
 }
 

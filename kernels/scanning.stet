@@ -1,6 +1,7 @@
 // Searches for nonzero entries, in one pass over the values.
 import parallel
-import ./regions { Cell, Outline, Span, earlier, is_found_by, line_of }
+import ../layouts { line_of }
+import ./regions { Cell, Outline, Span, earlier, is_found_by }
 import ./sharing
 import ./vectors { lanes }
 import ./views { View }
@@ -270,13 +271,7 @@ simd fn search_lines(view: View) -> Cell? {
     if outline.lines.is_empty() or line >= outline.lines.end { break }
     places = outline.places_on(line)
     if find_nonzero(view.run(line, places)) is some(k) {
-      place = places.start + k
-      (row, column) = match view.lines.order {
-        :by_rows => (line, place)
-        :by_columns => (place, line)
-        :by_diagonals => (place - line, place)
-      }
-
+      (row, column) = regions.cell_at(view.lines.order, line, places.start + k)
       first = (row, column)
       above = view.region.on_rows(Span { ..view.region.rows, end: row })
       outline = above.along(view.lines.order)

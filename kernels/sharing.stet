@@ -36,6 +36,10 @@ pub fn cut(outline: Outline, parts: Parts) -> Cuts {
     cut == outline.lines.end or cut == outline.lines.start or outline.lines.has(cut)
   }
 
+  claim if outline.lines.end < outline.lines.start {
+    every k in 1..=most_parts { result[k] == outline.lines.end }
+  }
+
   claim if outline.lines.start <= outline.lines.end {
     every n in 0..=most_parts, k in 0..=n {
       outline.lines.start <= result[k] <= result[n] <= outline.lines.end

@@ -179,7 +179,6 @@ fn add_singly(sheet: Sheet, x: [F64], edit y: [F64], dots_at: Size) {
   Sheet { values, starts, outline, role } = sheet
   for line in outline.lines.start..outline.lines.end {
     places = outline.places_on(line)
-    proof layouts.a_safe_start_fits(starts, line)
     start = starts.of_line(line)
     var dot = 0.0
     for place in places.start..places.end {
@@ -245,7 +244,7 @@ inline fn strip<count>(
     if outline.slant.end == 1 { common.end = min(common.end, top) }
   }
 
-  starts = starts_of_strip(sheet.starts, top)
+  starts = StripStarts.of(sheet.starts, top)
   prove every r in 0..count { sheet.can_read_from(starts.at(r)) }
   var dots = [[0.0; lanes]; count], scales = [[0.0; lanes]; count]
   if role is :column | :folded {
@@ -295,15 +294,6 @@ inline fn strip<count>(
   }
 
   dots
-}
-
-inline fn starts_of_strip(starts: Starts, top: Int) -> StripStarts {
-  proved require starts.is_safe_at(top)
-  claim never panics
-  claim every r in 0..lanes { result.at(r) == starts.at(top + r) }
-
-  proof layouts.a_safe_start_fits(starts, top)
-  StripStarts.of(starts, top)
 }
 
 // Takes one vector of places, which each line may have only some of. At the last place the vector

@@ -1,6 +1,6 @@
 import ../layouts { Layout, Lines, Shape }
 import ../positions
-import ./regions { Cell, Region, Span, line_of }
+import ./regions { Cell, Region, Span }
 
 // Some of a matrix's stored entries. A region never includes padding, so no kernel reads any.
 pub data View { values: [F64], lines: Lines, region: Region }
@@ -58,10 +58,9 @@ pub fn View.of(values: [F64], layout: Layout, shape: Shape) -> View {
   claim result.region == Region.stored_by(layout, shape)
   claim result.is_readable()
 
-  proof positions.have_moderate_lines(layout, shape)
   view = View {
     values,
-    lines: layouts.lines_of(layout, shape),
+    lines: layouts.lines_within_size(layout, shape),
     region: Region.stored_by(layout, shape),
   }
 
@@ -123,7 +122,6 @@ pub inline fn View.position(self, row: Int, column: Int) -> Int {
   claim never panics
   claim result == @lines.at(row, column) and @is_in_range(row, column)
 
-  proof layouts.a_safe_start_fits(@lines.starts, line_of(@lines.order, row, column))
   @lines.position(row, column)
 }
 
@@ -151,7 +149,6 @@ pub inline fn View.run(self, line: Int, places: Span) -> [F64] {
     }
   }
 
-  proof layouts.a_safe_start_fits(@lines.starts, line)
   start = @lines.starts.of_line(line)
   @values[start + places.start..start + places.end]
 }
@@ -221,6 +218,9 @@ pub fn Source.mirror(self) -> View {
 
 // Returns the entries that are stored or mirrored.
 pub fn Source.covered(self) -> Region {
+  proved require @stored.region.is_sound()
+  claim never panics
+  claim result.is_moderate()
   claim if @is_half_if_mirrored() {
     every i: Int, j: Int {
       if @has(i, j) { result.has(i, j) }
