@@ -39,6 +39,8 @@ pub fn Layout.suits(self, shape: Shape) -> Bool {
 // Returns how many values the layout takes, counting a band's padding. Returns none if it doesn't
 // suit the shape, or if the number is too large to be a Size.
 pub fn Layout.size(self, shape: Shape) -> Size? {
+  claim never panics
+
   if @suits(shape) { Size.of(value_count(self, shape)) } else { none }
 }
 

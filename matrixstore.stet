@@ -58,12 +58,23 @@ pub type Matrix {
 
 // Takes over values that are already in the layout. A band's padding may hold anything.
 pub fn Matrix.new(shape: Shape, layout: Layout, take values: List<F64>) -> Matrix fails Problem {
+  claim never panics
+  claim succeeds == (layout.size(shape) == values.size)
+  claim if succeeds {
+    result.shape == shape and result.layout == layout and identical(result.values, values)
+  }
+
   check_size(size_of(layout, shape), values.size)
   Matrix { shape, layout, values }
 }
 
 // Copies rows of equal length into a full matrix.
 pub fn Matrix.from_rows(rows: [List<F64>]) -> Matrix fails Problem {
+  claim if succeeds { result.shape.rows == rows.size }
+  claim if succeeds {
+    every row in rows { row.size == result.shape.columns }
+  }
+
   shape = Shape { rows: rows.size, columns: rows.first()?.size else 0 }
   for row in rows { check_size(shape.columns, row.size) }
   Matrix.new(shape, :full(:by_rows), rows.flatten())
@@ -72,6 +83,7 @@ pub fn Matrix.from_rows(rows: [List<F64>]) -> Matrix fails Problem {
 // Returns any entry, whether it's stored, mirrored or left out as a zero.
 pub fn Matrix.get(self, row: Size, column: Size) -> F64 {
   require row < @shape.rows, column < @shape.columns
+  claim terminates
   claim never panics
   claim identical(result, @at(row, column))
 
@@ -123,6 +135,7 @@ pub fn Matrix.is_symmetric(self) -> Bool {
 
 // Finds the bandwidth and the symmetry, from which the permitted layouts follow.
 pub fn Matrix.inspect(self) -> Structure {
+  claim terminates
   claim never panics
   claim result.shape == @shape and @has_bandwidth(result.bandwidth)
   claim result.is_symmetric == @equals_its_transpose()
@@ -136,6 +149,7 @@ pub fn Matrix.inspect(self) -> Structure {
 // Fails unless the layout can hold this matrix. If it would discard entries, the failure names the
 // first of them, reading by rows.
 pub fn Matrix.check(self, layout: Layout) fails Problem {
+  claim terminates
   claim never panics
   claim succeeds == @fits(layout)
   claim if fails problem { @is_refusal(layout, problem) }
@@ -152,6 +166,7 @@ pub fn Matrix.check(self, layout: Layout) fails Problem {
 // Returns the same matrix in another layout, or fails as `check` does. It allocates little but the
 // new layout's values, and leaves a band's padding as zeros.
 pub fn Matrix.convert(self, layout: Layout) -> Matrix fails Problem {
+  claim terminates
   claim never panics
   claim succeeds == @fits(layout)
   claim if fails problem { @is_refusal(layout, problem) }
@@ -173,11 +188,7 @@ pub fn Matrix.convert(self, layout: Layout) -> Matrix fails Problem {
 
   claim if succeeds {
     every column in 0..@shape.columns {
-      every row in 0..@shape.rows {
-        if result.get(row, column) returns now and @get(row, column) returns was {
-          reads_the_same(now, was)
-        }
-      }
+      every row in 0..@shape.rows { reads_the_same(result.get(row, column), @get(row, column)) }
     }
   }
 
@@ -189,6 +200,8 @@ pub fn Matrix.convert(self, layout: Layout) -> Matrix fails Problem {
 
 // Returns the matrix times x, which needs an item for each column.
 pub fn Matrix.multiply(self, x: [F64]) -> List<F64> fails Problem {
+  claim terminates
+  claim never panics
   claim fails == (x.size != @shape.columns)
   claim if succeeds { result.size == @shape.rows }
 
@@ -202,6 +215,7 @@ pub fn Matrix.multiply(self, x: [F64]) -> List<F64> fails Problem {
 pub fn Matrix.multiply_into(self, x: [F64], edit y: [F64]) fails Problem {
   claim fails == (x.size != @shape.columns or y.size != @shape.rows)
   claim if fails { identical(y, old y) }
+  claim terminates
   claim never panics
 
   check_size(@shape.columns, x.size)

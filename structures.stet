@@ -8,6 +8,8 @@ pub data Choice { layout: Layout, size: Size }
 
 // Whether a conversion to the layout would be accepted.
 pub fn Structure.permits(self, layout: Layout) -> Bool {
+  claim never panics
+
   layout.size(@shape) is not none and @is_kept_by(layout)
 }
 
@@ -22,6 +24,13 @@ fn Structure.is_kept_by(self, layout: Layout) -> Bool {
 // Lists the permitted layouts with their sizes, smallest first. Each band is as narrow as it can
 // be.
 pub fn Structure.choices(self) -> List<Choice> {
+  claim never panics
+  claim every choice in result {
+    @permits(choice.layout) and choice.layout.size(@shape) == choice.size
+  }
+
+  claim every k in 1..result.size { result[k - 1].size <= result[k].size }
+
   kept = @candidates().filter(layout => @is_kept_by(layout))
   kept
     .filter_map(layout => Choice { layout, size: try layout.size(@shape) })
@@ -30,6 +39,7 @@ pub fn Structure.choices(self) -> List<Choice> {
 
 // Returns the smallest permitted layout.
 pub fn Structure.recommended(self) -> Layout {
+  claim never panics
   claim @is_kept_by(result)
   claim every other: Layout {
     if @permits(other) {
