@@ -35,11 +35,11 @@ test "in a product in parts, an infinity in x reaches only the rows that store o
   set_time_limit(120s)
   (rows, columns, reach) = each(
     (520, 520, 519),
-    (1100, 260, 150),
-    (260, 4200, 130),
+    (1100, 400, 300),
+    (400, 1100, 300),
     (4200, 4200, 270),
     (4300, 4300, 31),
-    (44_000, 44_000, 1),
+    (66_000, 66_000, 1),
   )
 
   shape = Shape { rows, columns }
