@@ -293,7 +293,6 @@ pub inline fn lines_within_size(layout: Layout, shape: Shape) -> Lines {
   claim result.is_moderate() and result.starts.origin >= 0
   claim result.starts.growth == 0 or (shape.rows < 1 << 30 and shape.columns < 1 << 30)
 
-  proof positions.have_moderate_lines(layout, shape)
   lines_of(layout, shape)
 }
 

@@ -51,23 +51,13 @@ pub proof fn are_in_order(layout: Layout, shape: Shape, a: (Size, Size), b: (Siz
 
   if not layout.stores(shape, a.0, a.1) or not layout.stores(shape, b.0, b.1) { return }
   match layout {
-    :full(_) => {
-      lines_are_apart(a.0, b.0, shape.columns)
-      lines_are_apart(a.1, b.1, shape.rows)
-    }
+    :full(_) => {}
     :triangular(_, _) | :symmetric(_, _) => {
       triangle_lines_are_apart(a.0, b.0, shape.rows)
       triangle_lines_are_apart(a.1, b.1, shape.rows)
     }
-    :banded(band, _) => {
-      lines_are_apart(a.0, b.0, band.below + 1 + band.above)
-      lines_are_apart(a.1, b.1, band.below + 1 + band.above)
-      lines_are_apart(a.1 - a.0, b.1 - b.0, shape.columns)
-    }
-    :symmetric_banded(_, reach, _) => {
-      lines_are_apart(a.0, b.0, reach + 1)
-      lines_are_apart(a.1 - a.0, b.1 - b.0, shape.columns)
-    }
+    :banded(band, _) => lines_are_apart(a.1, b.1, band.below + 1 + band.above)
+    :symmetric_banded(_, reach, _) => lines_are_apart(a.1 - a.0, b.1 - b.0, shape.columns)
     :diagonal => {}
   }
 }
@@ -97,10 +87,7 @@ pub proof fn near_the_band_are_within_the_size(
 
   if not shape.has(0, 0) { return }
   match layout {
-    :full(_) => {
-      lines_are_apart(row, shape.rows, shape.columns)
-      lines_are_apart(column, shape.columns, shape.rows)
-    }
+    :full(_) => {}
     :triangular(_, _) | :symmetric(_, _) => if shape.has(row, column) {
       are_within_the_size(layout, shape, row, row)
       are_within_the_size(layout, shape, column, column)
@@ -118,16 +105,6 @@ pub proof fn near_the_band_are_within_the_size(
       )
     }
     :diagonal => {}
-  }
-}
-
-pub proof fn have_moderate_lines(layout: Layout, shape: Shape) {
-  require layout.size(shape) is not none
-
-  claim if layout is :triangular(_, _) | :symmetric(_, _) { shape.rows < 1 << 30 }
-  claim if layout is :banded(band, :by_diagonals) { 0 <= band.above * shape.columns <= 1 << 56 }
-  claim if layout is :symmetric_banded(_, reach, :by_diagonals) {
-    0 <= reach * shape.columns <= 1 << 56
   }
 }
 

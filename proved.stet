@@ -10,8 +10,6 @@ pub proof fn positions_are_within_the_size(layout: Layout, shape: Shape, row: Si
   claim if layout.position(shape, row, column) is some(at) and layout.size(shape) is some(size) {
     0 <= at < size
   }
-
-  positions.are_within_the_size(layout, shape, row, column)
 }
 
 pub proof fn entries_never_share_a_position(
@@ -57,7 +55,6 @@ pub fn the_recommended_layout_is_accepted(matrix: Matrix) -> Bool {
   claim result
 
   structure = matrix.inspect()
-  prove structure.permits(matrix.layout)
   is_accepted(matrix, structure.recommended())
 }
 

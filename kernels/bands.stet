@@ -190,7 +190,6 @@ proof fn first_row_is_near(view: View, top: Int, lowest: Int, down: Int) {
   claim -(1 << 58) <= view.lines.starts.stride * lowest <= 1 << 58
   claim -(1 << 59) <= view.lines.starts.stride * (lowest + 1) <= 1 << 59
 
-  layouts.steps_along_a_diagonal(view.lines, down, top, top + lowest, 1)
   prove view.is_in_range(top, top + lowest) and view.is_in_range(top + 1, top + 1 + lowest)
 }
 
@@ -211,13 +210,7 @@ proof fn blocks_are_in_range(view: View, band: Diagonals, top: Int) {
   } by {
     entries_are_evenly_spaced(view.lines, band.lowest, band.down, top, n)
     entries_are_evenly_spaced(view.lines, band.lowest, band.down, top + height + lanes - 1, n)
-    prove view.is_in_range(top, top + band.lowest + n)
-    prove view.is_in_range(top + height + lanes - 1, top + height + lanes - 1 + band.lowest + n)
   }
-
-  entries_are_evenly_spaced(view.lines, band.lowest, band.down, top, 0)
-  prove view.is_in_range(top, top + band.lowest)
-  unfold band.has_block(top, view.values.size)
 }
 
 proof fn entries_are_evenly_spaced(lines: Lines, lowest: Int, down: Int, row: Int, n: Int) {

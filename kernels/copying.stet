@@ -73,7 +73,6 @@ fn copy_in_parts(source: Source, region: Region, edit target: [F64], lines: Line
 
   // allow(slow-guard): there's just one bound for each part.
   parallel.parts(edit target, bounds, (k, edit part) => {
-    invariant nears(goal, old target, target)
     invariant every n in 0..k, i: Int, j: Int {
       if region.has(i, j) and source.has(i, j) and spans[n].has(line_of(lines.order, i, j)) {
         agrees_at(goal, target, lines.at(i, j))
@@ -186,14 +185,7 @@ fn spans_in_memory_order(
     sharing.earlier_lines_are_in_earlier_parts(cuts, parts, line)
   }
 
-  prove every span in spans {
-    span.is_moderate() and (span.end <= span.start or span.is_inside(outline.lines))
-  }
-
-  prove every n in 0..spans.size, k in 0..n { spans[k].end <= spans[n].start }
   spans.retain(span => not span.is_empty())
-  prove every span in spans { span.start < span.end and span.is_inside(outline.lines) }
-  prove every k in 1..spans.size { spans[k - 1].end <= spans[k].start }
 
   // The highest diagonal comes first in memory.
   if is_by_diagonals { spans.reverse() }

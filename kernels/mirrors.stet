@@ -123,6 +123,8 @@ fn search_by_halves(view: View, rows: Span) -> Int? {
     invariant rest.is_inside(rows)
       and rest.is_moderate()
       and has_no_unequal_in(view, rows.start, rest.start)
+
+    // Later rows are only dropped once an earlier one is known to have an unequal entry.
     invariant rest.end == rows.end or not has_no_unequal_in(view, rest.start, rest.end)
 
     half = Span { start: rest.start, end: rest.start + rest.size().ceil_div(2) }
@@ -167,17 +169,11 @@ fn search_singly(view: View) -> Cell? {
   prove view.region.has_positions(transposed)
   outline = view.region.along(:by_rows)
   for row in outline.lines.start..outline.lines.end {
-    invariant every i: Int, j: Int {
-      if i < row { not is_unequal(view, i, j) }
-    }
-
     columns = outline.places_on(row)
-    prove view.region.has(row, columns.start)
     var a = view.position(row, columns.start)
     var b = view.region.position_in(transposed, row, columns.start)
     for column in columns.start..columns.end {
       invariant a == view.lines.at(row, column) and b == view.lines.at(column, row)
-      invariant every j in columns.start..column { not is_unequal(view, row, j) }
 
       prove view.region.has(row, column)
       proof layouts.unpacked_steps_are_even(view.lines, row, column)

@@ -138,26 +138,18 @@ inline fn walk_diagonals<J: Job>(
   }
 
   for top in region.rows.start..region.rows.end by diagonal_panel {
-    invariant job.advances(old target, target)
+    // The panels above are done, on every diagonal.
     invariant every i: Int, j: Int {
       if region.has(i, j) and i < top { job.is_done(target, first.at(i, j), second.at(i, j)) }
     }
 
     rows = region.rows.within(Span { start: top, end: top + diagonal_panel })
     for diagonal in region.diagonals.start..region.diagonals.end {
-      invariant job.advances(old target, target)
-      invariant every i: Int, j: Int {
-        if region.has(i, j) and (i < top or (i < rows.end and j - i < diagonal)) {
-          job.is_done(target, first.at(i, j), second.at(i, j))
-        }
-      }
-
       part = rows.within(region.columns.shifted(-diagonal))
       if part.is_empty() { continue }
       a = region.position_in(first, part.start, part.start + diagonal)
       b = region.position_in(second, part.start, part.start + diagonal)
       for k in 0..part.size() {
-        invariant job.advances(old target, target)
         invariant every i: Int, j: Int {
           if region.has(i, j)
               and (i < top
@@ -204,17 +196,9 @@ inline fn walk_runs<J: Job>(
   }
 
   for line in outline.lines.start..outline.lines.end {
-    invariant job.advances(old target, target)
-    invariant every l: Int, p: Int {
-      if outline.has(l, p) and l < line { job.is_done(target, first.at(l) + p, second.at(l) + p) }
-    }
-
     places = outline.places_on(line)
     prove outline.has(line, places.start) and outline.has(line, places.end - 1)
     (a, b) = (first.of_line(line) + places.start, second.of_line(line) + places.start)
-    prove every k in 0..places.end - places.start { job.allows(a + k, b + k) } by {
-      prove outline.has(line, places.start + k)
-    }
 
     job.visit(:run(a, b, places.size()), edit target)
   }
@@ -298,7 +282,7 @@ inline fn walk_tiles<J: Job>(crossing: Crossing, job: J, edit target: [F64]) fai
   places = crossing.outline.places
   var second_starts: [Distance; panel] = [0; panel]
   for left in places.start..places.end by panel {
-    invariant job.advances(old target, target)
+    // The panels to the left are done, on every line.
     invariant every l: Int, p: Int {
       if crossing.outline.has(l, p) and p < left {
         job.is_done(target, crossing.first.at(l) + p, crossing.second.at(p) + l)
@@ -313,7 +297,6 @@ inline fn walk_tiles<J: Job>(crossing: Crossing, job: J, edit target: [F64]) fai
     }
 
     for top in part.lines.start..part.lines.end by lanes {
-      invariant job.advances(old target, target)
       invariant every l: Int, p: Int {
         if crossing.outline.has(l, p) and (p < left or (p < left + panel and l < top)) {
           job.is_done(target, crossing.first.at(l) + p, crossing.second.at(p) + l)

@@ -42,7 +42,6 @@ pub fn Span.piece(self, number: Int, count: Int) -> Span {
   claim result.start == @start + (@end - @start) * number / count
   claim result.end == @start + (@end - @start) * (number + 1) / count
 
-  proof pieces_are_even(self, number, count, 0)
   size = i128(@size())
   Span {
     start: @start + Int(size * number / count),
@@ -362,27 +361,9 @@ pub data StripStarts { first: Distance, step: Distance, growth: Int where -1 <= 
 pub inline fn StripStarts.of(starts: Starts, top: Int) -> StripStarts {
   proved require starts.is_safe_at(top)
   claim never panics
-  claim every r in 0..8 { result.at(r) == starts.at(top + r) } by {
-    later_line_starts(starts, top, r)
-  }
+  claim every r in 0..8 { result.at(r) == starts.at(top + r) }
 
-  proof layouts.a_safe_start_fits(starts, top)
   StripStarts { first: starts.of_line(top), step: starts.step_after(top), growth: starts.growth }
-}
-
-proof fn later_line_starts(starts: Starts, top: Int, r: Int) {
-  require 0 <= r < 8
-
-  claim if -1 <= starts.growth <= 1 {
-    starts.at(top + r)
-      == starts.at(top)
-        + (starts.stride + starts.growth * (top + 1)) * r
-        + starts.growth * (r * (r - 1) / 2)
-  }
-
-  prove top * (top + 1) % 2 == 0
-
-  cases r
 }
 
 pub spec fn StripStarts.at(self, r: Int) -> Int {

@@ -105,7 +105,6 @@ simd fn widened(known: Span, view: View) -> Span {
   outline = view.region.along(view.lines.order)
   if view.lines.order is :by_diagonals {
     for line in all.start..min(known.start, all.end) {
-      invariant found == known
       invariant every i: Int, j: Int {
         if view.is_nonzero(i, j) { j - i >= line }
       }
@@ -115,18 +114,7 @@ simd fn widened(known: Span, view: View) -> Span {
       break
     }
 
-    spec lowest = found.start
-    prove lowest == known.start or (lowest < known.start and view.has_nonzero_on(lowest))
-    prove every i: Int, j: Int {
-      if view.is_nonzero(i, j) { j - i >= lowest }
-    }
-
     for line in reverse max(known.end, all.start)..all.end {
-      invariant found.start == lowest and found.end == known.end
-      invariant every i: Int, j: Int {
-        if view.is_nonzero(i, j) { j - i < line }
-      }
-
       if not has_nonzero_on(view, outline, line) { continue }
       found.end = line + 1
       break

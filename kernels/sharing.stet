@@ -55,8 +55,6 @@ pub fn cut(outline: Outline, parts: Parts) -> Cuts {
   var cuts = [lines.end; most_parts + 1], made = 0, passed = 0.0
   for first in lines.start..lines.end by step {
     invariant 0 <= made <= parts
-    invariant every k in 0..made { lines.start <= cuts[k] <= first and cuts[k] < lines.end }
-    invariant every n in 0..made, k in 0..n { cuts[k] <= cuts[n] }
     invariant every k in made..=most_parts { cuts[k] == lines.end }
 
     next = weight(outline, first, step)

@@ -112,8 +112,6 @@ proof fn lines_start_in_order(extent: Extent, side: Side, line: Int) {
     :growing => line + 1
     :shrinking => side - line - 1
   }
-
-  cases line
 }
 
 inline fn along_lines<count>(
@@ -187,8 +185,6 @@ proof fn diagonals_are_apart(side: Side, above: Int, below: Int, diagonal: Int, 
   require 0 <= above, 0 <= below, -below <= diagonal <= above, 0 <= top <= side - min(side, lanes)
 
   claim 0 <= at and at + min(side, lanes) <= (above + 1 + below) * side
-
-  cases side
 }
 
 inline fn along_diagonals<count>(
