@@ -12,6 +12,8 @@
 4. A layout takes the size that it reports, and each entry that it stores has a place of its own.
 5. Multiplying by a vector gives the matrix's product, whichever layout it's in.
 6. A conversion never builds the full matrix in between.
+7. Neither the processor nor the number of cores changes a product, even by rounding.
+8. No matrix, layout or vector makes an inspection, a conversion or a product panic, unless memory runs out.
 
 ## Other rules
 - If a layout would lose several entries, the refusal names the first one reading by rows, whichever layout the matrix is in.
@@ -20,5 +22,5 @@
 - Among layouts of equal size, the recommendation prefers diagonal, full, triangular, symmetric, banded and then symmetric banded. Within a kind, it prefers columns to rows to diagonals, and the lower half to the upper.
 - A layout of more than 2^56 values, which is the most that a Size can count, is refused as `:too_large`.
 - A matrix may have no rows or no columns.
-- Each layout adds a product's terms in its own order, so results can differ by rounding. The order doesn't depend on the processor or the number of cores, but it may change from one version of the package to the next.
+- Each layout adds a product's terms in its own order, so results can differ by rounding. The order may change from one version of the package to the next.
 - As in BLAS, a product skips the zeros that a layout leaves out. So an infinity or a NaN in the vector reaches only the rows that store or mirror its column.

@@ -73,16 +73,26 @@ These are nanoseconds per stored value, on four cores of a shared AMD EPYC with 
 In a loop over a long, narrow band, prefer `multiply_into`, since `multiply` has to clear each new vector on one thread. bench/load.stet times a whole program that hands matrices from one routine to the next.
 
 ## What's proved, and what's tested
-These are proved for every shape and layout, for calls that return:
-- Each entry that a layout stores has a position within the layout's size, and no two share one.
-- Given a matrix's bandwidth and symmetry, a permitted layout stores every entry within that bandwidth, or else the matrix is symmetric and the layout stores the entry's mirror.
-- Given the same, if any layout is permitted then the recommended one is, and none of them is smaller.
+These are proved of the code that a caller runs, with its vectors and threads, for every matrix and layout:
+- **Every entry reads the same after a conversion,** where -0.0 reads as a zero and any NaN as any other. An entry that the new layout stores keeps even the sign of its zero, and a band's padding is zeros.
+- **A layout is refused exactly when it would lose an entry,** or needs a square matrix that it wasn't given, or is too large. That's true of both `convert` and `check`. The refusal gives the right reason, and names the first lost entry, reading by rows, with its value.
+- **Inspection is exact.** No nonzero entry is outside the bandwidth, and no narrower band would do. A matrix is called symmetric just when it is, and its Structure permits just the layouts that `check` accepts.
+- **The recommended layout is accepted,** and no accepted layout is smaller. Each of `choices()` is permitted and has its layout's size, and they're in order of size.
+- **Each entry that a layout stores has a position within the layout's size,** and no two share one.
+- **A product is refused exactly when a vector has the wrong size,** and `multiply_into` then leaves y alone.
+- **No index is out of range and no sum overflows** in `Matrix.new`, `get`, `inspect`, `check`, `convert`, `multiply` or `multiply_into`, so they don't panic unless memory or stack runs out. All but the first are also proved to end.
+
+The proofs say what an entry is in terms of `get` and `position`, so they don't show that a layout is the one that LAPACK or SciPy expects. They take it that the compiler's vector code and parallel loops do what the plain loops would.
 
 The rest is only tested, mostly against the plain indexed version in tests/model.tests:
-- The sizes and positions are the conventional ones, and a layout that would lose nothing is permitted.
-- Inspection finds the right bandwidth and symmetry.
-- Every entry reads the same after a conversion, which allocates its result and at most 4 KB more.
-- A conversion is refused exactly when it would lose an entry, and the refusal names the first.
-- Products are right in every layout.
+- **A product's values.** Whole numbers give the plain product in every layout, and fractions differ from it only by rounding. An infinity in the vector reaches only the rows that store or mirror its column.
+- The sizes and positions are the conventional ones, and `from_rows` puts each entry in its place.
+- A conversion allocates its result and at most 4 KB more, between every two kinds of layout. `multiply_into` allocates nothing.
+- `choices()` leaves out only bands that are wider than they need to be, and a tie for the recommendation goes to the simpler layout.
 
-Two scripts also check the optimized vector code on real threads: test/large.sh on matrices of up to 34 million values, and test/generated.sh on generated ones of every layout. The kernels' indexes and sums are checked at run time where they aren't proved.
+Three scripts check the built code on real threads, with and without AVX-512:
+- test/large.sh tries matrices of up to 34 million values.
+- test/generated.sh tries generated ones of every layout, with NaNs, infinities and -0.0 among their entries and in their vectors.
+- test/rounding.sh expects products of fractions to have the same bits with `STET_CORES` at 1, 2, 3 and 8, and in a build with no vector code. It only tries the processor that it runs on.
+
+A caller's own mistakes are checked at run time, and panic: an entry outside the matrix for `get` or `position`, a layout that has no size for `position`, and a hand-made Structure whose bandwidth exceeds its shape.
