@@ -82,7 +82,7 @@ These are proved of the code that a caller runs, with its vectors and threads, f
 - **A product is refused exactly when a vector has the wrong size,** and `multiply_into` then leaves y alone.
 - **No index is out of range and no sum overflows** in `Matrix.new`, `get`, `inspect`, `check`, `convert`, `multiply` or `multiply_into`, so they don't panic unless memory or stack runs out. All but the first are also proved to end.
 
-The proofs say what an entry is in terms of `get` and `position`, so they don't show that a layout is the one that LAPACK or SciPy expects. They take it that the compiler's vector code and parallel loops do what the plain loops would.
+The proofs say what an entry is in terms of `get` and `position`, so they don't show that a layout is the one that LAPACK or SciPy expects. They take it that the compiler's vector code and parallel loops do what the plain loops would, and that the terms in their own claims can be worked out, as `stet prove` reports.
 
 The rest is only tested, mostly against the plain indexed version in tests/model.tests:
 - **A product's values.** Whole numbers give the plain product in every layout, and fractions differ from it only by rounding. An infinity in the vector reaches only the rows that store or mirror its column.
