@@ -72,6 +72,13 @@ test "in a product in parts, an infinity in x reaches only the rows that store o
   }
 }
 
+test "a tall matrix by diagonals is multiplied in seconds" {
+  shape = Shape { rows: 5_000_000, columns: 2 }
+  layout = Layout.banded(Band { below: shape.rows - 1, above: 1 }, :by_diagonals)
+  matrix = Matrix.new(shape, layout, List.filled(layout.size(shape) else 0, 1.0))
+  expect matrix.multiply([2.0, 3.0]) == List.filled(shape.rows, 5.0)
+}
+
 test "a search in parts finds the plain bandwidth, symmetry and first lost entry" {
   set_time_limit(120s)
   shape = Shape { rows: 380, columns: 380 }
