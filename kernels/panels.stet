@@ -35,15 +35,13 @@ pub fn set_product(sheet: Sheet, x: [F64], edit y: [F64]) {
   down = if sheet.role is :folded { across } else { 1 }
   for i in 0..down {
     for j in 0..across {
-      outline = Outline {
-        ..sheet.outline,
-        lines: lines.piece(i, down),
-        places: places.piece(j, across),
-      }
+      // A tall matrix has a diagonal for nearly every row, and few of them meet any one panel.
+      some_lines = Outline { ..sheet.outline, lines: lines.piece(i, down) }
+      outline = some_lines.at_places(places.piece(j, across))
 
       proof regions.pieces_are_even(lines, i, down, widest)
       proof regions.pieces_are_even(places, j, across, widest)
-      if outline.places_on_any(outline.lines).is_empty() { continue }
+      if outline.lines.is_empty() { continue }
       add_panel<8, room_for_8>(Sheet { ..sheet, outline }, x, edit y)
     }
   }
