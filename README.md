@@ -77,7 +77,7 @@ These are proved of the code that a caller runs, with its vectors and threads, f
 - **Every entry reads the same after a conversion,** where -0.0 reads as a zero and any NaN as any other. An entry that the new layout stores keeps even the sign of its zero, and a band's padding is zeros.
 - **A layout is refused exactly when it would lose an entry,** or needs a square matrix that it wasn't given, or is too large. That's true of both `convert` and `check`. The refusal gives the right reason, and names the first lost entry, reading by rows, with its value.
 - **Inspection is exact.** No nonzero entry is outside the bandwidth, and no narrower band would do. A matrix is called symmetric just when it is, and its Structure permits just the layouts that `check` accepts.
-- **The recommended layout is accepted,** and no accepted layout is smaller. Each of `choices()` is permitted and has its layout's size, and they're in order of size.
+- **The recommended layout is accepted,** and no accepted layout is smaller. `choices()` lists the permitted layouts with their sizes, in order of size, and leaves out only bands that are wider than they need to be.
 - **Each entry that a layout stores has a position within the layout's size,** and no two share one.
 - **A product is refused exactly when a vector has the wrong size,** and `multiply_into` then leaves y alone.
 - **No index is out of range and no sum overflows** in `Matrix.new`, `get`, `inspect`, `check`, `convert`, `multiply` or `multiply_into`, so they don't panic unless memory or stack runs out. All but the first are also proved to end.
@@ -88,7 +88,7 @@ The rest is only tested, mostly against the plain indexed version in tests/model
 - **A product's values.** Whole numbers give the plain product in every layout, and fractions differ from it only by rounding. An infinity in the vector reaches only the rows that store or mirror its column.
 - The sizes and positions are the conventional ones, and `from_rows` puts each entry in its place.
 - A conversion allocates its result and at most 4 KB more, between every two kinds of layout. `multiply_into` allocates nothing.
-- `choices()` leaves out only bands that are wider than they need to be, and a tie for the recommendation goes to the simpler layout.
+- A tie for the recommendation goes to the simpler layout.
 
 Three scripts check the built code on real threads, with and without AVX-512:
 - test/large.sh tries matrices of up to 34 million values.

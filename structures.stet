@@ -31,6 +31,15 @@ pub fn Structure.choices(self) -> List<Choice> {
 
   claim every k in 1..result.size { result[k - 1].size <= result[k].size }
 
+  // None is left out, except for bands that are wider than they need to be.
+  claim every layout: Layout {
+    if @permits(layout) {
+      any choice in result { choice.layout == @narrowed(layout) }
+    }
+  } by {
+    narrowing_never_hurts(self, layout)
+  }
+
   kept = @candidates().filter(layout => @is_kept_by(layout))
   kept
     .filter_map(layout => Choice { layout, size: try layout.size(@shape) })
