@@ -79,6 +79,7 @@ These are proved of the code that a caller runs, with its vectors and threads, f
 - **Inspection is exact.** No nonzero entry is outside the bandwidth, and no narrower band would do. A matrix is called symmetric just when it is, and its Structure permits just the layouts that `check` accepts.
 - **The recommended layout is accepted,** and no accepted layout is smaller. `choices()` lists the permitted layouts with their sizes, in order of size, and leaves out only bands that are wider than they need to be.
 - **Each entry that a layout stores has a position within the layout's size,** and no two share one.
+- **`from_rows` puts each entry in its place,** and refuses only rows of unequal length.
 - **A product is refused exactly when a vector has the wrong size,** and `multiply_into` then leaves y alone.
 - **No index is out of range and no sum overflows** in `Matrix.new`, `get`, `inspect`, `check`, `convert`, `multiply` or `multiply_into`, so they don't panic unless memory or stack runs out. All but the first are also proved to end.
 
@@ -86,7 +87,7 @@ The proofs say what an entry is in terms of `get` and `position`, so they don't 
 
 The rest is only tested, mostly against the plain indexed version in tests/model.tests:
 - **A product's values.** Whole numbers give the plain product in every layout, and fractions differ from it only by rounding. An infinity in the vector reaches only the rows that store or mirror its column.
-- The sizes and positions are the conventional ones, and `from_rows` puts each entry in its place.
+- The sizes and positions are the conventional ones.
 - A conversion allocates its result and at most 4 KB more, between every two kinds of layout. `multiply_into` allocates nothing.
 - A tie for the recommendation goes to the simpler layout.
 

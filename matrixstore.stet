@@ -70,13 +70,21 @@ pub fn Matrix.new(shape: Shape, layout: Layout, take values: List<F64>) -> Matri
 
 // Copies rows of equal length into a full matrix.
 pub fn Matrix.from_rows(rows: [List<F64>]) -> Matrix fails Problem {
+  claim succeeds == every row in rows { row.size == rows[0].size }
   claim if succeeds { result.shape.rows == rows.size }
   claim if succeeds {
     every row in rows { row.size == result.shape.columns }
   }
 
+  claim if succeeds {
+    every i, row in rows {
+      every j, value in row { identical(result.at(i, j), value) }
+    }
+  }
+
   shape = Shape { rows: rows.size, columns: rows.first()?.size else 0 }
   for row in rows { check_size(shape.columns, row.size) }
+  proof equal_rows_flatten_evenly(rows, shape.columns)
   Matrix.new(shape, :full(:by_rows), rows.flatten())
 }
 
@@ -301,4 +309,19 @@ spec fn Matrix.has_bandwidth(self, band: Band) -> Bool {
   })
     and (band.below == 0 or any i: Int, j: Int { i - j == band.below and @at(i, j) != 0.0 })
     and (band.above == 0 or any i: Int, j: Int { j - i == band.above and @at(i, j) != 0.0 })
+}
+
+proof fn equal_rows_flatten_evenly(rows: [List<F64>], columns: Size) {
+  spec all = rows.flat_map(row => row)
+
+  require every row in rows { row.size == columns }
+  decreases rows.size
+
+  claim all.size == rows.size * columns
+  claim every i in 0..rows.size, j in 0..columns {
+    i * columns + j < all.size and identical(all[i * columns + j], rows[i][j])
+  }
+
+  if rows.is_empty() { return }
+  equal_rows_flatten_evenly(rows[..rows.size - 1], columns)
 }
