@@ -62,15 +62,27 @@ test "any band's product is the plain one" (rows: Side, columns: Side?, reaches:
   expect_plain_products(Shape { rows, columns: columns else rows }, [reaches[0], reaches[1]])
 }
 
+// Whole numbers would hide a loss of precision. These sizes reach the kernels for small squares,
+// long lines and narrow bands, and sharing by one panel and by several.
 test "with fractions, a product differs from the plain one only by rounding" {
+  (rows, columns, reaches): (Size, Size, List<Size>) = each(
+    (5, 5, [2]),
+    (30, 30, [2]),
+    (50, 50, [2, 20]),
+    (150, 150, [1, 20]),
+    (370, 370, [200]),
+    (4500, 32, [31, 4499]),
+  )
+
   var rng = random.new(1)
-  shape = Shape { rows: 50, columns: 50 }
-  original = model.Dense { shape, entries: List.filled_by(50 * 50, _ => rng.float()) }
-  x = List.filled_by(50, _ => rng.float())
-  for layout in model.layouts(shape, [2, 20]) {
+  shape = Shape { rows, columns }
+  original = model.Dense { shape, entries: List.filled_by(rows * columns, _ => rng.float()) }
+  x = List.filled_by(columns, _ => rng.float())
+  for layout in model.layouts(shape, reaches) {
+    if layout.size(shape) is some(size) and size > 200_000 { continue }
     expected = original.read_back(layout).times(x)
     for i, item in original.stored_as(layout).multiply(x) {
-      expect (item - expected[i]).abs() <= 50.0 * F64.epsilon() * expected[i]
+      expect (item - expected[i]).abs() <= F64(columns) * F64.epsilon() * expected[i]
     }
   }
 }
