@@ -35,6 +35,8 @@ For a longer tour, run `stet build demo/main.stet -o tmp/demo && tmp/demo`.
 
 `half` is `:lower` or `:upper`, and `order` is `:by_rows` or `:by_columns`. A band can also be `:by_diagonals`, which puts the highest diagonal first and lines entries up by column, as SciPy's `solve_banded` does. Triangular and symmetric layouts need a square matrix. Rows and columns count from 0.
 
+LAPACK's band LU routines, `dgbsv` and `dgbtrf`, need `below` more diagonals on top to fill in. For those, convert to `:banded(Band { below, above: below + above }, :by_columns)`.
+
 A band has padding where it runs off the matrix. Padding may hold anything when it comes in, and a conversion writes zeros there.
 
 ## Calls

@@ -33,6 +33,33 @@ test "the layouts by columns follow LAPACK's formulas, which count from 1" {
   }
 }
 
+test "a band follows the formulas of LAPACK's SB, of its LU solvers and of SciPy" {
+  (n, kl, ku) = (6, 2, 1)
+  shape = Shape { rows: n, columns: n }
+  (i, j) = (each(1..=n), each(1..=n))
+  if j - kl <= i <= j {
+    ab = (kl + 1 + i - j) + (j - 1) * (kl + 1)
+    expect Layout.symmetric_banded(:upper, kl, :by_columns).position(shape, i - 1, j - 1) == ab - 1
+  }
+
+  if j <= i <= j + kl {
+    ab = (1 + i - j) + (j - 1) * (kl + 1)
+    expect Layout.symmetric_banded(:lower, kl, :by_columns).position(shape, i - 1, j - 1) == ab - 1
+  }
+
+  if j - ku <= i <= j + kl {
+    // dgbsv and dgbtrf need kl more rows above the band, to fill in.
+    ab = (kl + ku + 1 + i - j) + (j - 1) * (2 * kl + ku + 1)
+    with_room = Layout.banded(Band { below: kl, above: kl + ku }, :by_columns)
+    expect with_room.position(shape, i - 1, j - 1) == ab - 1
+    expect with_room.size(shape) == (2 * kl + ku + 1) * n
+
+    // solve_banded takes ab[ku + i - j, j], by rows and counting from 0.
+    by_diagonals = Layout.banded(Band { below: kl, above: ku }, :by_diagonals)
+    expect by_diagonals.position(shape, i - 1, j - 1) == (ku + i - j) * n + j - 1
+  }
+}
+
 test "triangular and symmetric layouts have no size unless the matrix is square" {
   layout: Layout = each(
     :triangular(:lower, :by_rows),
