@@ -56,7 +56,7 @@ A band has padding where it runs off the matrix. Padding may hold anything when 
 | `layout.size(shape)` | Counts the layout's values, of 8 bytes each. Ask before expanding a large band, as running out of memory panics. |
 | `layout.position(shape, row, column)` | Returns an entry's index among the values, if it's stored. |
 
-Entries are compared exactly. -0.0 counts as a zero, and a NaN as a nonzero that mirrors only another NaN.
+Entries are compared exactly. -0.0 counts as a zero, and a NaN as a nonzero that mirrors only another NaN. `==` on two matrices compares their layouts and stored values, padding included, so use `get` to ask whether their entries are the same.
 
 ## Speed
 Conversions copy whole runs where two layouts go the same way, and transpose 8 x 8 tiles in vector registers where they cross. Rows and columns become diagonals by shifting each line's vectors one place further than the last before the transpose. A band that's too narrow for tiles is copied a diagonal at a time. Products have three kernels: one for square matrices of up to 32 rows, one for bands of up to 64 diagonals, and one for long lines.
@@ -91,6 +91,7 @@ The rest is only tested, mostly against the plain indexed version in tests/model
 - **A product's values.** Whole numbers give the plain product in every layout, and fractions differ from it only by rounding. An infinity in the vector reaches only the rows that store or mirror its column.
 - The sizes and positions are the conventional ones.
 - A conversion allocates its result and at most 4 KB more, between every two kinds of layout. `multiply_into` allocates nothing.
+- A call's work grows in step with its matrix. test/growth.sh counts it at two sizes, for square, tall and wide matrices in each layout.
 - A tie for the recommendation goes to the simpler layout.
 
 Three scripts check the built code on real threads, with and without AVX-512:
