@@ -182,6 +182,7 @@ fn spans_in_memory_order(
   prove every line in outline.lines.start..outline.lines.end {
     any span in spans { span.has(line) }
   } by {
+    // The cuts run from the first line to the last, so they leave no gap.
     sharing.earlier_lines_are_in_earlier_parts(cuts, parts, line)
   }
 

@@ -166,7 +166,6 @@ fn search_singly(view: View) -> Cell? {
   origin = view.lines.position(0, 0)
   (down, across) = (view.lines.position(1, 0) - origin, view.lines.position(0, 1) - origin)
   transposed = view.lines.transposed()
-  prove view.region.has_positions(transposed)
   outline = view.region.along(:by_rows)
   for row in outline.lines.start..outline.lines.end {
     columns = outline.places_on(row)

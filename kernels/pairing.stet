@@ -381,6 +381,7 @@ inline fn walk_strip<J: Job>(
   }
 
   for line in strip.start..strip.end {
+    // In these three loops, a later piece never undoes what an earlier one did.
     invariant job.advances(old target, target)
     invariant every l: Int, p: Int {
       if part.has(l, p) and strip.has(l) and (l < line or (has_tiles and common.has(p))) {
