@@ -120,6 +120,22 @@ pub fn Matrix.into_values(take self) -> List<F64> {
   values
 }
 
+// Lists the nonzero entries, reading by rows. Mirrored entries and NaNs are among them.
+pub fn Matrix.entries(self) -> List<Entry> { @entries_in(@source().covered()) }
+
+// Lists the nonzero entries in one half of a symmetric matrix, with its diagonal. For any other
+// matrix, it fails as converting to that half's symmetric layout would.
+pub fn Matrix.half_entries(self, half: Half) -> List<Entry> fails Problem {
+  // This isn't `check`, since a long band can be listed though its packed half has no size.
+  layout = Layout.symmetric(half, :by_rows)
+  if not layout.suits(@shape) { fail :not_square(@shape) }
+  if losses.first_lost(@source(), @shape, layout) is some((row, column)) {
+    fail :unequal_mirror(@entry(row, column), @entry(column, row))
+  }
+
+  @entries_in(@source().covered().within(Region.stored_by(layout, @shape)))
+}
+
 // Returns how far the nonzero entries lie from the main diagonal.
 pub fn Matrix.bandwidth(self) -> Band {
   claim never panics
@@ -241,6 +257,20 @@ inline fn Matrix.set_product(self, x: [F64], edit y: [F64]) {
 
 fn Matrix.entry(self, row: Size, column: Size) -> Entry {
   Entry { row, column, value: @get(row, column) }
+}
+
+fn Matrix.entries_in(self, region: Region) -> List<Entry> {
+  outline = region.along(:by_rows)
+  var entries = List<Entry>()
+  for row in outline.lines.start..outline.lines.end {
+    columns = outline.places_on(row)
+    for column in columns.start..columns.end {
+      entry = @entry(row, column)
+      if entry.value != 0.0 { entries.push(entry) }
+    }
+  }
+
+  entries
 }
 
 fn Matrix.source(self) -> Source {

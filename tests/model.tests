@@ -1,6 +1,6 @@
 // The plain version that the package is tested against. It uses the package's types, but none of
 // its functions except for Matrix.new.
-import matrixstore { Band, BandOrder, Half, Layout, Matrix, Order, Shape }
+import matrixstore { Band, BandOrder, Entry, Half, Layout, Matrix, Order, Problem, Shape }
 
 // A row and a column.
 pub type Cell = (Int, Int)
@@ -25,7 +25,7 @@ pub fn cells(shape: Shape, order: Order = :by_rows) -> List<Cell> {
   })
 }
 
-fn is_in_half(cell: Cell, half: Half) -> Bool {
+pub fn is_in_half(cell: Cell, half: Half) -> Bool {
   if half is :lower { cell.0 >= cell.1 } else { cell.0 <= cell.1 }
 }
 
@@ -140,6 +140,24 @@ pub fn Dense.is_symmetric(self) -> Bool {
 pub fn Dense.first_lost(self, layout: Layout) -> Cell? {
   after = @read_back(layout)
   cells(@shape).first_where(((i, j)) => not reads_the_same(after.at(i, j), @at(i, j)))
+}
+
+pub fn Dense.refusal(self, layout: Layout) -> Problem? {
+  (i, j) = try @first_lost(layout)
+  entry = Entry { row: i, column: j, value: @at(i, j) }
+  ones = dense(@shape, (_, _) => 1.0)
+  if ones.read_back(layout).at(i, j) == 0.0 { return :nonzero(entry) }
+  :unequal_mirror(entry, Entry { row: j, column: i, value: @at(j, i) })
+}
+
+pub fn Dense.listed(self) -> List<Entry> {
+  cells(@shape)
+    .map(((i, j)) => Entry { row: i, column: j, value: @at(i, j) })
+    .filter(entry => entry.value != 0.0)
+}
+
+pub fn entries(triples: [(Size, Size, F64)]) -> List<Entry> {
+  triples.map(((row, column, value)) => Entry { row, column, value })
 }
 
 pub fn Dense.times(self, x: [F64]) -> List<F64> {

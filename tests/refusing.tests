@@ -1,17 +1,9 @@
 import matrixstore { Band, Entry, Layout, Matrix, Problem, Shape }
-import ./model { Dense }
+import ./model
 
 fn refusal(matrix: Matrix, layout: Layout) -> Problem? {
   matrix.check(layout) catch problem { return problem }
   none
-}
-
-fn plain_refusal(dense: Dense, layout: Layout) -> Problem? {
-  (i, j) = try dense.first_lost(layout)
-  entry = Entry { row: i, column: j, value: dense.at(i, j) }
-  ones = model.dense(dense.shape, (_, _) => 1.0)
-  if ones.read_back(layout).at(i, j) == 0.0 { return :nonzero(entry) }
-  :unequal_mirror(entry, Entry { row: j, column: i, value: dense.at(j, i) })
 }
 
 test "each small pair of layouts is refused exactly when it would lose an entry" {
@@ -21,7 +13,7 @@ test "each small pair of layouts is refused exactly when it would lose an entry"
   for from in all {
     dense = numbered.read_back(from)
     matrix = dense.stored_as(from)
-    for to in all { expect refusal(matrix, to) == plain_refusal(dense, to) }
+    for to in all { expect refusal(matrix, to) == dense.refusal(to) }
   }
 }
 
@@ -41,7 +33,7 @@ test "the first of a few stray entries is named" (
     .with_entry(strays.1.0, strays.1.1, 0.0)
     .read_back(source)
 
-  expect refusal(dense.stored_as(source), target) == plain_refusal(dense, target)
+  expect refusal(dense.stored_as(source), target) == dense.refusal(target)
 }
 
 test "a refusal says which entry would be lost" {
