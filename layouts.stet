@@ -6,6 +6,8 @@ import ./positions
 
 pub data Shape { rows: Size, columns: Size }
 
+pub data Entry { row: Size, column: Size, value: F64 }
+
 // A number of diagonals on each side of the main one.
 pub data Band { below: Size, above: Size }
 
@@ -26,6 +28,10 @@ pub type Layout =
 
 Shape is Shown {
   fn text(self) -> Text { "{@rows} x {@columns}" }
+}
+
+Entry is Shown {
+  fn text(self) -> Text { "the {@value} at row {@row}, column {@column}" }
 }
 
 // Whether the half that's left out reads as a mirror of the stored one, and not as zeros.

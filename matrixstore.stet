@@ -3,6 +3,7 @@
 
 pub module
 
+import ./assembly
 import ./kernels/copying
 import ./kernels/losses
 import ./kernels/mirrors
@@ -15,6 +16,7 @@ import ./layouts
 import ./structures
 
 pub type Shape = layouts.Shape
+pub type Entry = layouts.Entry
 pub type Band = layouts.Band
 pub type Half = layouts.Half
 pub type Order = layouts.Order
@@ -29,13 +31,9 @@ pub type Problem =
   | not_square(Shape)
   | too_large(Shape)
   | wrong_size(Mismatch)
+  | outside_shape(Entry, Size)  // The Size is the entry's index in its list.
 
-pub data Entry { row: Size, column: Size, value: F64 }
 pub data Mismatch { expected: Size, actual: Size }
-
-Entry is Shown {
-  fn text(self) -> Text { "the {@value} at row {@row}, column {@column}" }
-}
 
 Problem is Shown {
   fn text(self) -> Text {
@@ -45,6 +43,7 @@ Problem is Shown {
       :not_square(shape) => "that layout needs a square matrix, and this one is {shape}"
       :too_large(shape) => "a {shape} matrix would take more than 2^56 values in that layout"
       :wrong_size(size) => "expected {size.expected} values, but got {size.actual}"
+      :outside_shape(entry, index) => "{entry}, at index {index} of the list, is outside the shape"
     }
   }
 }
@@ -86,6 +85,23 @@ pub fn Matrix.from_rows(rows: [List<F64>]) -> Matrix fails Problem {
   for row in rows { check_size(shape.columns, row.size) }
   proof equal_rows_flatten_evenly(rows, shape.columns)
   Matrix.new(shape, :full(:by_rows), rows.flatten())
+}
+
+// Builds a matrix from entries in any order. Those at the same place are added up in the list's
+// order. It fails for the first entry that's outside the shape, and then as `convert` would.
+pub fn Matrix.from_entries(shape: Shape, entries: [Entry], layout: Layout) -> Matrix fails Problem {
+  check_entries(shape, entries)
+  size = size_of(layout, shape)
+  pairs = assembly.add_up(entries)
+  if assembly.first_lost(pairs, shape, layout) is some(lost) {
+    if layouts.covered_band(layout, shape).has(lost.column - lost.row) {
+      fail :unequal_mirror(lost.entry(), lost.flipped().entry())
+    }
+
+    fail :nonzero(lost.entry())
+  }
+
+  Matrix { shape, layout, values: assembly.packed(pairs, shape, layout, size) }
 }
 
 // Returns any entry, whether it's stored, mirrored or left out as a zero.
@@ -290,6 +306,14 @@ fn check_size(expected: Size, actual: Size) fails Problem {
   if actual != expected { fail :wrong_size(Mismatch { expected, actual }) }
 }
 
+fn check_entries(shape: Shape, entries: [Entry]) fails Problem {
+  for index, entry in entries {
+    if entry.row >= shape.rows or entry.column >= shape.columns {
+      fail :outside_shape(entry, index)
+    }
+  }
+}
+
 // Whether an entry would read differently if the matrix were forced into the layout.
 spec fn Matrix.loses(self, layout: Layout, i: Int, j: Int) -> Bool {
   if layout.stores(@shape, i, j) { return false }
@@ -314,7 +338,7 @@ spec fn Matrix.is_refusal(self, layout: Layout, problem: Problem) -> Bool {
       and identical(mirror.value, @at(mirror.row, mirror.column))
     :not_square(shape) => shape == @shape and not layout.suits(shape)
     :too_large(shape) => shape == @shape and layout.suits(shape) and layout.size(shape) is none
-    :wrong_size(_) => false
+    :wrong_size(_) | :outside_shape(_, _) => false
   }
 }
 

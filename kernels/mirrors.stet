@@ -246,7 +246,7 @@ simd fn equals_its_transpose(view: View) -> Bool {
 }
 
 // Two NaNs don't differ, since either can stand for the other.
-inline fn differ(a: F64, b: F64) -> Bool { (a != b) & (not (a.is_nan() & b.is_nan())) }
+pub inline fn differ(a: F64, b: F64) -> Bool { (a != b) & (not (a.is_nan() & b.is_nan())) }
 
 inline fn runs_differ(a: [F64], b: [F64]) -> Bool {
   proved require a.size == b.size

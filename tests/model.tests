@@ -90,6 +90,16 @@ pub fn numbered(shape: Shape, below: Int, above: Int, is_symmetric: Bool = false
   })
 }
 
+// Adds up a list in a full matrix.
+pub fn summed(shape: Shape, list: [Entry]) -> Dense {
+  dense(shape, (i, j) => {
+    terms = list.filter(entry => entry.row == i and entry.column == j)
+    var sum = terms.first()?.value else return 0.0
+    for term in terms[1..] { sum += term.value }
+    sum
+  })
+}
+
 // The plain indexed copy.
 pub fn Dense.packed(self, layout: Layout, padding: F64) -> List<F64> {
   slots(layout, @shape).map(slot => if slot is some((i, j)) { @at(i, j) } else { padding })
@@ -143,6 +153,8 @@ pub fn Dense.first_lost(self, layout: Layout) -> Cell? {
 }
 
 pub fn Dense.refusal(self, layout: Layout) -> Problem? {
+  needs_square = layout is :triangular(_, _) | :symmetric(_, _) | :symmetric_banded(_, _, _)
+  if needs_square and @shape.rows != @shape.columns { return :not_square(@shape) }
   (i, j) = try @first_lost(layout)
   entry = Entry { row: i, column: j, value: @at(i, j) }
   ones = dense(@shape, (_, _) => 1.0)

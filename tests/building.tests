@@ -1,0 +1,171 @@
+import matrixstore { Band, Entry, Layout, Matrix, Problem, Shape }
+import sim
+import ./model { entries }
+
+// These tell -0.0 from 0.0, and make any two NaNs equal.
+fn exactly(values: [F64]) -> List<u64?> {
+  values.map(value => if value.is_nan() { none } else { some(value.bits()) })
+}
+
+fn in_full(problem: Problem) -> (Text, List<u64?>) {
+  signs = if problem is :unequal_mirror(a, b) { exactly([a.value, b.value]) } else { [] }
+  ("{problem}", signs)
+}
+
+fn square(side: Size) -> Shape { Shape { rows: side, columns: side } }
+
+// Expects each build to give what converting the plain sums would.
+fn expect_plain_builds(shape: Shape, list: [Entry]) {
+  dense = model.summed(shape, list)
+  full = dense.stored_as(:full(:by_rows))
+
+  // Those of a square include the ones that another shape can't have.
+  for layout in model.layouts(square(1), [0, 1, 5]) {
+    if dense.refusal(layout) is some(plain) {
+      expect Matrix.from_entries(shape, list, layout) fails problem
+        and in_full(problem) == in_full(plain)
+      expect full.convert(layout) fails problem and in_full(problem) == in_full(plain)
+      continue
+    }
+
+    built = Matrix.from_entries(shape, list, layout)
+    expect built.shape == shape and built.layout == layout
+    expect exactly(built.values) == exactly(dense.packed(layout, padding: 0.0))
+  }
+}
+
+// These cancel, round, overflow and make NaNs, depending on their order.
+const awkward: List<F64> = [
+  1.0,
+  -1.0,
+  0.0,
+  -0.0,
+  1e16,
+  -1e16,
+  0.1,
+  1e308,
+  F64.infinity(),
+  -F64.infinity(),
+  F64.nan(),
+]
+
+type Side = Int where 1 <= it <= 4
+
+test "any list builds as its plain sums convert" (
+  rows: Side,
+  columns: Side?,
+  picks: List<(u8, u8, u8)>,
+  is_mirrored: Bool,
+) {
+  shape = Shape { rows, columns: columns else rows }
+  var list = List<Entry>()
+  for (i, j, k) in picks {
+    (row, column) = (Int(i) % shape.rows, Int(j) % shape.columns)
+    value = awkward[Int(k) % awkward.size]
+    list.push(Entry { row, column, value })
+    if is_mirrored and columns is none { list.push(Entry { row: column, column: row, value }) }
+  }
+
+  expect_plain_builds(shape, list)
+}
+
+test "every two entries of a small shape build as their plain sums convert" {
+  set_time_limit(120s)
+  shape = each(square(3), Shape { rows: 2, columns: 3 }, Shape { rows: 3, columns: 1 })
+  (a, b) = (each(model.cells(shape)), each(model.cells(shape)))
+  (first, second) = each((1.0, 1.0), (1.0, -1.0), (-0.0, 2.0), (F64.nan(), F64.nan()))
+  expect_plain_builds(shape, entries([(a.0, a.1, first), (b.0, b.1, second)]))
+}
+
+test "an empty list builds zeros in any shape" {
+  expect_plain_builds(Shape { rows: each(0..3), columns: each(0..3) }, [])
+}
+
+test "a listed matrix builds again in each layout that it permits" {
+  shape = Shape { rows: each(0, 3, 4), columns: each(0, 3, 4) }
+  numbered = model.numbered(shape, each(0, 1, 3), each(0, 1, 3), is_symmetric: each(true, false))
+  all = model.layouts(shape, [0, 1, 5])
+  for from in all {
+    dense = numbered.read_back(from)
+    matrix = dense.stored_as(from)
+    for to in all.filter(layout => matrix.inspect().permits(layout)) {
+      expect Matrix.from_entries(shape, matrix.entries(), to).values == dense.packed(to, 0.0)
+    }
+  }
+}
+
+test "three springs are assembled and multiplied" {
+  list = entries([
+    (0, 0, 1.0),
+    (0, 1, -1.0),
+    (1, 0, -1.0),
+    (1, 1, 1.0),
+    (1, 1, 2.0),
+    (1, 2, -2.0),
+    (2, 1, -2.0),
+    (2, 2, 2.0),
+    (2, 2, 3.0),
+    (2, 3, -3.0),
+    (3, 2, -3.0),
+    (3, 3, 3.0),
+  ])
+
+  matrix = Matrix.from_entries(square(4), list, :symmetric_banded(:lower, 1, :by_columns))
+  expect matrix.values == [1.0, -1.0, 3.0, -2.0, 5.0, -3.0, 3.0, 0.0]
+  expect matrix.multiply([1.0, 2.0, 4.0, 8.0]) == [-1.0, -3.0, -8.0, 12.0]
+}
+
+test "a sum is taken in the list's order" {
+  absorbed = entries([(0, 1, 1e16), (0, 0, 5.0), (0, 1, 1.0), (0, 1, -1e16)])
+  expect Matrix.from_entries(square(2), absorbed, :diagonal).values == [5.0, 0.0]
+
+  kept = entries([(0, 1, 1e16), (0, 0, 5.0), (0, 1, -1e16), (0, 1, 1.0)])
+  expect Matrix.from_entries(square(2), kept, :diagonal) fails :nonzero(entry)
+    and entry == Entry { row: 0, column: 1, value: 1.0 }
+}
+
+test "a refusal names the first lost sum, reading by rows" {
+  list = entries([(2, 0, 7.0), (1, 2, 4.0), (2, 1, 6.0), (1, 2, 1.0)])
+  expect Matrix.from_entries(square(3), list, :diagonal) fails problem
+    and "{problem}" == "that layout would discard the 5 at row 1, column 2"
+
+  expect Matrix.from_entries(square(3), list, :symmetric(:lower, :by_columns)) fails problem
+    and "{problem}"
+      == "that layout would replace the 0 at row 0, column 2 with the 7 at row 2, column 0"
+}
+
+test "the first entry outside the shape is refused before the layout is, even if it's zero" {
+  shape = Shape { rows: 2, columns: 3 }
+  list = entries([(0, 2, 1.0), (2, 0, 0.0), (0, 3, 9.0)])
+  layout: Layout = each(:diagonal, :triangular(:lower, :by_rows))
+  expect Matrix.from_entries(shape, list, layout) fails problem
+    and "{problem}" == "the 0 at row 2, column 0, at index 1 of the list, is outside the shape"
+
+  expect Matrix.from_entries(shape, list[2..], layout) fails :outside_shape(_, 0)
+}
+
+test "an empty list builds zeros, and a listed -0.0 keeps its sign" {
+  shape = Shape { rows: 2, columns: 3 }
+  empty = Matrix.from_entries(shape, [], :diagonal)
+  expect exactly(empty.values) == exactly([0.0, 0.0]) and empty.entries().is_empty()
+  signed = Matrix.from_entries(shape, entries([(1, 1, -0.0)]), :diagonal)
+  expect exactly(signed.values) == exactly([0.0, -0.0])
+}
+
+test "a vast build is refused before its values are allocated" {
+  list = entries([(999_999_999_999, 999_999_999_997, 1.0)])
+  shape = square(1_000_000_000_000)
+  bytes = sim.bytes_allocated(() => {
+    expect Matrix.from_entries(shape, list, :full(:by_rows)) fails :too_large(_)
+    expect Matrix.from_entries(shape, list, :diagonal) fails :nonzero(entry) and entry == list[0]
+  })
+
+  expect bytes <= 4096
+}
+
+test "a vast shape is built where its layout is small" {
+  shape = Shape { rows: 1 << 56, columns: 2 }
+  list = entries([(2, 1, 3.0), ((1 << 56) - 1, 0, 0.0)])
+  band = Layout.banded(Band { below: 1, above: 0 }, :by_columns)
+  expect Matrix.from_entries(shape, list, band).values == [0.0, 0.0, 0.0, 3.0]
+}
