@@ -3,7 +3,7 @@
 // A sum is kept together with its mirror's, so nothing here needs a search, or a walk of the shape.
 import parallel
 import ./kernels/mirrors { differ }
-import ./layouts { Entry, Layout, Shape }
+import ./layouts { Entry, Half, Layout, Shape }
 
 // The sums at a place and at its mirror. One that has no entries is 0.0.
 pub data Pair { row: Size, column: Size, value: F64, mirror: F64 }
@@ -22,8 +22,9 @@ fn Term.upper_place(self) -> (Size, Size) {
   (min(@entry.row, @entry.column), max(@entry.row, @entry.column))
 }
 
-// Returns a pair for each place in the upper half that has entries, or whose mirror has.
-pub fn add_up(entries: [Entry]) -> List<Pair> {
+// Returns a pair for each place in the upper half that has entries, or whose mirror has. If the
+// entries are one half of a matrix, the other half gets the same sums.
+pub fn add_up(entries: [Entry], half: Half?) -> List<Pair> {
   // No two keys tie, so there's just one order, however the sort is shared among threads.
   var terms = List.filled_by(entries.size, index => Term { entry: entries[index], index })
   parallel.sort_by(edit terms, term => (term.upper_place(), term.index))
@@ -35,6 +36,8 @@ pub fn add_up(entries: [Entry]) -> List<Pair> {
     if entry.row >= entry.column { lower = plus(lower, entry.value) }
     if k + 1 < terms.size and terms[k + 1].upper_place() == term.upper_place() { continue }
 
+    if half == :lower { upper = lower }
+    if half == :upper { lower = upper }
     (row, column) = term.upper_place()
     pairs.push(Pair { row, column, value: upper else 0.0, mirror: lower else 0.0 })
     (upper, lower) = (none, none)

@@ -94,6 +94,14 @@ pub spec fn Layout.has_entry_at(self, shape: Shape, at: Int) -> Bool {
 fn Band.width(self) -> Int { @below + 1 + @above }
 internal fn Band.has(self, diagonal: Int) -> Bool { -@below <= diagonal <= @above }
 
+// The main diagonal is in both halves.
+internal fn Half.has(self, row: Int, column: Int) -> Bool {
+  match self {
+    :lower => row >= column
+    :upper => row <= column
+  }
+}
+
 fn Half.band(self, reach: Size) -> Band {
   match self {
     :lower => Band { below: reach, above: 0 }

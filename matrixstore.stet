@@ -31,7 +31,8 @@ pub type Problem =
   | not_square(Shape)
   | too_large(Shape)
   | wrong_size(Mismatch)
-  | outside_shape(Entry, Size)  // The Size is the entry's index in its list.
+  | outside_shape(Entry, Size)  // In these two, the Size is the entry's index in its list.
+  | other_half(Entry, Size)
 
 pub data Mismatch { expected: Size, actual: Size }
 
@@ -44,6 +45,7 @@ Problem is Shown {
       :too_large(shape) => "a {shape} matrix would take more than 2^56 values in that layout"
       :wrong_size(size) => "expected {size.expected} values, but got {size.actual}"
       :outside_shape(entry, index) => "{entry}, at index {index} of the list, is outside the shape"
+      :other_half(entry, index) => "{entry}, at index {index} of the list, is in the other half"
     }
   }
 }
@@ -88,11 +90,18 @@ pub fn Matrix.from_rows(rows: [List<F64>]) -> Matrix fails Problem {
 }
 
 // Builds a matrix from entries in any order. Those at the same place are added up in the list's
-// order. It fails for the first entry that's outside the shape, and then as `convert` would.
-pub fn Matrix.from_entries(shape: Shape, entries: [Entry], layout: Layout) -> Matrix fails Problem {
-  check_entries(shape, entries)
+// order. Pass `half` if the list is that half of a symmetric matrix, which has to be square.
+//
+// It fails for the first entry that's outside the shape or the half, and then as `convert` would.
+pub fn Matrix.from_entries(
+  shape: Shape,
+  entries: [Entry],
+  layout: Layout,
+  half: Half? = none,
+) -> Matrix fails Problem {
+  check_entries(shape, entries, half)
   size = size_of(layout, shape)
-  pairs = assembly.add_up(entries)
+  pairs = assembly.add_up(entries, half)
   if assembly.first_lost(pairs, shape, layout) is some(lost) {
     if layouts.covered_band(layout, shape).has(lost.column - lost.row) {
       fail :unequal_mirror(lost.entry(), lost.flipped().entry())
@@ -306,11 +315,14 @@ fn check_size(expected: Size, actual: Size) fails Problem {
   if actual != expected { fail :wrong_size(Mismatch { expected, actual }) }
 }
 
-fn check_entries(shape: Shape, entries: [Entry]) fails Problem {
+fn check_entries(shape: Shape, entries: [Entry], half: Half?) fails Problem {
+  if half is not none and shape.rows != shape.columns { fail :not_square(shape) }
   for index, entry in entries {
     if entry.row >= shape.rows or entry.column >= shape.columns {
       fail :outside_shape(entry, index)
     }
+
+    if half is some(own) and not own.has(entry.row, entry.column) { fail :other_half(entry, index) }
   }
 }
 
@@ -338,7 +350,7 @@ spec fn Matrix.is_refusal(self, layout: Layout, problem: Problem) -> Bool {
       and identical(mirror.value, @at(mirror.row, mirror.column))
     :not_square(shape) => shape == @shape and not layout.suits(shape)
     :too_large(shape) => shape == @shape and layout.suits(shape) and layout.size(shape) is none
-    :wrong_size(_) | :outside_shape(_, _) => false
+    :wrong_size(_) | :outside_shape(_, _) | :other_half(_, _) => false
   }
 }
 

@@ -1,4 +1,4 @@
-import matrixstore { Band, Entry, Layout, Matrix, Problem, Shape }
+import matrixstore { Band, Entry, Half, Layout, Matrix, Problem, Shape }
 import sim
 import ./model { entries }
 
@@ -15,20 +15,20 @@ fn in_full(problem: Problem) -> (Text, List<u64?>) {
 fn square(side: Size) -> Shape { Shape { rows: side, columns: side } }
 
 // Expects each build to give what converting the plain sums would.
-fn expect_plain_builds(shape: Shape, list: [Entry]) {
-  dense = model.summed(shape, list)
+fn expect_plain_builds(shape: Shape, list: [Entry], half: Half? = none) {
+  dense = model.summed(shape, list, half)
   full = dense.stored_as(:full(:by_rows))
 
   // Those of a square include the ones that another shape can't have.
   for layout in model.layouts(square(1), [0, 1, 5]) {
     if dense.refusal(layout) is some(plain) {
-      expect Matrix.from_entries(shape, list, layout) fails problem
+      expect Matrix.from_entries(shape, list, layout, half) fails problem
         and in_full(problem) == in_full(plain)
       expect full.convert(layout) fails problem and in_full(problem) == in_full(plain)
       continue
     }
 
-    built = Matrix.from_entries(shape, list, layout)
+    built = Matrix.from_entries(shape, list, layout, half)
     expect built.shape == shape and built.layout == layout
     expect exactly(built.values) == exactly(dense.packed(layout, padding: 0.0))
   }
@@ -69,6 +69,20 @@ test "any list builds as its plain sums convert" (
   expect_plain_builds(shape, list)
 }
 
+test "any half list builds as its plain sums convert" (
+  side: Side,
+  picks: List<(u8, u8)>,
+  half: Half,
+) {
+  places = model.cells(square(side)).filter(cell => model.is_in_half(cell, half))
+  list = picks.map(((at, k)) => {
+    (row, column) = places[Int(at) % places.size]
+    Entry { row, column, value: awkward[Int(k) % awkward.size] }
+  })
+
+  expect_plain_builds(square(side), list, half)
+}
+
 test "every two entries of a small shape build as their plain sums convert" {
   set_time_limit(120s)
   shape = each(square(3), Shape { rows: 2, columns: 3 }, Shape { rows: 3, columns: 1 })
@@ -81,7 +95,7 @@ test "an empty list builds zeros in any shape" {
   expect_plain_builds(Shape { rows: each(0..3), columns: each(0..3) }, [])
 }
 
-test "a listed matrix builds again in each layout that it permits" {
+test "a matrix that's listed whole or by half builds again in each layout that it permits" {
   shape = Shape { rows: each(0, 3, 4), columns: each(0, 3, 4) }
   numbered = model.numbered(shape, each(0, 1, 3), each(0, 1, 3), is_symmetric: each(true, false))
   all = model.layouts(shape, [0, 1, 5])
@@ -90,6 +104,11 @@ test "a listed matrix builds again in each layout that it permits" {
     matrix = dense.stored_as(from)
     for to in all.filter(layout => matrix.inspect().permits(layout)) {
       expect Matrix.from_entries(shape, matrix.entries(), to).values == dense.packed(to, 0.0)
+      if not dense.is_symmetric() { continue }
+      for half in Half.all {
+        built = Matrix.from_entries(shape, matrix.half_entries(half), to, half)
+        expect built.values == dense.packed(to, 0.0)
+      }
     }
   }
 }
@@ -132,6 +151,32 @@ test "a refusal names the first lost sum, reading by rows" {
   expect Matrix.from_entries(square(3), list, :symmetric(:lower, :by_columns)) fails problem
     and "{problem}"
       == "that layout would replace the 0 at row 0, column 2 with the 7 at row 2, column 0"
+}
+
+fn lower_half() -> List<Entry> {
+  entries([(0, 0, 4.0), (2, 0, 1.0), (1, 1, 5.0), (2, 0, 2.0)])
+}
+
+test "a half list stands for its mirror too, whatever the layout" {
+  expect Matrix.from_entries(square(3), lower_half(), :full(:by_rows), half: :lower).values
+    == [4.0, 0.0, 3.0, 0.0, 5.0, 0.0, 3.0, 0.0, 0.0]
+
+  triangle = Layout.triangular(:lower, :by_columns)
+  expect Matrix.from_entries(square(3), lower_half(), triangle, half: :lower) fails problem
+    and "{problem}" == "that layout would discard the 3 at row 0, column 2"
+}
+
+test "a half list is refused for its shape, and then for its first misplaced entry" {
+  wide = Shape { rows: 2, columns: 3 }
+  expect Matrix.from_entries(wide, lower_half(), :diagonal, half: :lower) fails :not_square(_)
+  expect Matrix.from_entries(square(3), lower_half(), :diagonal, half: :upper) fails problem
+    and "{problem}" == "the 1 at row 2, column 0, at index 1 of the list, is in the other half"
+
+  // The last is both outside the shape and in the other half.
+  list = entries([(0, 1, 0.0), (3, 0, 1.0), (0, 1, 1.0), (0, 3, 1.0)])
+  expect Matrix.from_entries(square(3), list, :diagonal, :lower) fails :other_half(_, 0)
+  expect Matrix.from_entries(square(3), list[1..], :diagonal, :lower) fails :outside_shape(_, 0)
+  expect Matrix.from_entries(square(3), list[3..], :diagonal, :lower) fails :outside_shape(_, 0)
 }
 
 test "the first entry outside the shape is refused before the layout is, even if it's zero" {

@@ -91,9 +91,10 @@ pub fn numbered(shape: Shape, below: Int, above: Int, is_symmetric: Bool = false
 }
 
 // Adds up a list in a full matrix.
-pub fn summed(shape: Shape, list: [Entry]) -> Dense {
+pub fn summed(shape: Shape, list: [Entry], half: Half?) -> Dense {
   dense(shape, (i, j) => {
-    terms = list.filter(entry => entry.row == i and entry.column == j)
+    place = if half is some(own) and not is_in_half((i, j), own) { (j, i) } else { (i, j) }
+    terms = list.filter(entry => (entry.row, entry.column) == place)
     var sum = terms.first()?.value else return 0.0
     for term in terms[1..] { sum += term.value }
     sum
