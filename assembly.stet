@@ -3,7 +3,7 @@
 // A sum is kept together with its mirror's, so nothing here needs a search, or a walk of the shape.
 import parallel
 import ./kernels/mirrors { differ }
-import ./layouts { Entry, Half, Layout, Shape }
+import ./layouts { Band, Entry, Half, Layout, Shape }
 
 // The sums at a place and at its mirror. One that has no entries is 0.0.
 pub data Pair { row: Size, column: Size, value: F64, mirror: F64 }
@@ -49,6 +49,20 @@ pub fn add_up(entries: [Entry], half: Half?) -> List<Pair> {
 // A sum starts from its first value, since 0.0 + -0.0 would lose the sign.
 fn plus(sum: F64?, value: F64) -> F64 {
   if sum is some(before) { before + value } else { value }
+}
+
+pub fn bandwidth(pairs: [Pair]) -> Band {
+  var below = 0, above = 0
+  for pair in pairs {
+    if pair.value != 0.0 { above = max(above, pair.column - pair.row) }
+    if pair.mirror != 0.0 { below = max(below, pair.column - pair.row) }
+  }
+
+  Band { below, above }
+}
+
+pub fn is_symmetric(pairs: [Pair], shape: Shape) -> Bool {
+  shape.rows == shape.columns and not pairs.any(pair => differ(pair.value, pair.mirror))
 }
 
 // Returns the first sum, reading by rows, that wouldn't read the same in the layout.

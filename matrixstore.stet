@@ -33,6 +33,7 @@ pub type Problem =
   | wrong_size(Mismatch)
   | outside_shape(Entry, Size)  // In these two, the Size is the entry's index in its list.
   | other_half(Entry, Size)
+  | no_layout(Structure)  // Each layout that would hold the matrix is too large.
 
 pub data Mismatch { expected: Size, actual: Size }
 
@@ -46,6 +47,8 @@ Problem is Shown {
       :wrong_size(size) => "expected {size.expected} values, but got {size.actual}"
       :outside_shape(entry, index) => "{entry}, at index {index} of the list, is outside the shape"
       :other_half(entry, index) => "{entry}, at index {index} of the list, is in the other half"
+      :no_layout(found) =>
+        "that {found.shape} matrix would take more than 2^56 values in any layout"
     }
   }
 }
@@ -193,6 +196,23 @@ pub fn Matrix.inspect(self) -> Structure {
   bandwidth = @bandwidth()
   is_symmetric = bandwidth.below == bandwidth.above and @is_symmetric()
   Structure { shape: @shape, bandwidth, is_symmetric }
+}
+
+// Returns what `inspect` would for the matrix that `from_entries` builds, without building it. It
+// fails as that does for a list that doesn't suit the shape or the half. It also fails if no layout
+// is small enough, since there would be none to recommend.
+pub fn Matrix.inspect_entries(shape: Shape, entries: [Entry], half: Half? = none) -> Structure
+    fails Problem {
+  check_entries(shape, entries, half)
+  pairs = assembly.add_up(entries, half)
+  structure = Structure {
+    shape,
+    bandwidth: assembly.bandwidth(pairs),
+    is_symmetric: assembly.is_symmetric(pairs, shape),
+  }
+
+  if not structure.permits(structure.recommended()) { fail :no_layout(structure) }
+  structure
 }
 
 // Fails unless the layout can hold this matrix. If it would discard entries, the failure names the
@@ -350,7 +370,7 @@ spec fn Matrix.is_refusal(self, layout: Layout, problem: Problem) -> Bool {
       and identical(mirror.value, @at(mirror.row, mirror.column))
     :not_square(shape) => shape == @shape and not layout.suits(shape)
     :too_large(shape) => shape == @shape and layout.suits(shape) and layout.size(shape) is none
-    :wrong_size(_) | :outside_shape(_, _) | :other_half(_, _) => false
+    :wrong_size(_) | :outside_shape(_, _) | :other_half(_, _) | :no_layout(_) => false
   }
 }
 

@@ -1,4 +1,4 @@
-import matrixstore { Band, Entry, Half, Layout, Matrix, Problem, Shape }
+import matrixstore { Band, Entry, Half, Layout, Matrix, Problem, Shape, Structure }
 import sim
 import ./model { entries }
 
@@ -14,13 +14,17 @@ fn in_full(problem: Problem) -> (Text, List<u64?>) {
 
 fn square(side: Size) -> Shape { Shape { rows: side, columns: side } }
 
-// Expects each build to give what converting the plain sums would.
+// Expects each build to give what converting the plain sums would, and inspection to agree.
 fn expect_plain_builds(shape: Shape, list: [Entry], half: Half? = none) {
   dense = model.summed(shape, list, half)
   full = dense.stored_as(:full(:by_rows))
+  structure = Matrix.inspect_entries(shape, list, half)
+  expect structure == full.inspect()
+  expect structure.bandwidth == dense.bandwidth() and structure.is_symmetric == dense.is_symmetric()
 
   // Those of a square include the ones that another shape can't have.
   for layout in model.layouts(square(1), [0, 1, 5]) {
+    expect structure.permits(layout) == (dense.refusal(layout) is none)
     if dense.refusal(layout) is some(plain) {
       expect Matrix.from_entries(shape, list, layout, half) fails problem
         and in_full(problem) == in_full(plain)
@@ -129,13 +133,18 @@ test "three springs are assembled and multiplied" {
     (3, 3, 3.0),
   ])
 
-  matrix = Matrix.from_entries(square(4), list, :symmetric_banded(:lower, 1, :by_columns))
+  structure = Matrix.inspect_entries(square(4), list)
+  expect structure.is_symmetric and structure.bandwidth == Band { below: 1, above: 1 }
+  expect structure.recommended() == :symmetric_banded(:lower, 1, :by_columns)
+
+  matrix = Matrix.from_entries(square(4), list, structure.recommended())
   expect matrix.values == [1.0, -1.0, 3.0, -2.0, 5.0, -3.0, 3.0, 0.0]
   expect matrix.multiply([1.0, 2.0, 4.0, 8.0]) == [-1.0, -3.0, -8.0, 12.0]
 }
 
 test "a sum is taken in the list's order" {
   absorbed = entries([(0, 1, 1e16), (0, 0, 5.0), (0, 1, 1.0), (0, 1, -1e16)])
+  expect Matrix.inspect_entries(square(2), absorbed).recommended() == :diagonal
   expect Matrix.from_entries(square(2), absorbed, :diagonal).values == [5.0, 0.0]
 
   kept = entries([(0, 1, 1e16), (0, 0, 5.0), (0, 1, -1e16), (0, 1, 1.0)])
@@ -172,6 +181,9 @@ test "a half list is refused for its shape, and then for its first misplaced ent
   expect Matrix.from_entries(square(3), lower_half(), :diagonal, half: :upper) fails problem
     and "{problem}" == "the 1 at row 2, column 0, at index 1 of the list, is in the other half"
 
+  expect Matrix.inspect_entries(wide, lower_half(), half: :lower) fails :not_square(_)
+  expect Matrix.inspect_entries(square(3), lower_half(), half: :upper) fails :other_half(_, 1)
+
   // The last is both outside the shape and in the other half.
   list = entries([(0, 1, 0.0), (3, 0, 1.0), (0, 1, 1.0), (0, 3, 1.0)])
   expect Matrix.from_entries(square(3), list, :diagonal, :lower) fails :other_half(_, 0)
@@ -186,6 +198,7 @@ test "the first entry outside the shape is refused before the layout is, even if
   expect Matrix.from_entries(shape, list, layout) fails problem
     and "{problem}" == "the 0 at row 2, column 0, at index 1 of the list, is outside the shape"
 
+  expect Matrix.inspect_entries(shape, list) fails :outside_shape(entry, 1) and entry == list[1]
   expect Matrix.from_entries(shape, list[2..], layout) fails :outside_shape(_, 0)
 }
 
@@ -197,10 +210,12 @@ test "an empty list builds zeros, and a listed -0.0 keeps its sign" {
   expect exactly(signed.values) == exactly([0.0, -0.0])
 }
 
-test "a vast build is refused before its values are allocated" {
+test "a vast shape is inspected, and its build is refused, in the memory of its list" {
   list = entries([(999_999_999_999, 999_999_999_997, 1.0)])
   shape = square(1_000_000_000_000)
   bytes = sim.bytes_allocated(() => {
+    expect Matrix.inspect_entries(shape, list)
+      == Structure { shape, bandwidth: Band { below: 2, above: 0 }, is_symmetric: false }
     expect Matrix.from_entries(shape, list, :full(:by_rows)) fails :too_large(_)
     expect Matrix.from_entries(shape, list, :diagonal) fails :nonzero(entry) and entry == list[0]
   })
@@ -213,4 +228,18 @@ test "a vast shape is built where its layout is small" {
   list = entries([(2, 1, 3.0), ((1 << 56) - 1, 0, 0.0)])
   band = Layout.banded(Band { below: 1, above: 0 }, :by_columns)
   expect Matrix.from_entries(shape, list, band).values == [0.0, 0.0, 0.0, 3.0]
+}
+
+test "a list that's too large for every layout gets no recommendation" {
+  side = each(1_000_000_000_000, 1 << 56)
+  list = entries([(side - 1, 0, 1.0)])
+  expect Matrix.inspect_entries(square(side), list) fails :no_layout(found)
+    and found.bandwidth == Band { below: side - 1, above: 0 }
+    and found.choices().is_empty()
+
+  expect Matrix.inspect_entries(square(side), list, half: :lower) fails problem
+    and "{problem}" == "that {side} x {side} matrix would take more than 2^56 values in any layout"
+
+  canceled = list + entries([(side - 1, 0, -1.0)])
+  expect Matrix.inspect_entries(square(side), canceled).recommended() == :diagonal
 }
