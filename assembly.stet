@@ -22,12 +22,18 @@ fn Term.upper_place(self) -> (Size, Size) {
   (min(@entry.row, @entry.column), max(@entry.row, @entry.column))
 }
 
+// No two keys tie, so there's just one order, however a sort is shared among threads. A nested
+// tuple would take twice as long to sort by.
+fn Term.key(self) -> (Size, Size, Size) {
+  (row, column) = @upper_place()
+  (row, column, @index)
+}
+
 // Returns a pair for each place in the upper half that has entries, or whose mirror has. If the
 // entries are one half of a matrix, the other half gets the same sums.
 pub fn add_up(entries: [Entry], half: Half?) -> List<Pair> {
-  // No two keys tie, so there's just one order, however the sort is shared among threads.
   var terms = List.filled_by(entries.size, index => Term { entry: entries[index], index })
-  parallel.sort_by(edit terms, term => (term.upper_place(), term.index))
+  parallel.sort_by(edit terms, term => term.key())
 
   var pairs = List<Pair>(), upper: F64? = none, lower: F64? = none
   for k, term in terms {
