@@ -1,9 +1,9 @@
 // The calls whose work test/growth.sh counts. Doubling the scale makes four times as many values,
 // and a scale of 1 is already past the sizes at which the kernels change and sharing starts.
-import matrixstore { Layout, Matrix, Shape }
+import matrixstore { Entry, Half, Layout, Matrix, Shape }
 import ./model
 
-type Call = multiply | inspect | convert | refuse
+type Call = multiply | inspect | convert | refuse | list | list_half | build
 
 type Form =
   | two_columns
@@ -71,6 +71,24 @@ fn make_call(scale: Size, call: Call, form: Form) -> Bool {
       target = each_layout(form, scale)
       matrix.check(target) catch _ { return not matrix.inspect().permits(target) }
       true
+    }
+    :list => matrix.entries().is_empty()
+    :list_half => {
+      half = matrix.half_entries(Half.all[each(0..2)]) catch _ {
+        return shape.rows != shape.columns
+      }
+
+      half.is_empty()
+    }
+    :build => {
+      list = List.filled_by(20_000 * scale * scale, k => Entry {
+        row: k * 7919 % shape.rows,
+        column: k * 104_729 % shape.columns,
+        value: 0.0,
+      })
+
+      Matrix.inspect_entries(shape, list).permits(layout)
+        and Matrix.from_entries(shape, list, layout) == matrix
     }
   }
 }
