@@ -102,6 +102,11 @@ internal fn Half.has(self, row: Int, column: Int) -> Bool {
   }
 }
 
+// This is `Half.has` for claims. With no half, it's true of any entry.
+pub spec fn is_in_half(half: Half?, row: Int, column: Int) -> Bool {
+  not (half == :lower and row < column) and not (half == :upper and column < row)
+}
+
 fn Half.band(self, reach: Size) -> Band {
   match self {
     :lower => Band { below: reach, above: 0 }

@@ -12,7 +12,7 @@ import ./kernels/regions { Region, Span }
 import ./kernels/scanning
 import ./kernels/small
 import ./kernels/views { Source, View, reads_the_same, value_at }
-import ./layouts
+import ./layouts { is_in_half }
 import ./structures
 
 pub type Shape = layouts.Shape
@@ -149,11 +149,26 @@ pub fn Matrix.into_values(take self) -> List<F64> {
 }
 
 // Lists the nonzero entries, reading by rows. Mirrored entries and NaNs are among them.
-pub fn Matrix.entries(self) -> List<Entry> { @entries_in(@source().covered()) }
+pub fn Matrix.entries(self) -> List<Entry> {
+  claim terminates
+  claim never panics
+  claim @is_listed_by(result, none)
+
+  @entries_in(@source().covered())
+}
 
 // Lists the nonzero entries in one half of a symmetric matrix, with its diagonal. For any other
 // matrix, it fails as converting to that half's symmetric layout would.
 pub fn Matrix.half_entries(self, half: Half) -> List<Entry> fails Problem {
+  claim terminates
+  claim never panics
+  claim succeeds == @equals_its_transpose()
+  claim if fails problem {
+    problem is not :too_large(_) and @is_refusal(:symmetric(half, :by_columns), problem)
+  }
+
+  claim if succeeds { @is_listed_by(result, half) }
+
   // This isn't `check`, since a long band can be listed though its packed half has no size.
   layout = Layout.symmetric(half, :by_rows)
   if not layout.suits(@shape) { fail :not_square(@shape) }
@@ -305,11 +320,41 @@ fn Matrix.entry(self, row: Size, column: Size) -> Entry {
 }
 
 fn Matrix.entries_in(self, region: Region) -> List<Entry> {
+  proved require region.is_moderate()
+  proved require every i: Int, j: Int {
+    if region.has(i, j) { @shape.has(i, j) }
+  }
+
+  claim never panics
+  claim @are_nonzero_entries(result)
+    and every entry in result { region.has(entry.row, entry.column) }
+  claim every i: Int, j: Int {
+    if region.has(i, j) and @at(i, j) != 0.0 { has_place(result, i, j) }
+  }
+
   outline = region.along(:by_rows)
   var entries = List<Entry>()
   for row in outline.lines.start..outline.lines.end {
+    invariant @are_nonzero_entries(entries)
+    invariant every entry in entries { region.has(entry.row, entry.column) and entry.row < row }
+    invariant every i: Int, j: Int {
+      if region.has(i, j) and @at(i, j) != 0.0 and i < row { has_place(entries, i, j) }
+    }
+
     columns = outline.places_on(row)
     for column in columns.start..columns.end {
+      invariant @are_nonzero_entries(entries)
+      invariant every entry in entries {
+        region.has(entry.row, entry.column) and (entry.row, entry.column) < (row, column)
+      }
+
+      invariant every i: Int, j: Int {
+        if region.has(i, j) and @at(i, j) != 0.0 and (i, j) < (row, column) {
+          has_place(entries, i, j)
+        }
+      }
+
+      prove region.has(row, column)
       entry = @entry(row, column)
       if entry.value != 0.0 { entries.push(entry) }
     }
@@ -395,6 +440,29 @@ spec fn Matrix.has_bandwidth(self, band: Band) -> Bool {
   })
     and (band.below == 0 or any i: Int, j: Int { i - j == band.below and @at(i, j) != 0.0 })
     and (band.above == 0 or any i: Int, j: Int { j - i == band.above and @at(i, j) != 0.0 })
+}
+
+// Whether the list has just the nonzero entries, or those in one half, each once and by rows.
+internal spec fn Matrix.is_listed_by(self, entries: [Entry], half: Half?) -> Bool {
+  @are_nonzero_entries(entries)
+    and (every entry in entries { is_in_half(half, entry.row, entry.column) })
+    and every i: Int, j: Int {
+      if @at(i, j) != 0.0 and is_in_half(half, i, j) { has_place(entries, i, j) }
+    }
+}
+
+// Whether these are some of the nonzero entries, each once and by rows.
+spec fn Matrix.are_nonzero_entries(self, entries: [Entry]) -> Bool {
+  (every entry in entries {
+    entry.value != 0.0 and identical(entry.value, @at(entry.row, entry.column))
+  })
+    and every k in 0..entries.size, n in 0..k {
+      (entries[n].row, entries[n].column) < (entries[k].row, entries[k].column)
+    }
+}
+
+spec fn has_place(entries: [Entry], i: Int, j: Int) -> Bool {
+  any entry in entries { entry.row == i and entry.column == j }
 }
 
 proof fn equal_rows_flatten_evenly(rows: [List<F64>], columns: Size) {
