@@ -4,6 +4,7 @@
 import parallel
 import ./kernels/mirrors { differ }
 import ./layouts { Band, Entry, Half, Layout, Shape }
+import ./sums { running_sum, summed_at }
 
 // The sums at a place and at its mirror. One that has no entries is 0.0.
 pub data Pair { row: Size, column: Size, value: F64, mirror: F64 }
@@ -29,17 +30,48 @@ fn Term.key(self) -> (Size, Size, Size) {
   (row, column, @index)
 }
 
+fn sorted_terms(entries: [Entry]) -> List<Term> {
+  claim never panics
+  claim are_sorted_terms(result, entries)
+
+  var terms = List.filled_by(entries.size, index => Term { entry: entries[index], index })
+  spec unsorted = terms
+  parallel.sort_by(edit terms, term => term.key())
+  prove every k in 0..terms.size, n in 0..k { terms[n].index != terms[k].index }
+  prove every index in 0..entries.size {
+    any term in terms { term.index == index }
+  } by {
+    prove terms.has(unsorted[index])
+  }
+
+  terms
+}
+
 // Returns a pair for each place in the upper half that has entries, or whose mirror has. If the
 // entries are one half of a matrix, the other half gets the same sums.
 pub fn add_up(entries: [Entry], half: Half?) -> List<Pair> {
-  var terms = List.filled_by(entries.size, index => Term { entry: entries[index], index })
-  parallel.sort_by(edit terms, term => term.key())
+  claim never panics
+  claim are_the_sums(result, entries, half)
 
+  terms = sorted_terms(entries)
+  proof if terms.size > 0 { a_run_starts_from_nothing(terms, entries, 0) }
   var pairs = List<Pair>(), upper: F64? = none, lower: F64? = none
   for k, term in terms {
+    invariant if k < terms.size {
+      has_sums_before(upper, lower, entries, terms[k], terms[k].index)
+    }
+
+    invariant every pair in pairs { pair.is_summed_from(entries, half) }
+    invariant every n in 0..k {
+      (k < terms.size and terms[n].upper_place() == terms[k].upper_place())
+        or has_pair(pairs, terms[n].entry.row, terms[n].entry.column)
+    }
+
     entry = term.entry
     if entry.row <= entry.column { upper = plus(upper, entry.value) }
     if entry.row >= entry.column { lower = plus(lower, entry.value) }
+    prove has_sums_before(upper, lower, entries, term, term.index + 1)
+    proof a_run_skips_nothing(terms, entries, k)
     if k + 1 < terms.size and terms[k + 1].upper_place() == term.upper_place() { continue }
 
     if half == :lower { upper = lower }
@@ -47,6 +79,7 @@ pub fn add_up(entries: [Entry], half: Half?) -> List<Pair> {
     (row, column) = term.upper_place()
     pairs.push(Pair { row, column, value: upper else 0.0, mirror: lower else 0.0 })
     (upper, lower) = (none, none)
+    proof if k + 1 < terms.size { a_run_starts_from_nothing(terms, entries, k + 1) }
   }
 
   pairs
@@ -101,4 +134,98 @@ pub fn packed(pairs: [Pair], shape: Shape, layout: Layout, size: Size) -> List<F
   }
 
   values
+}
+
+// Whether each pair is right, and every place that has no pair is 0.0.
+pub spec fn are_the_sums(pairs: [Pair], entries: [Entry], half: Half?) -> Bool {
+  (every pair in pairs { pair.is_summed_from(entries, half) }) and every i: Int, j: Int {
+    has_pair(pairs, i, j) or identical(summed_at(entries, half, i, j), 0.0)
+  }
+}
+
+spec fn Pair.is_summed_from(self, entries: [Entry], half: Half?) -> Bool {
+  @row <= @column
+    and identical(@value, summed_at(entries, half, @row, @column))
+    and identical(@mirror, summed_at(entries, half, @column, @row))
+}
+
+spec fn has_pair(pairs: [Pair], i: Int, j: Int) -> Bool {
+  any pair in pairs { pair.row == min(i, j) and pair.column == max(i, j) }
+}
+
+// Whether there's a term for each entry, in the order of their keys.
+spec fn are_sorted_terms(terms: [Term], entries: [Entry]) -> Bool {
+  (every term in terms {
+    term.index < entries.size and identical(term.entry, entries[term.index])
+  })
+    and (every index in 0..entries.size {
+      any term in terms { term.index == index }
+    })
+    and every k in 0..terms.size, n in 0..k { terms[n].key() < terms[k].key() }
+}
+
+// Whether these are the sums of the first `count` entries, at the term's upper place and its
+// mirror.
+spec fn has_sums_before(
+  upper: F64?,
+  lower: F64?,
+  entries: [Entry],
+  term: Term,
+  count: Int,
+) -> Bool {
+  (i, j) = term.upper_place()
+  identical(upper, running_sum(entries, count, i, j))
+    and identical(lower, running_sum(entries, count, j, i))
+}
+
+// A run is the terms of one pair. No entry of that pair comes before the run's first.
+proof fn a_run_starts_from_nothing(terms: [Term], entries: [Entry], k: Int) {
+  require are_sorted_terms(terms, entries), 0 <= k < terms.size
+  require k == 0 or terms[k - 1].upper_place() != terms[k].upper_place()
+
+  claim has_sums_before(none, none, entries, terms[k], terms[k].index)
+
+  (i, j) = terms[k].upper_place()
+  prove every index in 0..terms[k].index {
+    not entries[index].is_at(i, j) and not entries[index].is_at(j, i)
+  } by {
+    if terms.find_where(term => term.index == index) is some(n) {
+      prove identical(terms[n].entry, entries[index])
+      prove n < k or n > k
+    }
+  }
+}
+
+// Nor does one come between two of its terms, or after its last.
+proof fn a_run_skips_nothing(terms: [Term], entries: [Entry], k: Int) {
+  spec place = terms[k].upper_place()
+  spec start = terms[k].index + 1
+  spec end = if k + 1 < terms.size and terms[k + 1].upper_place() == place {
+    terms[k + 1].index
+  } else {
+    entries.size
+  }
+
+  require are_sorted_terms(terms, entries), 0 <= k < terms.size
+
+  claim identical(
+    running_sum(entries, end, place.0, place.1),
+    running_sum(entries, start, place.0, place.1),
+  )
+  claim identical(
+    running_sum(entries, end, place.1, place.0),
+    running_sum(entries, start, place.1, place.0),
+  )
+
+  prove every index in start..end {
+    not entries[index].is_at(place.0, place.1) and not entries[index].is_at(place.1, place.0)
+  } by {
+    if terms.find_where(term => term.index == index) is some(n) {
+      prove identical(terms[n].entry, entries[index])
+      prove n < k or n > k
+    }
+  }
+
+  sums.other_places_add_nothing(entries, start, end, place.0, place.1)
+  sums.other_places_add_nothing(entries, start, end, place.1, place.0)
 }

@@ -75,6 +75,8 @@ pub fn Layout.position(self, shape: Shape, row: Size, column: Size) -> Int? {
   lines_within_size(self, shape).position(row, column)
 }
 
+pub spec fn Entry.is_at(self, row: Int, column: Int) -> Bool { @row == row and @column == column }
+
 pub spec fn Shape.has(self, row: Int, column: Int) -> Bool {
   0 <= row < @rows and 0 <= column < @columns
 }

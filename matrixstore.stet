@@ -462,7 +462,7 @@ spec fn Matrix.are_nonzero_entries(self, entries: [Entry]) -> Bool {
 }
 
 spec fn has_place(entries: [Entry], i: Int, j: Int) -> Bool {
-  any entry in entries { entry.row == i and entry.column == j }
+  any entry in entries { entry.is_at(i, j) }
 }
 
 proof fn equal_rows_flatten_evenly(rows: [List<F64>], columns: Size) {

@@ -1,0 +1,36 @@
+// What a list of entries means. This is for claims, and assembly.stet is the code that it checks.
+import ./layouts { Entry, Half, Shape, is_in_half }
+
+// Returns an entry of the plain full matrix that the list adds up to.
+pub spec fn summed_at(entries: [Entry], half: Half?, i: Int, j: Int) -> F64 {
+  (row, column) = if is_in_half(half, i, j) { (i, j) } else { (j, i) }
+  running_sum(entries, entries.size, row, column) else 0.0
+}
+
+// Adds up, from left to right, those of the first `count` entries that are at a place.
+pub spec fn running_sum(entries: [Entry], count: Int, i: Int, j: Int) -> F64? {
+  claim (result is not none) == any k in 0..min(count, entries.size) { entries[k].is_at(i, j) }
+
+  if count <= 0 { return none }
+  before = running_sum(entries, count - 1, i, j)
+  last = entries.get(count - 1) else return before
+  if not last.is_at(i, j) { return before }
+  if before is some(sum) { sum + last.value } else { last.value }
+}
+
+// Whether the list suits the shape and the half.
+pub spec fn is_valid(shape: Shape, entries: [Entry], half: Half?) -> Bool {
+  (half is none or shape.rows == shape.columns) and every entry in entries {
+    shape.has(entry.row, entry.column) and is_in_half(half, entry.row, entry.column)
+  }
+}
+
+pub proof fn other_places_add_nothing(entries: [Entry], start: Int, end: Int, i: Int, j: Int) {
+  require 0 <= start <= end <= entries.size
+  require every k in start..end { not entries[k].is_at(i, j) }
+  decreases end
+
+  claim identical(running_sum(entries, end, i, j), running_sum(entries, start, i, j))
+
+  if start < end { other_places_add_nothing(entries, start, end - 1, i, j) }
+}
