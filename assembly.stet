@@ -3,7 +3,9 @@
 // A sum is kept together with its mirror's, so nothing here needs a search, or a walk of the shape.
 import parallel
 import ./kernels/mirrors { differ }
+import ./kernels/views { reads_the_same, value_at }
 import ./layouts { Band, Entry, Half, Layout, Shape }
+import ./positions
 import ./sums { running_sum, summed_at }
 
 // The sums at a place and at its mirror. One that has no entries is 0.0.
@@ -91,8 +93,13 @@ fn plus(sum: F64?, value: F64) -> F64 {
 }
 
 pub fn bandwidth(pairs: [Pair]) -> Band {
+  claim never panics
+  claim is_bandwidth(result.below, result.above, pairs)
+
   var below = 0, above = 0
-  for pair in pairs {
+  for k, pair in pairs {
+    invariant is_bandwidth(below, above, pairs[..k])
+
     if pair.value != 0.0 { above = max(above, pair.column - pair.row) }
     if pair.mirror != 0.0 { below = max(below, pair.column - pair.row) }
   }
@@ -106,10 +113,23 @@ pub fn is_symmetric(pairs: [Pair], shape: Shape) -> Bool {
 
 // Returns the first sum, reading by rows, that wouldn't read the same in the layout.
 pub fn first_lost(pairs: [Pair], shape: Shape, layout: Layout) -> Pair? {
+  claim never panics
+  claim if result is some(found) { has_side(pairs, found) and found.is_lost_by(layout, shape) }
+  claim every pair in pairs {
+    pair.is_not_lost_before(result, layout, shape)
+      and pair.flipped().is_not_lost_before(result, layout, shape)
+  }
+
   stored = layouts.stored_band(layout, shape)
   covered = layouts.covered_band(layout, shape)
   var first: Pair? = none
-  for pair in pairs {
+  for k, pair in pairs {
+    invariant if first is some(found) { has_side(pairs, found) and found.is_lost_by(layout, shape) }
+    invariant every done in pairs[..k] {
+      done.is_not_lost_before(first, layout, shape)
+        and done.flipped().is_not_lost_before(first, layout, shape)
+    }
+
     for side in [pair, pair.flipped()] {
       diagonal = side.column - side.row
       if stored.has(diagonal) { continue }
@@ -124,16 +144,46 @@ pub fn first_lost(pairs: [Pair], shape: Shape, layout: Layout) -> Pair? {
 
 // Returns the `size` values of a layout, with zeros wherever there's no sum.
 pub fn packed(pairs: [Pair], shape: Shape, layout: Layout, size: Size) -> List<F64> {
+  proved require layout.size(shape) == size
+  claim never panics
+  claim result.size == size and is_packed(result, pairs, shape, layout)
+
   var values = List.filled(size, 0.0)
-  for pair in pairs {
-    for side in [pair, pair.flipped()] {
-      // Unless the shape is square, a place's mirror may be outside it.
-      if side.row >= shape.rows or side.column >= shape.columns { continue }
-      if layout.position(shape, side.row, side.column) is some(at) { values[at] = side.value }
-    }
+  for k, pair in pairs {
+    invariant values.size == size and is_packed(values, pairs[..k], shape, layout)
+
+    store(pair.entry(), shape, layout, edit values)
+    store(pair.flipped().entry(), shape, layout, edit values)
   }
 
   values
+}
+
+// Writes an entry, if the layout has a place for it.
+inline fn store(entry: Entry, shape: Shape, layout: Layout, edit values: [F64]) {
+  spec lines = layouts.lines_of(layout, shape)
+
+  proved require layout.size(shape) == values.size
+  claim never panics
+  claim every i: Int, j: Int {
+    if layout.stores(shape, i, j) {
+      identical(
+        value_at(values, lines.at(i, j)),
+        if entry.is_at(i, j) { entry.value } else { value_at(old values, lines.at(i, j)) },
+      )
+    }
+  } by {
+    positions.are_never_shared(layout, shape, (i, j), (entry.row, entry.column))
+    positions.are_within_the_size(layout, shape, i, j)
+  }
+
+  claim every at, value in values {
+    identical(value, (old values)[at]) or layout.has_entry_at(shape, at)
+  }
+
+  // Unless the shape is square, a place's mirror may be outside it.
+  if entry.row >= shape.rows or entry.column >= shape.columns { return }
+  if layout.position(shape, entry.row, entry.column) is some(at) { values[at] = entry.value }
 }
 
 // Whether each pair is right, and every place that has no pair is 0.0.
@@ -151,6 +201,47 @@ spec fn Pair.is_summed_from(self, entries: [Entry], half: Half?) -> Bool {
 
 spec fn has_pair(pairs: [Pair], i: Int, j: Int) -> Bool {
   any pair in pairs { pair.row == min(i, j) and pair.column == max(i, j) }
+}
+
+spec fn has_side(pairs: [Pair], side: Pair) -> Bool {
+  any pair in pairs { identical(side, pair) or identical(side, pair.flipped()) }
+}
+
+spec fn is_bandwidth(below: Int, above: Int, pairs: [Pair]) -> Bool {
+  (every pair in pairs {
+    (pair.mirror == 0.0 or pair.column - pair.row <= below)
+      and (pair.value == 0.0 or pair.column - pair.row <= above)
+  })
+    and (below == 0 or any pair in pairs { pair.mirror != 0.0 and pair.column - pair.row == below })
+    and (above == 0 or any pair in pairs { pair.value != 0.0 and pair.column - pair.row == above })
+}
+
+spec fn Pair.is_lost_by(self, layout: Layout, shape: Shape) -> Bool {
+  is_covered = layouts.covered_band(layout, shape).has(@column - @row)
+  not layouts.stored_band(layout, shape).has(@column - @row)
+    and not reads_the_same(@value, if is_covered { @mirror } else { 0.0 })
+}
+
+spec fn Pair.is_not_lost_before(self, first: Pair?, layout: Layout, shape: Shape) -> Bool {
+  not @is_lost_by(layout, shape)
+    or (first is some(found) and (found.row, found.column) <= (@row, @column))
+}
+
+// Whether each place that's stored has its pair's sum, and all the other values are 0.0.
+spec fn is_packed(values: [F64], pairs: [Pair], shape: Shape, layout: Layout) -> Bool {
+  (every at, value in values { identical(value, 0.0) or layout.has_entry_at(shape, at) })
+    and every i: Int, j: Int {
+      if layout.stores(shape, i, j) {
+        is_value_from(pairs, i, j, value_at(values, layouts.lines_of(layout, shape).at(i, j)))
+      }
+    }
+}
+
+spec fn is_value_from(pairs: [Pair], i: Int, j: Int, value: F64) -> Bool {
+  (identical(value, 0.0) and not has_pair(pairs, i, j)) or any pair in pairs {
+    (pair.entry().is_at(i, j) and identical(value, pair.value))
+      or (pair.entry().is_at(j, i) and identical(value, pair.mirror))
+  }
 }
 
 // Whether there's a term for each entry, in the order of their keys.

@@ -14,6 +14,7 @@ import ./kernels/small
 import ./kernels/views { Source, View, reads_the_same, value_at }
 import ./layouts { is_in_half }
 import ./structures
+import ./sums { summed_at }
 
 pub type Shape = layouts.Shape
 pub type Entry = layouts.Entry
@@ -102,6 +103,41 @@ pub fn Matrix.from_entries(
   layout: Layout,
   half: Half? = none,
 ) -> Matrix fails Problem {
+  claim terminates
+  claim never panics
+  claim if not sums.is_valid(shape, entries, half) {
+    fails problem and is_list_refusal(shape, entries, half, problem)
+  }
+
+  // Otherwise it's accepted or refused just as a conversion of the sums would be.
+  claim every full: Matrix {
+    if full.is_sum_of(shape, entries, half) {
+      if fails problem {
+        not full.fits(layout) and full.is_refusal(layout, problem)
+      } else {
+        full.fits(layout)
+      }
+    }
+  }
+
+  claim if succeeds { result.shape == shape and result.layout == layout }
+  claim if succeeds {
+    every i: Int, j: Int {
+      reads_the_same(result.at(i, j), summed_at(entries, half, i, j))
+    }
+  }
+
+  // What's stored keeps even the sign of a zero.
+  claim if succeeds {
+    every i: Int, j: Int {
+      if layout.stores(shape, i, j) { identical(result.at(i, j), summed_at(entries, half, i, j)) }
+    }
+  }
+
+  claim if succeeds {
+    every at, value in result.values { identical(value, 0.0) or layout.has_entry_at(shape, at) }
+  }
+
   check_entries(shape, entries, half)
   size = size_of(layout, shape)
   pairs = assembly.add_up(entries, half)
@@ -381,6 +417,10 @@ fn check_size(expected: Size, actual: Size) fails Problem {
 }
 
 fn check_entries(shape: Shape, entries: [Entry], half: Half?) fails Problem {
+  claim never panics
+  claim succeeds == sums.is_valid(shape, entries, half)
+  claim if fails problem { is_list_refusal(shape, entries, half, problem) }
+
   if half is not none and shape.rows != shape.columns { fail :not_square(shape) }
   for index, entry in entries {
     if entry.row >= shape.rows or entry.column >= shape.columns {
@@ -440,6 +480,26 @@ spec fn Matrix.has_bandwidth(self, band: Band) -> Bool {
   })
     and (band.below == 0 or any i: Int, j: Int { i - j == band.below and @at(i, j) != 0.0 })
     and (band.above == 0 or any i: Int, j: Int { j - i == band.above and @at(i, j) != 0.0 })
+}
+
+// Whether this is the plain matrix that a valid list adds up to, in whatever layout.
+internal spec fn Matrix.is_sum_of(self, shape: Shape, entries: [Entry], half: Half?) -> Bool {
+  @shape == shape
+    and sums.is_valid(shape, entries, half)
+    and every i: Int, j: Int { identical(@at(i, j), summed_at(entries, half, i, j)) }
+}
+
+// Whether the problem is the first reason that a list doesn't suit its shape and half.
+spec fn is_list_refusal(shape: Shape, entries: [Entry], half: Half?, problem: Problem) -> Bool {
+  match problem {
+    :not_square(named) => named == shape and half is not none and shape.rows != shape.columns
+    :outside_shape(entry, index) | :other_half(entry, index) => index < entries.size
+      and identical(entry, entries[index])
+      and sums.is_valid(shape, entries[..index], half)
+      and not sums.is_valid(shape, entries[..index + 1], half)
+      and (problem is :other_half(_, _)) == shape.has(entry.row, entry.column)
+    else => false
+  }
 }
 
 // Whether the list has just the nonzero entries, or those in one half, each once and by rows.
