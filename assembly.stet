@@ -199,7 +199,7 @@ spec fn Pair.is_summed_from(self, entries: [Entry], half: Half?) -> Bool {
     and identical(@mirror, summed_at(entries, half, @column, @row))
 }
 
-spec fn has_pair(pairs: [Pair], i: Int, j: Int) -> Bool {
+pub spec fn has_pair(pairs: [Pair], i: Int, j: Int) -> Bool {
   any pair in pairs { pair.row == min(i, j) and pair.column == max(i, j) }
 }
 
@@ -207,7 +207,7 @@ spec fn has_side(pairs: [Pair], side: Pair) -> Bool {
   any pair in pairs { identical(side, pair) or identical(side, pair.flipped()) }
 }
 
-spec fn is_bandwidth(below: Int, above: Int, pairs: [Pair]) -> Bool {
+pub spec fn is_bandwidth(below: Int, above: Int, pairs: [Pair]) -> Bool {
   (every pair in pairs {
     (pair.mirror == 0.0 or pair.column - pair.row <= below)
       and (pair.value == 0.0 or pair.column - pair.row <= above)

@@ -3,7 +3,7 @@
 
 pub module
 
-import ./assembly
+import ./assembly { Pair }
 import ./kernels/copying
 import ./kernels/losses
 import ./kernels/mirrors
@@ -110,14 +110,12 @@ pub fn Matrix.from_entries(
   }
 
   // Otherwise it's accepted or refused just as a conversion of the sums would be.
-  claim every full: Matrix {
-    if full.is_sum_of(shape, entries, half) {
-      if fails problem {
-        not full.fits(layout) and full.is_refusal(layout, problem)
-      } else {
-        full.fits(layout)
-      }
-    }
+  claim every plain: Matrix {
+    if plain.reads_as_sum_of(shape, entries, half) { succeeds == plain.fits(layout) }
+  }
+
+  claim every plain: Matrix {
+    if plain.is_sum_of(shape, entries, half) and fails problem { plain.is_refusal(layout, problem) }
   }
 
   claim if succeeds { result.shape == shape and result.layout == layout }
@@ -254,12 +252,44 @@ pub fn Matrix.inspect(self) -> Structure {
 // is small enough, since there would be none to recommend.
 pub fn Matrix.inspect_entries(shape: Shape, entries: [Entry], half: Half? = none) -> Structure
     fails Problem {
+  claim terminates
+  claim never panics
+  claim if not sums.is_valid(shape, entries, half) {
+    fails problem and is_list_refusal(shape, entries, half, problem)
+  }
+
+  claim if sums.is_valid(shape, entries, half) and fails problem {
+    problem is :no_layout(found) and every layout: Layout { not found.permits(layout) }
+  }
+
+  claim if succeeds {
+    result.shape == shape and result.permits(result.recommended())
+  }
+
+  claim every plain: Matrix {
+    if plain.reads_as_sum_of(shape, entries, half) {
+      succeeds
+        and plain.has_bandwidth(result.bandwidth)
+        and result.is_symmetric == plain.equals_its_transpose()
+    }
+  }
+
   check_entries(shape, entries, half)
   pairs = assembly.add_up(entries, half)
   structure = Structure {
     shape,
     bandwidth: assembly.bandwidth(pairs),
     is_symmetric: assembly.is_symmetric(pairs, shape),
+  }
+
+  prove every plain: Matrix {
+    if plain.reads_as_sum_of(shape, entries, half) {
+      plain.has_bandwidth(structure.bandwidth)
+        and structure.is_symmetric == plain.equals_its_transpose()
+    }
+  } by {
+    pairs_have_the_bandwidth(plain, pairs, structure.bandwidth)
+    pairs_have_the_symmetry(plain, pairs)
   }
 
   if not structure.permits(structure.recommended()) { fail :no_layout(structure) }
@@ -483,9 +513,15 @@ spec fn Matrix.has_bandwidth(self, band: Band) -> Bool {
 }
 
 // Whether this is the plain matrix that a valid list adds up to, in whatever layout.
-internal spec fn Matrix.is_sum_of(self, shape: Shape, entries: [Entry], half: Half?) -> Bool {
+internal spec fn Matrix.reads_as_sum_of(self, shape: Shape, entries: [Entry], half: Half?) -> Bool {
   @shape == shape
     and sums.is_valid(shape, entries, half)
+    and every i: Int, j: Int { reads_the_same(@at(i, j), summed_at(entries, half, i, j)) }
+}
+
+// The same, down to the sign of each zero, which a refusal can name.
+spec fn Matrix.is_sum_of(self, shape: Shape, entries: [Entry], half: Half?) -> Bool {
+  @reads_as_sum_of(shape, entries, half)
     and every i: Int, j: Int { identical(@at(i, j), summed_at(entries, half, i, j)) }
 }
 
@@ -523,6 +559,27 @@ spec fn Matrix.are_nonzero_entries(self, entries: [Entry]) -> Bool {
 
 spec fn has_place(entries: [Entry], i: Int, j: Int) -> Bool {
   any entry in entries { entry.is_at(i, j) }
+}
+
+// Whether the pairs are the matrix's entries, apart from some zeros.
+spec fn Matrix.has_pairs(self, pairs: [Pair]) -> Bool {
+  (every pair in pairs {
+    pair.row <= pair.column
+      and reads_the_same(pair.value, @at(pair.row, pair.column))
+      and reads_the_same(pair.mirror, @at(pair.column, pair.row))
+  }) and every i: Int, j: Int { @at(i, j) == 0.0 or assembly.has_pair(pairs, i, j) }
+}
+
+proof fn pairs_have_the_bandwidth(matrix: Matrix, pairs: [Pair], band: Band) {
+  require matrix.has_pairs(pairs), assembly.is_bandwidth(band.below, band.above, pairs)
+
+  claim matrix.has_bandwidth(band)
+}
+
+proof fn pairs_have_the_symmetry(matrix: Matrix, pairs: [Pair]) {
+  require matrix.has_pairs(pairs)
+
+  claim assembly.is_symmetric(pairs, matrix.shape) == matrix.equals_its_transpose()
 }
 
 proof fn equal_rows_flatten_evenly(rows: [List<F64>], columns: Size) {

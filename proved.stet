@@ -1,8 +1,10 @@
 // Laws about several calls. This file is only here for its proofs, and users can't import it.
-import ./layouts { Layout, Shape }
+import ./kernels/views { reads_the_same }
+import ./layouts { Entry, Half, Layout, Shape }
 import ./matrixstore { Matrix }
 import ./positions
 import ./structures { Structure }
+import ./sums
 
 pub proof fn positions_are_within_the_size(layout: Layout, shape: Shape, row: Size, column: Size) {
   require layout.size(shape) is not none, row < shape.rows, column < shape.columns
@@ -65,6 +67,41 @@ pub fn no_accepted_layout_is_smaller(matrix: Matrix, other: Layout) -> Bool {
   least = matrix.inspect().recommended().size(matrix.shape) else return false
   size = other.size(matrix.shape) else return false
   least <= size
+}
+
+pub fn a_list_is_inspected_as_its_matrix_is(
+  shape: Shape,
+  entries: [Entry],
+  half: Half?,
+  layout: Layout,
+) -> Bool {
+  claim result
+
+  built = Matrix.from_entries(shape, entries, layout, half) catch _ { return true }
+  prove built.reads_as_sum_of(shape, entries, half)
+  structure = Matrix.inspect_entries(shape, entries, half) catch _ { return false }
+  structure == built.inspect()
+}
+
+pub fn a_listing_builds_the_same_matrix(
+  matrix: Matrix,
+  half: Half?,
+  layout: Layout,
+) -> ProofOnly<Bool> fails matrixstore.Problem {
+  require matrix.inspect().permits(layout), half is none or matrix.is_symmetric()
+  claim succeeds and result
+
+  entries = if half is some(own) { matrix.half_entries(own) } else { matrix.entries() }
+  prove every i: Int, j: Int {
+    reads_the_same(sums.summed_at(entries, half, i, j), matrix.at(i, j))
+  } by {
+    sums.a_lone_entry_is_its_sum(entries, entries.size, i, j)
+    sums.a_lone_entry_is_its_sum(entries, entries.size, j, i)
+  }
+
+  prove matrix.reads_as_sum_of(matrix.shape, entries, half)
+  built = Matrix.from_entries(matrix.shape, entries, layout, half)
+  proof_only(every i: Int, j: Int { reads_the_same(built.at(i, j), matrix.at(i, j)) })
 }
 
 fn is_accepted(matrix: Matrix, layout: Layout) -> Bool {

@@ -34,3 +34,20 @@ pub proof fn other_places_add_nothing(entries: [Entry], start: Int, end: Int, i:
 
   if start < end { other_places_add_nothing(entries, start, end - 1, i, j) }
 }
+
+pub proof fn a_lone_entry_is_its_sum(entries: [Entry], count: Int, i: Int, j: Int) {
+  require 0 <= count <= entries.size
+  require every k in 0..entries.size, n in 0..k {
+    not entries[n].is_at(entries[k].row, entries[k].column)
+  }
+
+  decreases count
+
+  claim every k in 0..count {
+    if entries[k].is_at(i, j) {
+      identical(running_sum(entries, count, i, j), some(entries[k].value))
+    }
+  }
+
+  if count > 0 { a_lone_entry_is_its_sum(entries, count - 1, i, j) }
+}
