@@ -1,5 +1,5 @@
 # matrixstore
-A Stet package that moves matrices of `F64` among full, triangular, symmetric, banded and diagonal storage. It finds which layouts a matrix's entries permit, recommends the smallest, and multiplies by a vector in any of them. A conversion goes straight from one layout to the other, with no full matrix in between.
+A Stet package that moves matrices of `F64` among full, triangular, symmetric, banded and diagonal storage. It finds which layouts a matrix's entries permit, recommends the smallest, and multiplies by a vector in any of them. A conversion goes straight from one layout to the other, with no full matrix in between, and so does a build from a list of entries.
 
 Add it with `stet add PATH/TO/THIS/FOLDER local/matrixstore`, and then:
 
@@ -23,6 +23,40 @@ fn main() {
 
 For a longer tour, run `stet build demo/main.stet -o tmp/demo && tmp/demo`.
 
+## Assembling from a list
+Finite-element codes and Matrix Market files give a matrix as (row, column, value) entries. This assembles a chain of three springs:
+
+```stet
+import local/matrixstore { Entry, Matrix, Shape }
+
+fn main() {
+  var list = List<Entry>()
+  for i, stiffness in [1.0, 2.0, 3.0] {
+    list.push(Entry { row: i, column: i, value: stiffness })
+    list.push(Entry { row: i + 1, column: i, value: -stiffness })
+    list.push(Entry { row: i + 1, column: i + 1, value: stiffness })
+  }
+
+  // Leave out `half` if the list has both halves.
+  shape = Shape { rows: 4, columns: 4 }
+  layout = Matrix.inspect_entries(shape, list, half: :lower).recommended()
+  Console.print("{layout}")  // symmetric_banded(lower, 1, by_columns)
+
+  matrix = Matrix.from_entries(shape, list, layout, half: :lower)
+  Console.print("{matrix.multiply([1.0, 2.0, 4.0, 8.0])}")  // [-1, -3, -8, 12]
+  Console.print("{matrix.entries()[1]}")  // the -1 at row 0, column 1
+}
+```
+
+Entries come in any order, and a place with none is zero. Those at the same place are added from left to right, and only the sums count, so entries that cancel never widen the band. One far entry can make even the recommended layout larger than memory, so look at `layout.size(shape)` before building from a list that you don't know.
+
+A build fails with the first of these that applies:
+1. `:not_square`, for a half list whose shape isn't square.
+2. `:outside_shape(entry, index)` or `:other_half(entry, index)`, for the first such entry in the list, even if it's zero.
+3. Whatever converting the summed matrix to that layout would fail with.
+
+Inspecting a list fails for the first two. If the matrix would take over 2^56 values in every layout, there's none to recommend, and it fails with `:no_layout(structure)`.
+
 ## Layouts
 | Layout | Values for an m x n matrix | By columns, it's LAPACK's |
 |-|-|-|
@@ -37,13 +71,17 @@ For a longer tour, run `stet build demo/main.stet -o tmp/demo && tmp/demo`.
 
 LAPACK's band LU routines, `dgbsv` and `dgbtrf`, need `below` more diagonals on top to fill in. For those, convert to `:banded(Band { below, above: below + above }, :by_columns)`.
 
-A band has padding where it runs off the matrix. Padding may hold anything when it comes in, and a conversion writes zeros there.
+A band has padding where it runs off the matrix. Padding may hold anything when it comes in, and a conversion or a build writes zeros there.
 
 ## Calls
 | Call | What it does |
 |-|-|
 | `Matrix.new(shape, layout, values)` | Takes over values that are already in a layout. |
 | `Matrix.from_rows(rows)` | Makes a full matrix. |
+| `Matrix.from_entries(shape, entries, layout, half)` | Adds up a list of entries in any layout. `half` is optional. |
+| `Matrix.inspect_entries(shape, entries, half)` | Returns the Structure of that matrix, without building it. |
+| `matrix.entries()` | Lists the nonzero entries by rows, with the mirrored ones and NaNs. |
+| `matrix.half_entries(half)` | Lists one half of a symmetric matrix, or fails with `:not_square` or `:unequal_mirror(entry, mirror)`. |
 | `matrix.get(row, column)` | Reads any entry, stored or not. It panics outside the matrix. |
 | `matrix.values`, `matrix.into_values()` | Lends or gives up the stored values. |
 | `matrix.inspect()` | Returns a Structure, with the results of `matrix.bandwidth()` and `matrix.is_symmetric()`. |
@@ -74,6 +112,8 @@ These are nanoseconds per stored value, on four cores of a shared AMD EPYC with 
 
 In a loop over a long, narrow band, prefer `multiply_into`, since `multiply` has to clear each new vector on one thread. bench/load.stet times a whole program that hands matrices from one routine to the next.
 
+Inspecting or building from a list sorts a copy of it on several cores, and takes about 64 bytes for each entry, however vast the shape. For 4 million shuffled entries, each takes about 0.2 s, and listing the 3 million sums takes 0.02 s. test/lists.sh prints those times.
+
 ## What's proved, and what's tested
 These are proved of the code that a caller runs, with its vectors and threads, for every matrix and layout:
 - **Every entry reads the same after a conversion,** where -0.0 reads as a zero and any NaN as any other. An entry that the new layout stores keeps even the sign of its zero, and a band's padding is zeros.
@@ -82,8 +122,11 @@ These are proved of the code that a caller runs, with its vectors and threads, f
 - **The recommended layout is accepted,** and no accepted layout is smaller. `choices()` lists the permitted layouts with their sizes, in order of size, and leaves out only bands that are wider than they need to be.
 - **Each entry that a layout stores has a position within the layout's size,** and no two share one.
 - **`from_rows` puts each entry in its place,** and refuses only rows of unequal length.
+- **A build has the list's sums,** each added from left to right, and mirrored if the list is a half. A sum that the layout stores keeps even the sign of its zero, and padding is zeros.
+- **A list that doesn't suit its shape or half is refused,** by a build and by inspection, for the first reason and with the first such entry. Any other list is accepted or refused just as a conversion of its summed matrix is, and inspecting it gives that matrix's Structure. That comparison needs a matrix that some layout could hold in 2^48 values, so larger ones are only tested. An inspection that succeeds always recommends a permitted layout.
+- **A listing has just the nonzero entries,** each once and by rows. A half is refused exactly when the matrix isn't symmetric, with the first unequal pair if it's square. Building from a listing, whole or half, succeeds in every permitted layout, and every entry reads the same.
 - **A product is refused exactly when a vector has the wrong size,** and `multiply_into` then leaves y alone.
-- **No index is out of range and no sum overflows** in `Matrix.new`, `get`, `inspect`, `check`, `convert`, `multiply` or `multiply_into`, so they don't panic unless memory or stack runs out. All but the first are also proved to end.
+- **No index is out of range and no sum overflows** in `Matrix.new`, `get`, `inspect`, `check`, `convert`, `multiply`, `multiply_into`, `from_entries`, `inspect_entries`, `entries` or `half_entries`, so they don't panic unless memory or stack runs out. All but the first are also proved to end.
 
 The proofs say what an entry is in terms of `get` and `position`, so they don't show that a layout is the one that LAPACK or SciPy expects. They take it that the compiler's vector code and parallel loops do what the plain loops would, and that the terms in their own claims can be worked out, as `stet prove` reports.
 
@@ -91,12 +134,13 @@ The rest is only tested, mostly against the plain indexed version in tests/model
 - **A product's values.** Whole numbers give the plain product in every layout, and fractions differ from it only by rounding. An infinity in the vector reaches only the rows that store or mirror its column.
 - The sizes and positions are the conventional ones.
 - A conversion allocates its result and at most 4 KB more, between every two kinds of layout. `multiply_into` allocates nothing.
-- A call's work grows in step with its matrix. test/growth.sh counts it at two sizes, for square, tall and wide matrices in each layout.
+- A call's work grows in step with its matrix. test/growth.sh counts it at two sizes, for square, tall and wide matrices in each layout, and for lists. A vast shape adds no memory to inspecting a list, or to a refused build.
 - A tie for the recommendation goes to the simpler layout.
 
-Three scripts check the built code on real threads, with and without AVX-512:
+Four scripts check the built code on real threads, the first three with and without AVX-512:
 - test/large.sh tries matrices of up to 34 million values.
 - test/generated.sh tries generated ones of every layout, with NaNs, infinities and -0.0 among their entries and in their vectors.
 - test/rounding.sh expects products of fractions to have the same bits with `STET_CORES` at 1, 2, 3 and 8, and in a build with no vector code. It only tries the processor that it runs on.
+- test/lists.sh assembles lists of 4 million entries, and expects the plain sums with `STET_CORES` at 1, 2, 3 and 8.
 
 A caller's own mistakes are checked at run time, and panic: an entry outside the matrix for `get` or `position`, a layout that has no size for `position`, and a hand-made Structure whose bandwidth exceeds its shape.
