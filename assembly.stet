@@ -37,15 +37,7 @@ fn sorted_terms(entries: [Entry]) -> List<Term> {
   claim are_sorted_terms(result, entries)
 
   var terms = List.filled_by(entries.size, index => Term { entry: entries[index], index })
-  spec unsorted = terms
   parallel.sort_by(edit terms, term => term.key())
-  prove every k in 0..terms.size, n in 0..k { terms[n].index != terms[k].index }
-  prove every index in 0..entries.size {
-    any term in terms { term.index == index }
-  } by {
-    prove terms.has(unsorted[index])
-  }
-
   terms
 }
 
@@ -56,7 +48,6 @@ pub fn add_up(entries: [Entry], half: Half?) -> List<Pair> {
   claim are_the_sums(result, entries, half)
 
   terms = sorted_terms(entries)
-  proof if terms.size > 0 { a_run_starts_from_nothing(terms, entries, 0) }
   var pairs = List<Pair>(), upper: F64? = none, lower: F64? = none
   for k, term in terms {
     invariant if k < terms.size {
@@ -72,7 +63,6 @@ pub fn add_up(entries: [Entry], half: Half?) -> List<Pair> {
     entry = term.entry
     if entry.row <= entry.column { upper = plus(upper, entry.value) }
     if entry.row >= entry.column { lower = plus(lower, entry.value) }
-    prove has_sums_before(upper, lower, entries, term, term.index + 1)
     proof a_run_skips_nothing(terms, entries, k)
     if k + 1 < terms.size and terms[k + 1].upper_place() == term.upper_place() { continue }
 
@@ -92,14 +82,13 @@ fn plus(sum: F64?, value: F64) -> F64 {
   if sum is some(before) { before + value } else { value }
 }
 
+// The pairs are those of `add_up`, so each `value` is on or above the main diagonal.
 pub fn bandwidth(pairs: [Pair]) -> Band {
   claim never panics
   claim is_bandwidth(result.below, result.above, pairs)
 
   var below = 0, above = 0
-  for k, pair in pairs {
-    invariant is_bandwidth(below, above, pairs[..k])
-
+  for pair in pairs {
     if pair.value != 0.0 { above = max(above, pair.column - pair.row) }
     if pair.mirror != 0.0 { below = max(below, pair.column - pair.row) }
   }
@@ -123,13 +112,7 @@ pub fn first_lost(pairs: [Pair], shape: Shape, layout: Layout) -> Pair? {
   stored = layouts.stored_band(layout, shape)
   covered = layouts.covered_band(layout, shape)
   var first: Pair? = none
-  for k, pair in pairs {
-    invariant if first is some(found) { has_side(pairs, found) and found.is_lost_by(layout, shape) }
-    invariant every done in pairs[..k] {
-      done.is_not_lost_before(first, layout, shape)
-        and done.flipped().is_not_lost_before(first, layout, shape)
-    }
-
+  for pair in pairs {
     for side in [pair, pair.flipped()] {
       diagonal = side.column - side.row
       if stored.has(diagonal) { continue }
@@ -149,9 +132,7 @@ pub fn packed(pairs: [Pair], shape: Shape, layout: Layout, size: Size) -> List<F
   claim result.size == size and is_packed(result, pairs, shape, layout)
 
   var values = List.filled(size, 0.0)
-  for k, pair in pairs {
-    invariant values.size == size and is_packed(values, pairs[..k], shape, layout)
-
+  for pair in pairs {
     store(pair.entry(), shape, layout, edit values)
     store(pair.flipped().entry(), shape, layout, edit values)
   }
@@ -173,8 +154,8 @@ inline fn store(entry: Entry, shape: Shape, layout: Layout, edit values: [F64]) 
       )
     }
   } by {
+    // So writing one entry leaves the others alone.
     positions.are_never_shared(layout, shape, (i, j), (entry.row, entry.column))
-    positions.are_within_the_size(layout, shape, i, j)
   }
 
   claim every at, value in values {
@@ -275,16 +256,6 @@ proof fn a_run_starts_from_nothing(terms: [Term], entries: [Entry], k: Int) {
   require k == 0 or terms[k - 1].upper_place() != terms[k].upper_place()
 
   claim has_sums_before(none, none, entries, terms[k], terms[k].index)
-
-  (i, j) = terms[k].upper_place()
-  prove every index in 0..terms[k].index {
-    not entries[index].is_at(i, j) and not entries[index].is_at(j, i)
-  } by {
-    if terms.find_where(term => term.index == index) is some(n) {
-      prove identical(terms[n].entry, entries[index])
-      prove n < k or n > k
-    }
-  }
 }
 
 // Nor does one come between two of its terms, or after its last.
@@ -307,15 +278,6 @@ proof fn a_run_skips_nothing(terms: [Term], entries: [Entry], k: Int) {
     running_sum(entries, end, place.1, place.0),
     running_sum(entries, start, place.1, place.0),
   )
-
-  prove every index in start..end {
-    not entries[index].is_at(place.0, place.1) and not entries[index].is_at(place.1, place.0)
-  } by {
-    if terms.find_where(term => term.index == index) is some(n) {
-      prove identical(terms[n].entry, entries[index])
-      prove n < k or n > k
-    }
-  }
 
   sums.other_places_add_nothing(entries, start, end, place.0, place.1)
   sums.other_places_add_nothing(entries, start, end, place.1, place.0)

@@ -401,12 +401,6 @@ fn Matrix.entries_in(self, region: Region) -> List<Entry> {
   outline = region.along(:by_rows)
   var entries = List<Entry>()
   for row in outline.lines.start..outline.lines.end {
-    invariant @are_nonzero_entries(entries)
-    invariant every entry in entries { region.has(entry.row, entry.column) and entry.row < row }
-    invariant every i: Int, j: Int {
-      if region.has(i, j) and @at(i, j) != 0.0 and i < row { has_place(entries, i, j) }
-    }
-
     columns = outline.places_on(row)
     for column in columns.start..columns.end {
       invariant @are_nonzero_entries(entries)

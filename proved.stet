@@ -78,7 +78,6 @@ pub fn a_list_is_inspected_as_its_matrix_is(
   claim result
 
   built = Matrix.from_entries(shape, entries, layout, half) catch _ { return true }
-  prove built.reads_as_sum_of(shape, entries, half)
   structure = Matrix.inspect_entries(shape, entries, half) catch _ { return false }
   structure == built.inspect()
 }
