@@ -1,7 +1,7 @@
 # Notes
 
 ## Open questions
-- **What should inspecting a list answer when no layout is small enough?** One entry in the far corner of a 10^12 x 10^12 shape needs over 2^56 values in every layout that holds it, so there's nothing to recommend. The ticket names only two reasons for an inspection to refuse, but rule 3 outranks it. So just those lists are refused, as `:no_layout`, which still gives the bandwidth and the symmetry. The alternative is to answer with no choices, and a recommendation that can't be built.
+- **What should scaling do when a symmetric layout can't hold the result?** Unequal factors usually make a symmetric matrix unsymmetric: [2, -1], [-1, 4] with the factors [0.5, 0.25] has -0.5 above the diagonal and -0.25 below it. The ticket asks for the same layout, and names only one refusal, but that layout has one place for both entries. Rules 2 and 12 outrank it, so just those calls are refused, as `:unequal_mirror`, and the caller converts to a full or banded layout first. That includes dividing a symmetric stiffness matrix by unequal masses. The alternative is to return such a result in a full or banded layout, which takes twice the memory and can't go to the same routine.
 
 ## Rules that must always hold
 1. Every entry reads the same before and after a conversion.
@@ -9,12 +9,13 @@
 3. The recommended layout is permitted, and no permitted layout is smaller.
 4. A layout takes the size that it reports, and each entry that it stores has a place of its own.
 5. Multiplying by a vector gives the matrix's product, whichever layout it's in.
-6. No conversion, and no call that takes or gives a list of entries, builds the full matrix in between.
+6. No conversion or scaling, and no call that takes or gives a list of entries, builds the full matrix in between.
 7. Neither the processor nor the number of cores changes a product or a list's sums, even by rounding.
-8. No matrix, list, layout or vector makes an inspection, a conversion, a build, a listing or a product panic, unless memory runs out.
+8. No matrix, list, layout or vector makes an inspection, a conversion, a build, a listing, a scaling or a product panic, unless memory runs out.
 9. A call's work grows in step with the values and entries that it reads and writes, apart from sorting a list, whatever the matrix's shape. Inspecting a list, or a refused build, takes memory in step with the list.
 10. Building from a list gives the same entries, or the same refusal, as adding it up in a plain full matrix and converting that. Inspecting the list agrees with both.
 11. Listing a matrix, whole or half, and building from that list in any permitted layout gives a matrix whose every entry reads the same.
+12. Every entry of a scaled matrix reads as the original's entry times its row's factor, and a zero stays a zero.
 
 ## Other rules
 - -0.0 is a zero, and equals a mirrored 0.0. An entry that a layout or a listing leaves out can therefore lose the sign of its zero.
@@ -31,5 +32,8 @@
 - A list's entries at one place are added from left to right, starting from the first one's value, so a lone -0.0 keeps its sign. Only the sums count toward the band or a layout's refusal.
 - In a half list, each sum off the diagonal stands for its mirror too, whatever the layout. The diagonal is in both halves, and counts once.
 - A build refuses first a half list whose shape isn't square, then the first entry that's outside the shape or in the other half, even if it's zero, and then whatever a conversion would. Inspecting a list refuses for the first two.
+- Inspecting a list is also refused when every layout would be too large, as `:no_layout`, which gives the bandwidth and the symmetry.
 - An entry that's both outside the shape and in the other half is refused as outside the shape.
 - A listing has each nonzero entry once, reading by rows. A half is listed only if the matrix is symmetric, even if a packed symmetric layout would be too large for it.
+- Scaling keeps the shape and the layout, and writes zeros in the padding. A zero keeps its sign whatever the factor, and any other entry is multiplied once, so it may become a zero, an infinity or a NaN.
+- Scaling refuses first a vector of the wrong length, and then a result that its symmetric layout can't hold, as converting that result would. Only the scaled entries count, so factors may differ where the entries that join their rows are zeros, or come out the same.
