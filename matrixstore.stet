@@ -9,6 +9,7 @@ import ./kernels/losses
 import ./kernels/mirrors
 import ./kernels/products
 import ./kernels/regions { Region, Span }
+import ./kernels/scaling
 import ./kernels/scanning
 import ./kernels/small
 import ./kernels/views { Source, View, reads_the_same, value_at }
@@ -348,6 +349,21 @@ pub fn Matrix.convert(self, layout: Layout) -> Matrix fails Problem {
   Matrix { shape: @shape, layout, values }
 }
 
+// Returns the matrix with each nonzero entry multiplied by its row's factor, in the same layout. It
+// allocates little but the new values, and leaves a band's padding as zeros.
+//
+// A symmetric layout can only hold a result that's still symmetric. For any other, it fails as
+// converting that result to the layout would.
+pub fn Matrix.scale_rows(self, factors: [F64]) -> Matrix fails Problem {
+  check_size(@shape.rows, factors.size)
+  source = @source()
+  if source.is_mirrored and scaling.first_unequal(source.mirror(), factors) is some((row, column)) {
+    fail :unequal_mirror(@scaled_entry(row, column, factors), @scaled_entry(column, row, factors))
+  }
+
+  Matrix { shape: @shape, layout: @layout, values: scaling.scaled_values(source.stored, factors) }
+}
+
 // Returns the matrix times x, which needs an item for each column.
 pub fn Matrix.multiply(self, x: [F64]) -> List<F64> fails Problem {
   claim terminates
@@ -383,6 +399,10 @@ inline fn Matrix.set_product(self, x: [F64], edit y: [F64]) {
 
 fn Matrix.entry(self, row: Size, column: Size) -> Entry {
   Entry { row, column, value: @get(row, column) }
+}
+
+fn Matrix.scaled_entry(self, row: Size, column: Size, factors: [F64]) -> Entry {
+  Entry { row, column, value: scaling.scaled(@get(row, column), factors[row]) }
 }
 
 fn Matrix.entries_in(self, region: Region) -> List<Entry> {

@@ -178,3 +178,7 @@ pub fn Dense.times(self, x: [F64]) -> List<F64> {
   for (i, j) in cells(@shape) { y[i] += @at(i, j) * x[j] }
   y
 }
+
+pub fn Dense.scaled(self, factors: [F64]) -> Dense {
+  dense(@shape, (i, j) => if @at(i, j) != 0.0 { factors[i] * @at(i, j) } else { @at(i, j) })
+}
