@@ -45,9 +45,10 @@ fn symmetric_band(side: Size, reach: Size) -> Matrix {
 fn time_layouts(title: Str, original: Matrix, layouts: [(Str, Layout)]) {
   var heading = title.pad_end(34)
   for k in 1..=layouts.size { heading += "to {k}".pad_start(9) }
-  Console.print("\n{heading}  inspect multiply")
+  Console.print("\n{heading}  inspect multiply    scale")
 
   x = List.filled(original.shape.columns, 0.5)
+  factors = List.filled(original.shape.rows, 2.0)
   var y = List.filled(original.shape.rows, 0.0)
   for k, (name, layout) in layouts {
     matrix = original.convert(layout)
@@ -64,6 +65,7 @@ fn time_layouts(title: Str, original: Matrix, layouts: [(Str, Layout)]) {
       y[0] > 0.0
     })
 
+    line += timed(size, () => matrix.scale_rows(factors).get(1, 0) != 0.0)
     Console.print(line)
   }
 }

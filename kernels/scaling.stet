@@ -44,6 +44,9 @@ simd fn scale_lines(view: View, factors: [F64], edit target: [F64]) {
 pub fn first_unequal(half: View, factors: [F64]) -> Cell? {
   proved require half.is_readable()
 
+  // A change of units needs no search, which would take longer than the scaling does.
+  if factors.all(factor => factor == factors[0]) { return none }
+
   order = half.lines.order
   outline = half.region.along(order)
   var first: Cell? = none
