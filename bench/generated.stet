@@ -53,6 +53,39 @@ fn first_fault(seed: Int) -> Text? {
   fitting = matrix.inspect().choices().filter(choice => choice.size <= most_values)
   conversion_fault(matrix, fitting[rng.below(fitting.size)].layout)
     else conversion_fault(matrix, any_layout(edit rng, shape))
+    else scaling_fault(matrix, any_factors(edit rng, rows))
+}
+
+fn scaling_fault(matrix: Matrix, factors: [F64]) -> Text? {
+  (shape, layout) = (matrix.shape, matrix.layout)
+  plain = filled(shape, layout, 0.0, (i, j) => scaled_entry(matrix, factors, i, j))
+  var lost: (Int, Int)? = none
+  each_cell(shape, reach_of(layout, shape), (i, j) => {
+    if lost is none and not reads_the_same(plain.get(i, j), scaled_entry(matrix, factors, i, j)) {
+      lost = (i, j)
+    }
+  })
+
+  scaled = matrix.scale_rows(factors) catch problem {
+    if problem is :unequal_mirror(entry, _) and lost == (entry.row, entry.column) { return none }
+    return "wrongly refused to scale: {problem}"
+  }
+
+  is_plain = scaled.values.map(v => v.bits()) == plain.values.map(v => v.bits())
+  if lost is none and is_plain { none } else { "wrongly scaled" }
+}
+
+fn scaled_entry(matrix: Matrix, factors: [F64], i: Size, j: Size) -> F64 {
+  entry = matrix.get(i, j)
+  if entry != 0.0 { entry * factors[i] } else { entry }
+}
+
+// Half the time they're equal but for a few strays, so that a symmetric layout may hold the result.
+fn any_factors(edit rng: random.Rng, rows: Size) -> List<F64> {
+  are_equal = rng.below(2) == 0
+  var factors = List.filled_by(rows, _ => if are_equal { 0.1 } else { rng.float() - 0.5 })
+  for _ in 0..min(rows, rng.below(3)) { factors[rng.below(rows)] = strays[rng.below(strays.size)] }
+  factors
 }
 
 fn conversion_fault(matrix: Matrix, layout: Layout) -> Text? {

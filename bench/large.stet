@@ -52,7 +52,17 @@ fn check_chain(side: Size, reach: Size, layouts: [Layout]) {
     if not structure.is_symmetric { panic("the symmetry was missed") }
     if matrix.multiply(x) != product { panic("wrong product") }
     if not layout.is_mirrored() { check_refusal(matrix, reach) }
+    check_scaling(matrix, x, product)
     Console.print("{shape} as {layout}: ok")
+  }
+}
+
+// Scaling a row scales its item of a product. A symmetric layout needs equal factors.
+fn check_scaling(matrix: Matrix, x: [F64], product: [F64]) {
+  distinct = if matrix.layout.is_mirrored() { 1 } else { 7 }
+  factors = List.filled_by(product.size, i => F64(i % distinct + 2))
+  for i, item in matrix.scale_rows(factors).multiply(x) {
+    if item != product[i] * factors[i] { panic("wrongly scaled") }
   }
 }
 

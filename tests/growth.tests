@@ -3,7 +3,7 @@
 import matrixstore { Entry, Half, Layout, Matrix, Shape }
 import ./model
 
-type Call = multiply | inspect | convert | refuse | list | list_half | build
+type Call = multiply | inspect | convert | refuse | list | list_half | build | scale
 
 type Form =
   | two_columns
@@ -90,5 +90,6 @@ fn make_call(scale: Size, call: Call, form: Form) -> Bool {
       Matrix.inspect_entries(shape, list).permits(layout)
         and Matrix.from_entries(shape, list, layout) == matrix
     }
+    :scale => matrix.scale_rows(List.filled_by(shape.rows, i => F64(i))) == matrix
   }
 }
