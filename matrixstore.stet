@@ -355,13 +355,43 @@ pub fn Matrix.convert(self, layout: Layout) -> Matrix fails Problem {
 // A symmetric layout can only hold a result that's still symmetric. For any other, it fails as
 // converting that result to the layout would.
 pub fn Matrix.scale_rows(self, factors: [F64]) -> Matrix fails Problem {
+  claim terminates
+  claim never panics
+  claim succeeds
+    == (factors.size == @shape.rows and every i: Int, j: Int { not @scaling_loses(factors, i, j) })
+
+  claim if fails problem { @is_scaling_refusal(factors, problem) }
+  claim if succeeds { result.shape == @shape and result.layout == @layout }
+  claim if succeeds {
+    every i: Int, j: Int { reads_the_same(result.at(i, j), @scaled_at(factors, i, j)) }
+  }
+
+  // What's stored has the product's very bits.
+  claim if succeeds {
+    every i: Int, j: Int {
+      if @layout.stores(@shape, i, j) { identical(result.at(i, j), @scaled_at(factors, i, j)) }
+    }
+  }
+
+  // No factor fills in an empty place, or changes the sign of its zero.
+  claim if succeeds {
+    every i: Int, j: Int {
+      if @at(i, j) == 0.0 { identical(result.at(i, j), @at(i, j)) }
+    }
+  }
+
+  claim if succeeds {
+    every at, value in result.values { identical(value, 0.0) or @layout.has_entry_at(@shape, at) }
+  }
+
   check_size(@shape.rows, factors.size)
   source = @source()
   if source.is_mirrored and scaling.first_unequal(source.mirror(), factors) is some((row, column)) {
     fail :unequal_mirror(@scaled_entry(row, column, factors), @scaled_entry(column, row, factors))
   }
 
-  Matrix { shape: @shape, layout: @layout, values: scaling.scaled_values(source.stored, factors) }
+  values = scaling.scaled_values(@values, @shape, @layout, factors)
+  Matrix { shape: @shape, layout: @layout, values }
 }
 
 // Returns the matrix times x, which needs an item for each column.
@@ -524,6 +554,35 @@ spec fn Matrix.has_bandwidth(self, band: Band) -> Bool {
   })
     and (band.below == 0 or any i: Int, j: Int { i - j == band.below and @at(i, j) != 0.0 })
     and (band.above == 0 or any i: Int, j: Int { j - i == band.above and @at(i, j) != 0.0 })
+}
+
+// What an entry should be once the rows are scaled.
+spec fn Matrix.scaled_at(self, factors: [F64], i: Int, j: Int) -> F64 {
+  if @at(i, j) != 0.0 { @at(i, j) * value_at(factors, i) } else { @at(i, j) }
+}
+
+// Whether the layout reads an entry from its mirror, and scaling would make the two differ.
+spec fn Matrix.scaling_loses(self, factors: [F64], i: Int, j: Int) -> Bool {
+  @layout.is_mirrored()
+    and not @layout.stores(@shape, i, j)
+    and not reads_the_same(@scaled_at(factors, i, j), @scaled_at(factors, j, i))
+}
+
+// Whether the problem is the first reason that the matrix can't be scaled in its layout.
+spec fn Matrix.is_scaling_refusal(self, factors: [F64], problem: Problem) -> Bool {
+  match problem {
+    :wrong_size(size) =>
+      size.expected == @shape.rows and size.actual == factors.size and size.actual != size.expected
+    :unequal_mirror(entry, mirror) => factors.size == @shape.rows
+      and mirror.is_at(entry.column, entry.row)
+      and identical(entry.value, @scaled_at(factors, entry.row, entry.column))
+      and identical(mirror.value, @scaled_at(factors, mirror.row, mirror.column))
+      and @scaling_loses(factors, entry.row, entry.column)
+      and every i: Int, j: Int {
+        if @scaling_loses(factors, i, j) { (entry.row, entry.column) <= (i, j) }
+      }
+    else => false
+  }
 }
 
 // Whether this is the plain matrix that a valid list adds up to, in whatever layout.
