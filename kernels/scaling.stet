@@ -33,7 +33,6 @@ pub simd fn scaled_values(
   outline = view.region.along(view.lines.order)
   var target = List.filled(values.size, 0.0)
   for line in outline.lines.start..outline.lines.end {
-    invariant target.size == values.size
     invariant every at, value in target { identical(value, 0.0) or layout.has_entry_at(shape, at) }
     invariant every i: Int, j: Int {
       if view.region.has(i, j) and line_of(view.lines.order, i, j) < line {
