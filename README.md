@@ -57,6 +57,23 @@ A build fails with the first of these that applies:
 
 Inspecting a list fails for the first two. If the matrix would take over 2^56 values in every layout, there's none to recommend, and it fails with `:no_layout(structure)`.
 
+## Scaling rows
+`matrix.scale_rows(factors)` multiplies each nonzero entry by its row's factor, and returns a new matrix in the same layout. A zero is left as it is, so an empty row stays empty even if its factor is an infinity.
+
+A symmetric layout keeps one value for an entry and its mirror, so it can only hold a result that's still symmetric, as after a change of units. Otherwise scaling fails with `:unequal_mirror(entry, mirror)`, which gives the first such pair with its scaled values. To give each row its own factor, convert to a full or banded layout first:
+
+```stet
+import local/matrixstore { Matrix }
+
+fn main() {
+  stiffness = Matrix.from_rows([[2.0, -1.0], [-1.0, 4.0]]).convert(:symmetric(:lower, :by_columns))
+  Console.print("{stiffness.scale_rows([1000.0, 1000.0]).values}")  // [2000, -1000, 4000]
+
+  band = stiffness.convert(:banded(stiffness.bandwidth(), :by_columns))
+  Console.print("{band.scale_rows([0.5, 0.25]).values}")  // [0, 1, -0.25, -0.5, 1, 0]
+}
+```
+
 ## Layouts
 | Layout | Values for an m x n matrix | By columns, it's LAPACK's |
 |-|-|-|
@@ -71,7 +88,7 @@ Inspecting a list fails for the first two. If the matrix would take over 2^56 va
 
 LAPACK's band LU routines, `dgbsv` and `dgbtrf`, need `below` more diagonals on top to fill in. For those, convert to `:banded(Band { below, above: below + above }, :by_columns)`.
 
-A band has padding where it runs off the matrix. Padding may hold anything when it comes in, and a conversion or a build writes zeros there.
+A band has padding where it runs off the matrix. Padding may hold anything when it comes in, and a conversion, a build or a scaling writes zeros there.
 
 ## Calls
 | Call | What it does |
@@ -90,6 +107,7 @@ A band has padding where it runs off the matrix. Padding may hold anything when 
 | `structure.permits(layout)` | Says whether a conversion would be accepted. |
 | `matrix.convert(layout)` | Converts, or fails with `:nonzero(entry)`, `:unequal_mirror(entry, mirror)`, `:not_square` or `:too_large`. |
 | `matrix.check(layout)` | Fails as `convert` would, without converting. |
+| `matrix.scale_rows(factors)` | Multiplies each row by its factor, in the same layout. It fails with `:wrong_size`, or with `:unequal_mirror(entry, mirror)` if a symmetric layout can't hold the result. |
 | `matrix.multiply(x)`, `matrix.multiply_into(x, edit y)` | Multiplies by a vector. The second allocates nothing. |
 | `layout.size(shape)` | Counts the layout's values, of 8 bytes each. Ask before expanding a large band, as running out of memory panics. |
 | `layout.position(shape, row, column)` | Returns an entry's index among the values, if it's stored. |
@@ -112,6 +130,8 @@ These are nanoseconds per stored value, on four cores of a shared AMD EPYC with 
 
 In a loop over a long, narrow band, prefer `multiply_into`, since `multiply` has to clear each new vector on one thread. bench/load.stet times a whole program that hands matrices from one routine to the next.
 
+Scaling runs on one core. It takes about 0.8 ns for each value of a large matrix, and up to 2.5 ns in a band of two or three diagonals. In a symmetric layout, factors that aren't all equal add about 2 ns, to compare each entry with its mirror.
+
 Inspecting or building from a list sorts a copy of it on several cores, and takes about 64 bytes for each entry, however vast the shape. For 4 million shuffled entries, each takes about 0.2 s, and listing the 3 million sums takes 0.02 s. test/lists.sh prints those times.
 
 ## What's proved, and what's tested
@@ -125,15 +145,17 @@ These are proved of the code that a caller runs, with its vectors and threads, f
 - **A build has the list's sums,** each added from left to right, and mirrored if the list is a half. A sum that the layout stores keeps even the sign of its zero, and padding is zeros.
 - **A list that doesn't suit its shape or half is refused,** by a build and by inspection, for the first reason and with the first such entry. Any other list is accepted or refused just as a conversion of its summed matrix is, and inspecting it gives that matrix's Structure. That comparison needs a matrix that some layout could hold in 2^48 values, so larger ones are only tested. An inspection that succeeds always recommends a permitted layout.
 - **A listing has just the nonzero entries,** each once and by rows. A half is refused exactly when the matrix isn't symmetric, with the first unequal pair if it's square. Building from a listing, whole or half, succeeds in every permitted layout, and every entry reads the same.
+- **Every entry of a scaled matrix reads as the original's times its row's factor,** and a zero stays as it was, sign included. The shape and the layout are the same, and padding is zeros. An entry that the layout stores has the very bits of one multiplication, while a mirrored one that becomes a zero may have the other sign.
+- **Scaling is refused exactly when the vector has the wrong size, or a symmetric layout would lose an entry.** The refusal gives the two sizes, or else the first lost entry, reading by rows, and its mirror, both scaled.
 - **A product is refused exactly when a vector has the wrong size,** and `multiply_into` then leaves y alone.
-- **No index is out of range and no sum overflows** in `Matrix.new`, `get`, `inspect`, `check`, `convert`, `multiply`, `multiply_into`, `from_entries`, `inspect_entries`, `entries` or `half_entries`, so they don't panic unless memory or stack runs out. All but the first are also proved to end.
+- **No index is out of range and no sum overflows** in `Matrix.new`, `get`, `inspect`, `check`, `convert`, `multiply`, `multiply_into`, `scale_rows`, `from_entries`, `inspect_entries`, `entries` or `half_entries`, so they don't panic unless memory or stack runs out. All but the first are also proved to end.
 
 The proofs say what an entry is in terms of `get` and `position`, so they don't show that a layout is the one that LAPACK or SciPy expects. They take it that the compiler's vector code and parallel loops do what the plain loops would, and that the terms in their own claims can be worked out, as `stet prove` reports.
 
 The rest is only tested, mostly against the plain indexed version in tests/model.tests:
 - **A product's values.** Whole numbers give the plain product in every layout, and fractions differ from it only by rounding. An infinity in the vector reaches only the rows that store or mirror its column.
 - The sizes and positions are the conventional ones.
-- A conversion allocates its result and at most 4 KB more, between every two kinds of layout. `multiply_into` allocates nothing.
+- A conversion allocates its result and at most 4 KB more, between every two kinds of layout. So does scaling, in every kind. `multiply_into` allocates nothing.
 - A call's work grows in step with its matrix. test/growth.sh counts it at two sizes, for square, tall and wide matrices in each layout, and for lists. A vast shape adds no memory to inspecting a list, or to a refused build.
 - A tie for the recommendation goes to the simpler layout.
 
