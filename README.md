@@ -135,26 +135,30 @@ Scaling runs on one core. It takes about 0.8 ns for each value of a large matrix
 Inspecting or building from a list sorts a copy of it on several cores, and takes about 64 bytes for each entry, however vast the shape. For 4 million shuffled entries, each takes about 0.2 s, and listing the 3 million sums takes 0.02 s. test/lists.sh prints those times.
 
 ## What's proved, and what's tested
-These are proved of the code that a caller runs, with its vectors and threads, for every matrix and layout:
-- **Every entry reads the same after a conversion,** where -0.0 reads as a zero and any NaN as any other. An entry that the new layout stores keeps even the sign of its zero, and a band's padding is zeros.
-- **A layout is refused exactly when it would lose an entry,** or needs a square matrix that it wasn't given, or is too large. That's true of both `convert` and `check`. The refusal gives the right reason, and names the first lost entry, reading by rows, with its value.
+These are proved of the code that a caller runs, with its vectors and threads, for every matrix and layout. Two entries "read the same" if they're equal, or both NaN, so -0.0 reads the same as 0.0.
+- **Every entry reads the same after a conversion.** An entry that the new layout stores keeps even the sign of its zero, and a band's padding is zeros.
+- **A layout is refused exactly when it would lose an entry,** needs a square matrix that it wasn't given, or is too large. That's true of both `convert` and `check`. The refusal gives the right reason, and names the first lost entry, reading by rows, with its value.
 - **Inspection is exact.** No nonzero entry is outside the bandwidth, and no narrower band would do. A matrix is called symmetric just when it is, and its Structure permits just the layouts that `check` accepts.
 - **The recommended layout is accepted,** and no accepted layout is smaller. `choices()` lists the permitted layouts with their sizes, in order of size, and leaves out only bands that are wider than they need to be.
 - **Each entry that a layout stores has a position within the layout's size,** and no two share one.
 - **`from_rows` puts each entry in its place,** and refuses only rows of unequal length.
-- **A build has the list's sums,** each added from left to right, and mirrored if the list is a half. A sum that the layout stores keeps even the sign of its zero, and padding is zeros.
-- **A list that doesn't suit its shape or half is refused,** by a build and by inspection, for the first reason and with the first such entry. Any other list is accepted or refused just as a conversion of its summed matrix is, and inspecting it gives that matrix's Structure. That comparison needs a matrix that some layout could hold in 2^48 values, so larger ones are only tested. An inspection that succeeds always recommends a permitted layout.
-- **A listing has just the nonzero entries,** each once and by rows. A half is refused exactly when the matrix isn't symmetric, with the first unequal pair if it's square. Building from a listing, whole or half, succeeds in every permitted layout, and every entry reads the same.
-- **Every entry of a scaled matrix reads as the original's times its row's factor,** and a zero stays as it was, sign included. The shape and the layout are the same, and padding is zeros. An entry that the layout stores has the very bits of one multiplication, while a mirrored one that becomes a zero may have the other sign.
+- **A matrix built from a list has the list's sums,** each added from left to right, and mirrored if the list is a half. A sum that the layout stores keeps even the sign of its zero, and padding is zeros.
+- **A list that doesn't suit its shape or half is refused,** by a build and by inspection, for the first reason and with the first such entry.
+- **Any other list is treated as the matrix that it adds up to.** A build is accepted or refused just as converting that matrix would be, and inspecting the list gives that matrix's Structure. This is only tested for a matrix that takes over 2^48 values in every layout. At any size, an inspection that succeeds recommends a permitted layout.
+- **A listing has just the nonzero entries,** each once and by rows. Building from it succeeds in every permitted layout, and every entry reads the same. That's true of a half too, which is refused exactly when the matrix isn't symmetric, naming the first unequal pair if it's square.
+- **Scaling multiplies each nonzero entry once by its row's factor,** and leaves a zero as it was, sign included. The shape and the layout are the same, and padding is zeros. If a mirrored entry becomes a zero, it may have the other sign.
 - **Scaling is refused exactly when the vector has the wrong size, or a symmetric layout would lose an entry.** The refusal gives the two sizes, or else the first lost entry, reading by rows, and its mirror, both scaled.
-- **A product is refused exactly when a vector has the wrong size,** and `multiply_into` then leaves y alone.
-- **No index is out of range and no sum overflows** in `Matrix.new`, `get`, `inspect`, `check`, `convert`, `multiply`, `multiply_into`, `scale_rows`, `from_entries`, `inspect_entries`, `entries` or `half_entries`, so they don't panic unless memory or stack runs out. All but the first are also proved to end.
+- **A product is refused exactly when a vector has the wrong size,** and `multiply_into` then leaves y alone. A product's values are only tested.
+- **These calls don't panic, unless memory or stack runs out:** `Matrix.new`, `inspect`, `check`, `convert`, `multiply`, `multiply_into`, `scale_rows`, `from_entries`, `inspect_entries`, `entries`, `half_entries`, and `get` for an entry inside the matrix. All but `Matrix.new` are also proved to end.
 
-The proofs say what an entry is in terms of `get` and `position`, so they don't show that a layout is the one that LAPACK or SciPy expects. They take it that the compiler's vector code and parallel loops do what the plain loops would, and that the terms in their own claims can be worked out, as `stet prove` reports.
+The proofs stop short in three ways:
+- They take the layouts as the package defines them. They don't show that a layout has the size or the positions that LAPACK or SciPy expects, or that only triangular and symmetric layouts need a square matrix.
+- Arithmetic is ordinary floating point. A list's sum, a scaled entry or a product can round, or overflow to an infinity, with no failure.
+- They assume that the compiler's vector code and parallel loops do what plain loops would, and that the formulas in the claims always have a value. `stet prove` lists where it assumes the second.
 
 The rest is only tested, mostly against the plain indexed version in tests/model.tests:
-- **A product's values.** Whole numbers give the plain product in every layout, and fractions differ from it only by rounding. An infinity in the vector reaches only the rows that store or mirror its column.
-- The sizes and positions are the conventional ones.
+- **A product's values.** Small whole numbers give exactly the plain product in every layout, and fractions differ from it only by rounding. Each layout adds in its own order, so answers can differ widely where large terms cancel or overflow. An infinity in the vector reaches only the rows that store or mirror its column.
+- The sizes and positions are the conventional ones, and only triangular and symmetric layouts need a square matrix.
 - A conversion allocates its result and at most 4 KB more, between every two kinds of layout. So does scaling, in every kind. `multiply_into` allocates nothing.
 - A call's work grows in step with its matrix. test/growth.sh counts it at two sizes, for square, tall and wide matrices in each layout, and for lists. A vast shape adds no memory to inspecting a list, or to a refused build.
 - A tie for the recommendation goes to the simpler layout.
