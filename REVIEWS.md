@@ -17,3 +17,17 @@ README.md or NOTES.md names each of these, and each could hurt a user.
 1. **Whether scaling succeeds depends on the layout.** [2, -1], [-1, 4] with the factors [0.5, 0.25] is scaled when it's full, and refused as `:unequal_mirror` in its recommended layout. So the ticket's own example, a stiffness matrix divided by its masses, fails for a caller who took the recommendation. No wrong answer is given. Should it come back in a full or banded layout? This is NOTES.md's open question.
 2. **Two entries can end the caller's program.** Take a 1,000,000 x 1,000,000 shape, with entries at (0, 0) and (999,999, 0), as one mistyped index in a file would give. `inspect_entries` recommends a triangle of 500,000,500,000 values, and building that stops the program with "ran out of memory". README.md says to look at the size first, but its example doesn't. Should a build and a conversion take a limit, and fail beyond it?
 3. **A product can change by more than its last digits when the layout does.** Take a 4 x 4 matrix times a vector of ones. The row [1e16, 1, -1e16, 1] gives 0 by rows and 1 by columns, and [0, -1e308, 1e308, 1e308] gives an infinity and 1e308. The 2 x 2 identity times [infinity, 1] is [infinity, NaN] when full, and [infinity, 1] when diagonal. BLAS allows the same. Is that acceptable?
+
+## 2027-01-09, second review, at 31fc7c3
+**No bug found.** This one looked where the first didn't, and its three questions still stand.
+
+### What was tried
+- **Chains of calls,** each on the last one's result: 212,000 calls on 17,500 matrices of under 80 rows, against a Python model that finds positions by walking each layout in memory order. They had fractions, subnormals, huge values, infinities, NaNs and -0.0. Values, refusals and the order of `choices()` matched exactly, and products were within the rounding bound, leaving aside rows that could overflow. Neither LAPACK nor SciPy was at hand to compare with.
+- **Other targets:** 194,000 of those calls gave the same answers in JavaScript, Wasm, a development build and without AVX-512. Eight large matrices gave the same bits in JavaScript, Wasm and four Python threads at once. `stet release` passes.
+- **Interruptions:** large calls in a canceled task, and under 200 limits on time or memory. Each was stopped or gave the right answer, and so did the call after them.
+- **Time:** 12,000 timings, mostly of conversions between pairs of layouts, with sides of a power of two, subnormals, NaNs and late refusals. None took over 2.2 ns a value. 100,000 shared products took about twice as long on a busy machine, and no more. bench/load.stet's answers are as they were before scaling was added, and so is its time, within the noise.
+- **Memory:** scaling or converting 60 million values, ten times over, took only one result's room. `Matrix.new` and `into_values` made no copy.
+- **A caller's slips:** one list as both x and y, or a matrix's own values as x or as the factors, gives the right answer. Changing `values` or `shape` doesn't compile.
+
+### For the owner to decide
+1. **What rounding leaves of a list's sum counts as an entry.** Take the 100,000 x 100,000 identity, and add 0.1, 0.2, -0.1 and -0.2 at (99,999, 0), as adding two elements and then removing them would. They leave 2.8e-17, so `:diagonal` is refused, and the recommendation is a triangle of 5,000,050,000 values (40 GB). In the order 0.1, -0.1, 0.2, -0.2, it's the diagonal. Likewise, 0.1, 0.2 and 0.3 at (0, 1), with the same three reversed at (1, 0), aren't symmetric. Rule 10 in NOTES.md asks for this, but README.md's "entries that cancel never widen the band" promises more than a user gets. Should that sentence warn of it, or should a build take a tolerance?
