@@ -169,4 +169,6 @@ Four scripts check the built code on real threads, the first three with and with
 - test/rounding.sh expects products of fractions to have the same bits with `STET_CORES` at 1, 2, 3 and 8, and in a build with no vector code. It only tries the processor that it runs on.
 - test/lists.sh assembles lists of 4 million entries, and expects the plain sums with `STET_CORES` at 1, 2, 3 and 8.
 
+test/readme.sh runs this page's examples in a program that adds the package, and expects the lines that their comments show.
+
 A caller's own mistakes are checked at run time, and panic: an entry outside the matrix for `get` or `position`, a layout that has no size for `position`, and a hand-made Structure whose bandwidth exceeds its shape.
