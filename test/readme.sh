@@ -29,3 +29,22 @@ for example in examples/*; do
   cp "$example" src/main.stet
   expect_output "$(shown_by "$example")"
 done
+
+assembly=$(grep -l 'Matrix.from_entries' examples/*)
+
+# Gives the assembly a square shape of SIDE rows, and adds a 1 to its list at ROW and COLUMN.
+write_assembly() {
+  echo "The assembly with $1 rows, and a 1 at row $2, column $3"
+  awk -v side="$1" -v row="$2" -v column="$3" '
+    { sub(/rows: 4, columns: 4/, "rows: " side ", columns: " side); print }
+    /var list = / { print "  list.push(Entry { row: " row ", column: " column ", value: 1.0 })" }
+  ' "$assembly" > src/main.stet
+}
+
+expect_not_built() {
+  expect_output "Not built: $1 values are too many.
+The entries reach $2 below the diagonal and $2 above."
+}
+
+write_assembly 1000000 999999 0
+expect_not_built 500,000,500,000 999,999
