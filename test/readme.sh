@@ -48,3 +48,36 @@ The entries reach $2 below the diagonal and $2 above."
 
 write_assembly 1000000 999999 0
 expect_not_built 500,000,500,000 999,999
+
+with_commas() { echo "$1" | sed -E -e :more -e 's/([0-9])([0-9]{3})(,|$)/\1,\2\3/' -e 't more'; }
+
+# Whatever makes the smallest layout too large, the assembly reports it and builds nothing. That's
+# the smaller of a symmetric band and a packed half.
+expect_too_large() {
+  reach=$(($2 - $3 > 1 ? $2 - $3 : 1))
+  band=$(((reach + 1) * $1))
+  packed=$(($1 * ($1 + 1) / 2))
+  write_assembly "$1" "$2" "$3"
+  expect_not_built "$(with_commas $((band < packed ? band : packed)))" "$(with_commas $reach)"
+}
+
+# The first of these would fit in most machines' memory, but not in the example's limit.
+for side in 20000 100000 1000000 300000000; do
+  expect_too_large $side $((side - 1)) 0
+  expect_too_large $side $((side / 3)) 1
+  expect_too_large $side $((side - 1)) $((side / 2))
+done
+
+# Here no entry is far, and the shape alone is too large.
+expect_too_large 1000000000 5 5
+
+# The limit is the caller's to choose. The three springs take 8 values.
+write_with_limit() {
+  echo "The assembly with a limit of $1 values"
+  sed "s/^const max_values = [0-9_]*/const max_values = $1/" "$assembly" > src/main.stet
+}
+
+write_with_limit 8
+expect_output "$(shown_by "$assembly")"
+write_with_limit 7
+expect_not_built 8 1
