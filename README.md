@@ -24,10 +24,12 @@ fn main() {
 For a longer tour, run `stet build demo/main.stet -o tmp/demo && tmp/demo`.
 
 ## Assembling from a list
-Finite-element codes and Matrix Market files give a matrix as (row, column, value) entries. This assembles a chain of three springs:
+Finite-element codes and Matrix Market files give a matrix as (row, column, value) entries. One far entry, such as a mistyped index, can make even the recommended layout larger than memory. The calls take no limit, and running out of memory panics, so compare the layout's size with a limit of your own before you build. This assembles a chain of three springs:
 
 ```stet
 import local/matrixstore { Entry, Matrix, Shape }
+
+const max_values = 100_000_000  // That's 800 MB. Choose what you can spare.
 
 fn main() {
   var list = List<Entry>()
@@ -39,16 +41,25 @@ fn main() {
 
   // Leave out `half` if the list has both halves.
   shape = Shape { rows: 4, columns: 4 }
-  layout = Matrix.inspect_entries(shape, list, half: :lower).recommended()
-  Console.print("{layout}")  // symmetric_banded(lower, 1, by_columns)
+  structure = Matrix.inspect_entries(shape, list, half: :lower)
+  layout = structure.recommended()
+  size = layout.size(shape) else panic("inspection fails if no layout has a size")
+  if size > max_values {
+    below = structure.bandwidth.below.with_commas()
+    above = structure.bandwidth.above.with_commas()
+    Console.print("Not built: {size.with_commas()} values are too many.")
+    Console.print("The entries reach {below} below the diagonal and {above} above.")
+    return
+  }
 
   matrix = Matrix.from_entries(shape, list, layout, half: :lower)
+  Console.print("{layout}")  // symmetric_banded(lower, 1, by_columns)
   Console.print("{matrix.multiply([1.0, 2.0, 4.0, 8.0])}")  // [-1, -3, -8, 12]
   Console.print("{matrix.entries()[1]}")  // the -1 at row 0, column 1
 }
 ```
 
-Entries come in any order, and a place with none is zero. Those at the same place are added from left to right, and only the sums count, so entries that cancel never widen the band. One far entry can make even the recommended layout larger than memory, so look at `layout.size(shape)` before building from a list that you don't know.
+Entries come in any order, and a place with none is zero. Those at the same place are added from left to right, and only the sums count, so entries that cancel never widen the band.
 
 A build fails with the first of these that applies:
 1. `:not_square`, for a half list whose shape isn't square.
@@ -109,7 +120,7 @@ A band has padding where it runs off the matrix. Padding may hold anything when 
 | `matrix.check(layout)` | Fails as `convert` would, without converting. |
 | `matrix.scale_rows(factors)` | Multiplies each row by its factor, in the same layout. It fails with `:wrong_size`, or with `:unequal_mirror(entry, mirror)` if a symmetric layout can't hold the result. |
 | `matrix.multiply(x)`, `matrix.multiply_into(x, edit y)` | Multiplies by a vector. The second allocates nothing. |
-| `layout.size(shape)` | Counts the layout's values, of 8 bytes each. Ask before expanding a large band, as running out of memory panics. |
+| `layout.size(shape)` | Counts the layout's values, of 8 bytes each. Ask before building from a list or expanding a large band, as running out of memory panics. |
 | `layout.position(shape, row, column)` | Returns an entry's index among the values, if it's stored. |
 
 Entries are compared exactly. -0.0 counts as a zero, and a NaN as a nonzero that mirrors only another NaN. `==` on two matrices compares their layouts and stored values, padding included, so use `get` to ask whether their entries are the same.
@@ -132,7 +143,7 @@ In a loop over a long, narrow band, prefer `multiply_into`, since `multiply` has
 
 Scaling runs on one core. It takes about 0.8 ns for each value of a large matrix, and up to 2.5 ns in a band of two or three diagonals. In a symmetric layout, factors that aren't all equal add about 2 ns, to compare each entry with its mirror.
 
-Inspecting or building from a list sorts a copy of it on several cores, and takes about 64 bytes for each entry, however vast the shape. For 4 million shuffled entries, each takes about 0.2 s, and listing the 3 million sums takes 0.02 s. test/lists.sh prints those times.
+Inspecting or building from a list sorts a copy of it on several cores, and takes about 64 bytes for each entry, however vast the shape. A build that's accepted also takes 8 bytes for each of its layout's values, however short the list. For 4 million shuffled entries, each takes about 0.2 s, and listing the 3 million sums takes 0.02 s. test/lists.sh prints those times.
 
 ## What's proved, and what's tested
 These are proved of the code that a caller runs, with its vectors and threads, for every matrix and layout. Two entries "read the same" if they're equal, or both NaN, so -0.0 reads the same as 0.0.
@@ -169,6 +180,6 @@ Four scripts check the built code on real threads, the first three with and with
 - test/rounding.sh expects products of fractions to have the same bits with `STET_CORES` at 1, 2, 3 and 8, and in a build with no vector code. It only tries the processor that it runs on.
 - test/lists.sh assembles lists of 4 million entries, and expects the plain sums with `STET_CORES` at 1, 2, 3 and 8.
 
-test/readme.sh runs this page's examples in a program that adds the package, and expects the lines that their comments show.
+test/readme.sh runs this page's examples in a program that adds the package, and expects the lines that their comments show. It also gives the assembly far entries and vast shapes, and expects it to build nothing beyond its limit.
 
 A caller's own mistakes are checked at run time, and panic: an entry outside the matrix for `get` or `position`, a layout that has no size for `position`, and a hand-made Structure whose bandwidth exceeds its shape.
