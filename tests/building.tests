@@ -152,6 +152,32 @@ test "a sum is taken in the list's order" {
     and entry == Entry { row: 0, column: 1, value: 1.0 }
 }
 
+fn all_at(row: Size, column: Size, values: [F64]) -> List<Entry> {
+  values.map(value => Entry { row, column, value })
+}
+
+test "only a sum of exactly zero is left out, and what rounding leaves is an entry" {
+  identity = entries([(0, 0, 1.0), (1, 1, 1.0), (2, 2, 1.0)])
+  rounded = identity + all_at(2, 0, [0.1, 0.2, -0.1, -0.2])
+  expect Matrix.inspect_entries(square(3), rounded).bandwidth == Band { below: 2, above: 0 }
+  expect Matrix.from_entries(square(3), rounded, :diagonal) fails problem
+    and "{problem}" == "that layout would discard the 2.7755575615628914e-17 at row 2, column 0"
+
+  canceled = identity + all_at(2, 0, [0.1, -0.1, 0.2, -0.2])
+  expect Matrix.inspect_entries(square(3), canceled).recommended() == :diagonal
+}
+
+test "mirrored sums can differ by rounding, unless the list is a half" {
+  (upper, lower) = (all_at(0, 1, [0.1, 0.2, 0.3]), all_at(1, 0, [0.3, 0.2, 0.1]))
+  layout = Layout.symmetric(:lower, :by_columns)
+  expect not Matrix.inspect_entries(square(2), upper + lower).is_symmetric
+  expect Matrix.from_entries(square(2), upper + lower, layout) fails :unequal_mirror(entry, mirror)
+    and [entry, mirror] == entries([(0, 1, 0.6000000000000001), (1, 0, 0.6)])
+
+  expect Matrix.inspect_entries(square(2), lower, half: :lower).is_symmetric
+  expect Matrix.from_entries(square(2), lower, layout, half: :lower).values == [0.0, 0.6, 0.0]
+}
+
 test "a refusal names the first lost sum, reading by rows" {
   list = entries([(2, 0, 7.0), (1, 2, 4.0), (2, 1, 6.0), (1, 2, 1.0)])
   expect Matrix.from_entries(square(3), list, :diagonal) fails problem
