@@ -59,7 +59,9 @@ fn main() {
 }
 ```
 
-Entries come in any order, and a place with none is zero. Those at the same place are added from left to right, and only the sums count, so entries that cancel never widen the band.
+Entries come in any order, and a place with none is zero. Those at the same place are added from left to right, and only the sums count. They're compared exactly, with no tolerance, so the order at one place can matter:
+- **Only a sum of exactly zero is left out.** Whatever rounding leaves is an entry, and can widen the band. 0.1, -0.1, 0.2 and -0.2 add up to zero, but 0.1, 0.2, -0.1 and -0.2 leave 2.8e-17. In the far corner of a 100,000 x 100,000 identity, that turns the recommendation from a diagonal into a triangle of 40 GB. So to remove an element, take its entries out of the list, and don't add their negatives.
+- **Mirrored sums may differ by rounding, unless the list is a half.** 0.1, 0.2 and 0.3 add up to 0.6000000000000001, but 0.3, 0.2 and 0.1 to 0.6, and a matrix with those two as mirrors isn't symmetric. If yours should be, give just one half, and pass `half`.
 
 A build fails with the first of these that applies:
 1. `:not_square`, for a half list whose shape isn't square.
