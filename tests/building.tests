@@ -173,6 +173,9 @@ test "mirrored sums can differ by rounding, unless the list is a half" {
   expect not Matrix.inspect_entries(square(2), upper + lower).is_symmetric
   expect Matrix.from_entries(square(2), upper + lower, layout) fails :unequal_mirror(entry, mirror)
     and [entry, mirror] == entries([(0, 1, 0.6000000000000001), (1, 0, 0.6)])
+  expect Matrix.from_entries(square(2), upper + lower, layout) fails problem
+    and "{problem}"
+      == "keeping one half would replace the 0.6000000000000001 at row 0, column 1 with the 0.6 at row 1, column 0"
 
   expect Matrix.inspect_entries(square(2), lower, half: :lower).is_symmetric
   expect Matrix.from_entries(square(2), lower, layout, half: :lower).values == [0.0, 0.6, 0.0]
@@ -185,7 +188,7 @@ test "a refusal names the first lost sum, reading by rows" {
 
   expect Matrix.from_entries(square(3), list, :symmetric(:lower, :by_columns)) fails problem
     and "{problem}"
-      == "that layout would replace the 0 at row 0, column 2 with the 7 at row 2, column 0"
+      == "keeping one half would replace the 0 at row 0, column 2 with the 7 at row 2, column 0"
 }
 
 fn lower_half() -> List<Entry> {

@@ -64,7 +64,7 @@ test "a symmetric band lists its mirrors and NaNs, and not its padding or zeros"
 test "the half of a matrix that isn't symmetric is refused with the unequal pair" {
   expect Matrix.from_rows([[1.0, 2.0], [3.0, 4.0]]).half_entries(:lower) fails problem
     and "{problem}"
-      == "that layout would replace the 2 at row 0, column 1 with the 3 at row 1, column 0"
+      == "keeping one half would replace the 2 at row 0, column 1 with the 3 at row 1, column 0"
 }
 
 test "a vast shape is listed without being walked" {

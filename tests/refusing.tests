@@ -42,7 +42,7 @@ test "a refusal says which entry would be lost" {
     == "that layout would discard the 3.5 at row 1, column 0"
 
   expect refusal(matrix, :symmetric(:lower, :by_rows))?.text()
-    == "that layout would replace the 2 at row 0, column 1 with the 3.5 at row 1, column 0"
+    == "keeping one half would replace the 2 at row 0, column 1 with the 3.5 at row 1, column 0"
 }
 
 test "a zero whose mirror isn't one is an unequal mirror, and a NaN isn't discarded" {

@@ -76,7 +76,7 @@ test "a symmetric layout is refused a result that isn't symmetric, which a band 
   expect matrix.scale_rows(factors[..2]) fails :wrong_size(Mismatch { expected: 3, actual: 2 })
   expect matrix.scale_rows(factors) fails problem
     and "{problem}"
-      == "that layout would replace the -0.5 at row 0, column 1 with the -0.25 at row 1, column 0"
+      == "keeping one half would replace the -0.5 at row 0, column 1 with the -0.25 at row 1, column 0"
 
   band = matrix.convert(:banded(matrix.bandwidth(), :by_columns))
   expect band.scale_rows(factors).multiply([1.0, 1.0, 1.0]) == [0.5, 0.25, 0.75]
