@@ -1,5 +1,5 @@
 // What a refusal says has to be true of the call that gave it.
-import matrixstore { Layout, Matrix, Shape }
+import matrixstore { Band, Entry, Half, Layout, Matrix, Problem, Shape }
 import ./model { entries }
 
 const needs_a_square = "a triangular or symmetric layout, or a list of one half, needs a square matrix, and this one is 2 x 3"
@@ -35,4 +35,72 @@ test "scaling that would make a symmetric layout unsymmetric is refused in those
   expect matrix.scale_rows([0.5, 0.25]) fails problem
     and "{problem}"
       == "keeping one half would replace the -0.5 at row 0, column 1 with the -0.25 at row 1, column 0"
+}
+
+fn refusal(layout: Layout, call: fn(Layout) fails Problem) -> Text? {
+  call(layout) catch problem { return "{problem}" }
+  none
+}
+
+// Expects a refusal to name the real cause. That's the layout only if the same call is accepted
+// with a full one, so it never is for a call that ignores the layout.
+fn expect_true_words(shape: Shape, layout: Layout, half: Half?, call: fn(Layout) fails Problem) {
+  words = refusal(layout, call) else return
+  is_layout_the_cause = refusal(:full(:by_rows), call) is none
+  is_mirrored = layout is :symmetric(_, _) | :symmetric_banded(_, _, _)
+
+  if words.contains("that layout") { expect is_layout_the_cause }
+  if words.contains("keeping one half") { expect is_mirrored or half is not none }
+  if words.contains("needs a square") {
+    expect shape.rows != shape.columns and words.ends_with("{shape}")
+    if is_layout_the_cause {
+      expect words.contains(if is_mirrored { "symmetric" } else { "triangular" })
+    } else {
+      expect half is not none and words.contains("list of one half")
+    }
+  }
+}
+
+// Those of a square include the ones that another shape can't have. The last is too large.
+fn all_layouts() -> List<Layout> {
+  model.layouts(Shape { rows: 1, columns: 1 }, [0, 1])
+    + [Layout.banded(Band { below: 1 << 56, above: 0 }, :by_rows)]
+}
+
+type Side = Int where 0 <= it <= 3
+
+test "whatever refuses a list names the real cause" (
+  rows: Side,
+  columns: Side?,
+  places: List<(Side, Side)>,
+  half: Half?,
+) {
+  shape = Shape { rows, columns: columns else rows }
+  list = places.map(((row, column)) => Entry { row, column, value: 1.0 })
+  expect_true_words(shape, :diagonal, half, _ => { _ = Matrix.inspect_entries(shape, list, half) })
+  for layout in all_layouts() {
+    expect_true_words(shape, layout, half, to => { _ = Matrix.from_entries(shape, list, to, half) })
+  }
+}
+
+test "whatever refuses a matrix names the real cause" {
+  shape = Shape { rows: each(0..4), columns: each(0..4) }
+  numbered = model.numbered(shape, each(0, 2), each(0, 2), is_symmetric: each(true, false))
+  full = numbered.stored_as(:full(:by_rows))
+  for layout in all_layouts() {
+    expect_true_words(shape, layout, none, to => full.check(to))
+    expect_true_words(shape, layout, none, to => { _ = full.convert(to) })
+    expect_true_words(shape, layout, none, to => { _ = Matrix.new(shape, to, full.values) })
+  }
+
+  // These calls aren't given a layout, so they can't say "that layout".
+  vector = List.filled_by(each(2, 3), i => F64(i + 1))
+  for layout in model.layouts(shape, [0, 1]) {
+    matrix = numbered.read_back(layout).stored_as(layout)
+    expect_true_words(shape, layout, none, _ => { _ = matrix.scale_rows(vector) })
+    expect_true_words(shape, layout, none, _ => { _ = matrix.multiply(vector) })
+    for half in Half.all {
+      expect_true_words(shape, layout, half, _ => { _ = matrix.half_entries(half) })
+    }
+  }
 }
