@@ -16,6 +16,7 @@
 10. Building from a list gives the same entries, or the same refusal, as adding it up in a plain full matrix and converting that. Inspecting the list agrees with both.
 11. Listing a matrix, whole or half, and building from that list in any permitted layout gives a matrix whose every entry reads the same.
 12. Every entry of a scaled matrix reads as the original's entry times its row's factor, and a zero stays a zero.
+13. A refusal's words are true of the call that gave it, and blame a layout only where the layout is the cause.
 
 ## Other rules
 - -0.0 is a zero, and equals a mirrored 0.0. An entry that a layout or a listing leaves out can therefore lose the sign of its zero.

@@ -175,6 +175,7 @@ The rest is only tested, mostly against the plain indexed version in tests/model
 - A conversion allocates its result and at most 4 KB more, between every two kinds of layout. So does scaling, in every kind. `multiply_into` allocates nothing.
 - A call's work grows in step with its matrix. test/growth.sh counts it at two sizes, for square, tall and wide matrices in each layout, and for lists. A vast shape adds no memory to inspecting a list, or to a refused build.
 - A tie for the recommendation goes to the simpler layout.
+- A refusal's words blame a layout only where the layout is the cause.
 
 Four scripts check the built code on real threads, the first three with and without AVX-512:
 - test/large.sh tries matrices of up to 34 million values.

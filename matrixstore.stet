@@ -39,12 +39,13 @@ pub type Problem =
 
 pub data Mismatch { expected: Size, actual: Size }
 
+// Several calls share a refusal, and its words have to be true of each, even one with no layout.
 Problem is Shown {
   fn text(self) -> Text {
     match self {
       :nonzero(entry) => "that layout would discard {entry}"
-      :unequal_mirror(entry, mirror) => "that layout would replace {entry} with {mirror}"
-      :not_square(shape) => "that layout needs a square matrix, and this one is {shape}"
+      :unequal_mirror(entry, mirror) => "keeping one half would replace {entry} with {mirror}"
+      :not_square(shape) => "a triangular or symmetric layout, or a list of one half, needs a square matrix, and this one is {shape}"
       :too_large(shape) => "a {shape} matrix would take more than 2^56 values in that layout"
       :wrong_size(size) => "expected {size.expected} values, but got {size.actual}"
       :outside_shape(entry, index) => "{entry}, at index {index} of the list, is outside the shape"
