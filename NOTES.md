@@ -1,7 +1,7 @@
 # Notes
 
 ## Open questions
-- **What should scaling do when a symmetric layout can't hold the result?** Unequal factors usually make a symmetric matrix unsymmetric: [2, -1], [-1, 4] with the factors [0.5, 0.25] has -0.5 above the diagonal and -0.25 below it. The ticket asks for the same layout, and names only one refusal, but that layout has one place for both entries. Rules 2 and 12 outrank it, so just those calls are refused, as `:unequal_mirror`, and the caller converts to a full or banded layout first. That includes dividing a symmetric stiffness matrix by unequal masses. The alternative is to return such a result in a full or banded layout, which takes twice the memory and can't go to the same routine.
+None.
 
 ## Rules that must always hold
 1. Every entry reads the same before and after a conversion.
@@ -15,14 +15,15 @@
 9. A call's work grows in step with the values and entries that it reads and writes, apart from sorting a list, whatever the matrix's shape. Inspecting a list, or a refused build, takes memory in step with the list.
 10. Building from a list gives the same entries, or the same refusal, as adding it up in a plain full matrix and converting that. Inspecting the list agrees with both.
 11. Listing a matrix, whole or half, and building from that list in any permitted layout gives a matrix whose every entry reads the same.
-12. Every entry of a scaled matrix reads as the original's entry times its row's factor, and a zero stays a zero.
+12. Every entry of a scaled matrix reads as the original's entry times its row's factor, and a zero stays a zero. Scaling never changes the layout, so an unsymmetric result in a symmetric layout is refused.
 13. A refusal's words are true of the call that gave it, and blame a layout only where the layout is the cause.
+14. README.md promises only what a user gets, and its examples run as shown.
 
 ## Other rules
 - -0.0 is a zero, and equals a mirrored 0.0. An entry that a layout or a listing leaves out can therefore lose the sign of its zero.
 - A NaN mirrors a NaN, and is never a zero.
 - A product may depend on the layout when the vector has an infinity or a NaN. As in BLAS, it skips the zeros that a layout leaves out, so such an item reaches only the rows that store or mirror its column.
-- A result that's too large for memory panics. Only a layout of more than 2^56 values, which is the most that a Size can count, is refused as `:too_large`.
+- No call takes a limit on memory, and a result that's too large for memory panics. Only a layout of more than 2^56 values, which is the most that a Size can count, is refused as `:too_large`.
 - Diagonal storage is offered in both senses: `:diagonal`, and a band in the order `:by_diagonals`.
 - If a layout would lose several entries, the refusal names the first one reading by rows, whichever layout the matrix is in.
 - For an unequal pair, the named entry is the one that the layout leaves out, even if it's the zero of the pair.
@@ -36,5 +37,5 @@
 - Inspecting a list is also refused when every layout would be too large, as `:no_layout`, which gives the bandwidth and the symmetry.
 - An entry that's both outside the shape and in the other half is refused as outside the shape.
 - A listing has each nonzero entry once, reading by rows. A half is listed only if the matrix is symmetric, even if a packed symmetric layout would be too large for it.
-- Scaling keeps the shape and the layout, and writes zeros in the padding. A zero keeps its sign whatever the factor, and any other entry is multiplied once, so it may become a zero, an infinity or a NaN.
+- Scaling keeps the shape, and writes zeros in the padding. A zero keeps its sign whatever the factor, and any other entry is multiplied once, so it may become a zero, an infinity or a NaN.
 - Scaling refuses first a vector of the wrong length, and then a result that its symmetric layout can't hold, as converting that result would. Only the scaled entries count, so factors may differ where the entries that join their rows are zeros, or come out the same.

@@ -1,4 +1,5 @@
 # Reviews
+The owner has since settled each question below. README.md and NOTES.md say what holds today.
 
 ## 2027-01-09, at e5a0d96
 **No bug found.**
