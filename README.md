@@ -63,12 +63,14 @@ Entries come in any order, and a place with none is zero. Those at the same plac
 - **Only a sum of exactly zero is left out.** Whatever rounding leaves is an entry, and can widen the band. 0.1, -0.1, 0.2 and -0.2 add up to zero, but 0.1, 0.2, -0.1 and -0.2 leave 2.8e-17. In the far corner of a 100,000 x 100,000 identity, that turns the recommendation from a diagonal into a triangle of 40 GB. So to remove an element, take its entries out of the list, and don't add their negatives.
 - **Mirrored sums may differ by rounding, unless the list is a half.** 0.1, 0.2 and 0.3 add up to 0.6000000000000001, but 0.3, 0.2 and 0.1 to 0.6, and a matrix with those two as mirrors isn't symmetric. If yours should be, give just one half, and pass `half`.
 
+If you pass `half`, each sum off the diagonal stands for its mirror too, whatever the layout. The diagonal is in both halves, and counts once.
+
 A build fails with the first of these that applies:
 1. `:not_square`, for a half list whose shape isn't square.
 2. `:outside_shape(entry, index)` or `:other_half(entry, index)`, for the first such entry in the list, even if it's zero.
 3. Whatever converting the summed matrix to that layout would fail with.
 
-Inspecting a list fails for the first two. If the matrix would take over 2^56 values in every layout, there's none to recommend, and it fails with `:no_layout(structure)`.
+Inspecting a list fails for the first two. If the matrix would take over 2^56 values in every layout, there's none to recommend, and it fails with `:no_layout(structure)`, which still gives the bandwidth and the symmetry.
 
 ## Scaling rows
 `matrix.scale_rows(factors)` multiplies each nonzero entry by its row's factor, and returns a new matrix in the same layout. A zero is left as it is, so an empty row stays empty even if its factor is an infinity.
@@ -125,6 +127,8 @@ A band has padding where it runs off the matrix. Padding may hold anything when 
 | `layout.size(shape)` | Counts the layout's values, of 8 bytes each. Ask before building from a list or expanding a large band, as running out of memory panics. |
 | `layout.position(shape, row, column)` | Returns an entry's index among the values, if it's stored. |
 
+Only a layout of more than 2^56 values is refused as `:too_large`.
+
 Entries are compared exactly. -0.0 counts as a zero, and a NaN as a nonzero that mirrors only another NaN. `==` on two matrices compares their layouts and stored values, padding included, so use `get` to ask whether their entries are the same.
 
 ## Speed
@@ -170,7 +174,7 @@ The proofs stop short in three ways:
 - They assume that the compiler's vector code and parallel loops do what plain loops would, and that the formulas in the claims always have a value. `stet prove` lists where it assumes the second.
 
 The rest is only tested, mostly against the plain indexed version in tests/model.tests:
-- **A product's values.** Small whole numbers give exactly the plain product in every layout, and fractions differ from it only by rounding. Each layout adds in its own order, so answers can differ widely where large terms cancel or overflow. An infinity in the vector reaches only the rows that store or mirror its column.
+- **A product's values.** Small whole numbers give exactly the plain product in every layout, and fractions differ from it only by rounding. Each layout adds in its own order, so answers can differ widely where large terms cancel or overflow. An infinity or a NaN in the vector reaches only the rows that store or mirror its column.
 - The sizes and positions are the conventional ones, and only triangular and symmetric layouts need a square matrix.
 - A conversion allocates its result and at most 4 KB more, between every two kinds of layout. So does scaling, in every kind. `multiply_into` allocates nothing.
 - A call's work grows in step with its matrix. test/growth.sh counts it at two sizes, for square, tall and wide matrices in each layout, and for lists. A vast shape adds no memory to inspecting a list, or to a refused build.
