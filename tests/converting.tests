@@ -131,3 +131,12 @@ test "a -0.0 may be left out, and then reads as 0.0" {
   matrix = Matrix.from_rows([[-1.0, -0.0], [-0.0, -2.0]]).convert(:diagonal)
   expect matrix.values == [-1.0, -2.0] and matrix.get(0, 1).bits() == 0
 }
+
+test "padding counts in ==, and converting to the same layout clears it" {
+  shape = Shape { rows: 2, columns: 2 }
+  band = Layout.banded(Band { below: 1, above: 0 }, :by_columns)
+  padded = Matrix.new(shape, band, [1.0, 2.0, 3.0, 99.0])
+  cleared = Matrix.new(shape, band, [1.0, 2.0, 3.0, 0.0])
+  expect padded.entries() == cleared.entries() and padded != cleared
+  expect padded.convert(band) == cleared
+}

@@ -137,3 +137,11 @@ test "a vector of the wrong size is refused, and y is left alone" {
 
   expect y == [7.0, 8.0]
 }
+
+test "when both vectors have the wrong size, the refusal is about x" {
+  matrix = Matrix.from_rows([[1.0, 2.0, 3.0], [4.0, 5.0, 6.0]])
+  var y: List<F64> = [7.0]
+  expect matrix.multiply_into([1.0, 1.0], edit y) fails problem
+    and "{problem}" == "expected 3 values, but got 2"
+  expect y == [7.0]
+}

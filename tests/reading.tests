@@ -36,3 +36,11 @@ test "values that don't fit the layout are refused" {
     [],
   ) fails :too_large(_)
 }
+
+test "two empty rows make a matrix with no columns" {
+  matrix = Matrix.from_rows([[], []])
+  expect matrix.shape == Shape { rows: 2, columns: 0 }
+  expect not matrix.is_symmetric() and matrix.entries().is_empty()
+  expect matrix.inspect().recommended() == :diagonal
+  expect matrix.multiply([]) == [0.0, 0.0]
+}

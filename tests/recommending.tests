@@ -1,4 +1,4 @@
-import matrixstore { Band, Choice, Layout, Shape, Structure }
+import matrixstore { Band, Choice, Layout, Matrix, Shape, Structure }
 import ./model
 
 test "the recommended layout is the smallest of all that lose nothing" {
@@ -65,4 +65,18 @@ test "a layout that's too large to exist is neither permitted nor listed" {
   structure = Structure { shape, bandwidth: Band { below: 1, above: 0 }, is_symmetric: false }
   expect not structure.permits(:full(:by_rows))
   expect structure.choices().map(choice => choice.size) == [1 << 41, 1 << 41, 1 << 41]
+}
+
+test "choices of equal size are listed in the order of preference" {
+  matrix = Matrix.from_rows([[2.0, 1.0, 0.0], [0.0, 3.0, 4.0], [0.0, 0.0, 5.0]])
+  band = Band { below: 0, above: 1 }
+  expect matrix.inspect().choices() == [
+    Choice { layout: :triangular(:upper, :by_columns), size: 6 },
+    Choice { layout: :triangular(:upper, :by_rows), size: 6 },
+    Choice { layout: :banded(band, :by_columns), size: 6 },
+    Choice { layout: :banded(band, :by_rows), size: 6 },
+    Choice { layout: :banded(band, :by_diagonals), size: 6 },
+    Choice { layout: :full(:by_columns), size: 9 },
+    Choice { layout: :full(:by_rows), size: 9 },
+  ]
 }

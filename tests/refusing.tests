@@ -60,3 +60,27 @@ test "a layout that can't have the matrix's shape is refused" {
   expect matrix.check(:triangular(:lower, :by_rows)) fails :not_square(_)
   expect matrix.check(:banded(Band { below: 1 << 56, above: 0 }, :by_columns)) fails :too_large(_)
 }
+
+test "a layout that's too large is refused for that, though it would also lose entries" {
+  matrix = Matrix.from_rows([[1.0, 2.0, 3.0], [4.0, 5.0, 6.0]])
+  band = Layout.banded(Band { below: 1 << 56, above: 0 }, :by_rows)
+  words = "a 2 x 3 matrix would take more than 2^56 values in that layout"
+  expect matrix.convert(band) fails problem and "{problem}" == words
+  expect Matrix.from_entries(matrix.shape, matrix.entries(), band) fails problem
+    and "{problem}" == words
+}
+
+test "a symmetric band discards an entry beyond its reach, and replaces one within it" {
+  (reach, words): (Size, Str) = each(
+    (1, "that layout would discard the 5 at row 0, column 2"),
+    (2, "keeping one half would replace the 6 at row 2, column 1 with the 4 at row 1, column 2"),
+  )
+
+  shape = Shape { rows: 3, columns: 3 }
+  list = model.entries([(0, 2, 5.0), (2, 0, 5.0), (1, 2, 4.0), (2, 1, 6.0)])
+  band = Layout.symmetric_banded(:upper, reach, :by_columns)
+  expect Matrix.from_entries(shape, list, band) fails problem and "{problem}" == words
+
+  full = Matrix.from_entries(shape, list, :full(:by_rows))
+  expect full.check(band) fails problem and "{problem}" == words
+}

@@ -178,3 +178,12 @@ test "a vast row or band is scaled without being walked" {
     .convert(each(:banded(vast, order), :symmetric_banded(:upper, 1 << 56, order)))
   expect empty.scale_rows([]) == empty
 }
+
+test "a factor of zero leaves signed zeros in the same layout, and they aren't entries" {
+  triangle = Layout.triangular(:lower, :by_rows)
+  matrix = Matrix.new(Shape { rows: 2, columns: 2 }, triangle, [2.0, -3.0, 4.0])
+  scaled = matrix.scale_rows([5.0, 0.0])
+  expect scaled.layout == triangle and bits(scaled.values) == bits([10.0, -0.0, 0.0])
+  expect scaled.entries() == model.entries([(0, 0, 10.0)])
+  expect scaled.inspect().recommended() == :diagonal
+}
