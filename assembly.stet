@@ -6,6 +6,7 @@ import ./kernels/mirrors { differ }
 import ./kernels/views { reads_the_same, value_at }
 import ./layouts { Band, Entry, Half, Layout, Shape }
 import ./positions
+import ./structures { Structure }
 import ./sums { running_sum, summed_at }
 
 // The sums at a place and at its mirror. One that has no entries is 0.0.
@@ -82,8 +83,22 @@ fn plus(sum: F64?, value: F64) -> F64 {
   if sum is some(before) { before + value } else { value }
 }
 
+// Returns the Structure of the matrix that the list adds up to.
+pub fn structure_of(shape: Shape, entries: [Entry], half: Half?) -> Structure {
+  proved require sums.is_valid(shape, entries, half)
+  claim never panics
+  claim result.shape == shape and sums.has_bandwidth(entries, half, result.bandwidth)
+  claim result.is_symmetric == sums.is_symmetric(shape, entries, half)
+
+  pairs = add_up(entries, half)
+  band = bandwidth(pairs)
+  proof pairs_have_the_bandwidth(pairs, entries, half, band)
+  proof pairs_have_the_symmetry(pairs, entries, half, shape)
+  Structure { shape, bandwidth: band, is_symmetric: is_symmetric(pairs, shape) }
+}
+
 // The pairs are those of `add_up`, so each `value` is on or above the main diagonal.
-pub fn bandwidth(pairs: [Pair]) -> Band {
+fn bandwidth(pairs: [Pair]) -> Band {
   claim never panics
   claim is_bandwidth(result.below, result.above, pairs)
 
@@ -96,7 +111,7 @@ pub fn bandwidth(pairs: [Pair]) -> Band {
   Band { below, above }
 }
 
-pub fn is_symmetric(pairs: [Pair], shape: Shape) -> Bool {
+fn is_symmetric(pairs: [Pair], shape: Shape) -> Bool {
   shape.rows == shape.columns and not pairs.any(pair => differ(pair.value, pair.mirror))
 }
 
@@ -180,7 +195,7 @@ spec fn Pair.is_summed_from(self, entries: [Entry], half: Half?) -> Bool {
     and identical(@mirror, summed_at(entries, half, @column, @row))
 }
 
-pub spec fn has_pair(pairs: [Pair], i: Int, j: Int) -> Bool {
+spec fn has_pair(pairs: [Pair], i: Int, j: Int) -> Bool {
   any pair in pairs { pair.row == min(i, j) and pair.column == max(i, j) }
 }
 
@@ -188,7 +203,7 @@ spec fn has_side(pairs: [Pair], side: Pair) -> Bool {
   any pair in pairs { identical(side, pair) or identical(side, pair.flipped()) }
 }
 
-pub spec fn is_bandwidth(below: Int, above: Int, pairs: [Pair]) -> Bool {
+spec fn is_bandwidth(below: Int, above: Int, pairs: [Pair]) -> Bool {
   (every pair in pairs {
     (pair.mirror == 0.0 or pair.column - pair.row <= below)
       and (pair.value == 0.0 or pair.column - pair.row <= above)
@@ -281,4 +296,16 @@ proof fn a_run_skips_nothing(terms: [Term], entries: [Entry], k: Int) {
 
   sums.other_places_add_nothing(entries, start, end, place.0, place.1)
   sums.other_places_add_nothing(entries, start, end, place.1, place.0)
+}
+
+proof fn pairs_have_the_bandwidth(pairs: [Pair], entries: [Entry], half: Half?, band: Band) {
+  require are_the_sums(pairs, entries, half), is_bandwidth(band.below, band.above, pairs)
+
+  claim sums.has_bandwidth(entries, half, band)
+}
+
+proof fn pairs_have_the_symmetry(pairs: [Pair], entries: [Entry], half: Half?, shape: Shape) {
+  require are_the_sums(pairs, entries, half)
+
+  claim is_symmetric(pairs, shape) == sums.is_symmetric(shape, entries, half)
 }

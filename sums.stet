@@ -1,5 +1,6 @@
 // What a list of entries means. This is for claims, and assembly.stet is the code that it checks.
-import ./layouts { Entry, Half, Shape, is_in_half }
+import ./kernels/views { reads_the_same }
+import ./layouts { Band, Entry, Half, Shape, is_in_half }
 
 // Returns an entry of the plain full matrix that the list adds up to.
 pub spec fn summed_at(entries: [Entry], half: Half?, i: Int, j: Int) -> F64 {
@@ -22,6 +23,25 @@ pub spec fn running_sum(entries: [Entry], count: Int, i: Int, j: Int) -> F64? {
 pub spec fn is_valid(shape: Shape, entries: [Entry], half: Half?) -> Bool {
   (half is none or shape.rows == shape.columns) and every entry in entries {
     shape.has(entry.row, entry.column) and is_in_half(half, entry.row, entry.column)
+  }
+}
+
+// No nonzero sum is outside the band, and no narrower one would do.
+pub spec fn has_bandwidth(entries: [Entry], half: Half?, band: Band) -> Bool {
+  (every i: Int, j: Int {
+    if summed_at(entries, half, i, j) != 0.0 { -band.below <= j - i <= band.above }
+  })
+    and (band.below == 0 or any i: Int, j: Int {
+      i - j == band.below and summed_at(entries, half, i, j) != 0.0
+    })
+    and (band.above == 0 or any i: Int, j: Int {
+      j - i == band.above and summed_at(entries, half, i, j) != 0.0
+    })
+}
+
+pub spec fn is_symmetric(shape: Shape, entries: [Entry], half: Half?) -> Bool {
+  shape.rows == shape.columns and every i: Int, j: Int {
+    reads_the_same(summed_at(entries, half, i, j), summed_at(entries, half, j, i))
   }
 }
 
