@@ -1,5 +1,5 @@
 // Lemmas about where a layout puts its entries.
-import ./layouts { Layout, Shape, lines_of, value_count }
+import ./layouts { Layout, Shape, Starts, lines_of, value_count }
 
 pub proof fn are_within_the_size(layout: Layout, shape: Shape, row: Size, column: Size) {
   require layout.size(shape) is not none
@@ -60,6 +60,46 @@ pub proof fn are_in_order(layout: Layout, shape: Shape, a: (Size, Size), b: (Siz
     :symmetric_banded(_, reach, _) => lines_are_apart(a.1 - a.0, b.1 - b.0, shape.columns)
     :diagonal => {}
   }
+}
+
+pub proof fn only_bands_have_padding(layout: Layout, shape: Shape, at: Int) {
+  spec lines = lines_of(layout, shape)
+
+  require layout.size(shape) is not none, not layout.is_band(), 0 <= at < value_count(layout, shape)
+
+  claim layout.has_entry_at(shape, at)
+
+  (row, column) = match layout {
+    :full(:by_rows) => (at / shape.columns, at % shape.columns)
+    :full(:by_columns) => (at % shape.rows, at / shape.rows)
+    :triangular(_, order) | :symmetric(_, order) => {
+      line = triangle_line_at(lines.starts, shape.rows, at)
+      place = at - lines.starts.at(line)
+      if order is :by_rows { (line, place) } else { (place, line) }
+    }
+    else => (at, at)
+  }
+
+  prove layout.stores(shape, row, column) and lines.at(row, column) == at
+}
+
+// Returns the last of a packed triangle's first `count` lines whose entries start by an index.
+spec fn triangle_line_at(starts: Starts, count: Int, at: Int) -> Int {
+  require count >= 1, first_on(starts, 0) <= at
+  decreases count
+  claim 0 <= result < count and first_on(starts, result) <= at
+  claim result == count - 1 or at < first_on(starts, result + 1)
+
+  if first_on(starts, count - 1) <= at {
+    count - 1
+  } else {
+    triangle_line_at(starts, count - 1, at)
+  }
+}
+
+// A growing line starts at place 0, and a shrinking one on the main diagonal.
+spec fn first_on(starts: Starts, line: Int) -> Int {
+  starts.at(line) + if starts.growth < 0 { line } else { 0 }
 }
 
 // Every line can be read at every place that some line has, whether or not it stores that place.

@@ -20,20 +20,23 @@ pub fn converted(source: Source, shape: Shape, layout: Layout, size: Size) -> Li
     }
   }
 
-  claim if layout is :banded(_, _) | :symmetric_banded(_, _, _) {
-    every at in 0..size { identical(result[at], 0.0) or layout.has_entry_at(shape, at) }
-  }
+  claim every at in 0..size { identical(result[at], 0.0) or layout.has_entry_at(shape, at) }
 
   region = Region.stored_by(layout, shape)
   lines = layouts.lines_within_size(layout, shape)
   is_shared = sharing.parts_of(region) > 1
 
   // A plain copy needn't be cleared first. A band's would keep whatever is in its padding.
-  has_padding = layout is :banded(_, _) | :symmetric_banded(_, _, _)
   is_unchanged = lines == source.stored.lines
     and region == source.stored.region
     and size == source.stored.values.size
-  if is_unchanged and not has_padding and not is_shared { return copy source.stored.values }
+  if is_unchanged and not layout.is_band() and not is_shared {
+    prove every at in 0..size { layout.has_entry_at(shape, at) } by {
+      positions.only_bands_have_padding(layout, shape, at)
+    }
+
+    return copy source.stored.values
+  }
 
   goal: Goal = proof_only(goals.plain_copy(source, shape, layout, size))
   var values = List.filled(size, 0.0)
