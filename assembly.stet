@@ -4,19 +4,16 @@
 import parallel
 import ./kernels/mirrors { differ }
 import ./kernels/views { reads_the_same, value_at }
-import ./layouts { Band, Entry, Half, Layout, Shape }
+import ./layouts { Band, Entry, Half, Layout, Loss, Shape, is_reached_by }
 import ./positions
 import ./structures { Structure }
 import ./sums { running_sum, summed_at }
 
-// The sums at a place and at its mirror. One that has no entries is 0.0.
-pub data Pair { row: Size, column: Size, value: F64, mirror: F64 }
+// The sums at a place in the upper half and at its mirror. One that has no entries is 0.0.
+pub data Pair { row: Size, column: Size, upper: F64, lower: F64 }
 
-pub fn Pair.entry(self) -> Entry { Entry { row: @row, column: @column, value: @value } }
-
-pub fn Pair.flipped(self) -> Pair {
-  Pair { row: @column, column: @row, value: @mirror, mirror: @value }
-}
+fn Pair.upper_entry(self) -> Entry { Entry { row: @row, column: @column, value: @upper } }
+fn Pair.lower_entry(self) -> Entry { Entry { row: @column, column: @row, value: @lower } }
 
 // An entry, and its index in the list.
 data Term { entry: Entry, index: Size }
@@ -70,7 +67,7 @@ pub fn add_up(entries: [Entry], half: Half?) -> List<Pair> {
     if half == :lower { upper = lower }
     if half == :upper { lower = upper }
     (row, column) = term.upper_place()
-    pairs.push(Pair { row, column, value: upper else 0.0, mirror: lower else 0.0 })
+    pairs.push(Pair { row, column, upper: upper else 0.0, lower: lower else 0.0 })
     (upper, lower) = (none, none)
     proof if k + 1 < terms.size { a_run_starts_from_nothing(terms, entries, k + 1) }
   }
@@ -97,43 +94,49 @@ pub fn structure_of(shape: Shape, entries: [Entry], half: Half?) -> Structure {
   Structure { shape, bandwidth: band, is_symmetric: is_symmetric(pairs, shape) }
 }
 
-// The pairs are those of `add_up`, so each `value` is on or above the main diagonal.
 fn bandwidth(pairs: [Pair]) -> Band {
   claim never panics
   claim is_bandwidth(result.below, result.above, pairs)
 
   var below = 0, above = 0
   for pair in pairs {
-    if pair.value != 0.0 { above = max(above, pair.column - pair.row) }
-    if pair.mirror != 0.0 { below = max(below, pair.column - pair.row) }
+    if pair.upper != 0.0 { above = max(above, pair.column - pair.row) }
+    if pair.lower != 0.0 { below = max(below, pair.column - pair.row) }
   }
 
   Band { below, above }
 }
 
 fn is_symmetric(pairs: [Pair], shape: Shape) -> Bool {
-  shape.rows == shape.columns and not pairs.any(pair => differ(pair.value, pair.mirror))
+  shape.rows == shape.columns and not pairs.any(pair => differ(pair.upper, pair.lower))
 }
 
 // Returns the first sum, reading by rows, that wouldn't read the same in the layout.
-pub fn first_lost(pairs: [Pair], shape: Shape, layout: Layout) -> Pair? {
+pub fn first_loss(pairs: [Pair], shape: Shape, layout: Layout) -> Loss? {
   claim never panics
-  claim if result is some(found) { has_side(pairs, found) and found.is_lost_by(layout, shape) }
+  claim if result is some(loss) {
+    is_lost(loss.entry, loss.mirror, layout, shape) and any pair in pairs { pair.has_sums_of(loss) }
+  }
+
   claim every pair in pairs {
-    pair.is_not_lost_before(result, layout, shape)
-      and pair.flipped().is_not_lost_before(result, layout, shape)
+    is_reached_if_lost(result, pair.upper_entry(), pair.lower, layout, shape)
+      and is_reached_if_lost(result, pair.lower_entry(), pair.upper, layout, shape)
   }
 
   stored = layouts.stored_band(layout, shape)
   covered = layouts.covered_band(layout, shape)
-  var first: Pair? = none
+  var first: Loss? = none
   for pair in pairs {
-    for side in [pair, pair.flipped()] {
-      diagonal = side.column - side.row
+    for (entry, mirror) in [(pair.upper_entry(), pair.lower), (pair.lower_entry(), pair.upper)] {
+      diagonal = entry.column - entry.row
       if stored.has(diagonal) { continue }
-      if not differ(side.value, if covered.has(diagonal) { side.mirror } else { 0.0 }) { continue }
-      if first is some(found) and (found.row, found.column) < (side.row, side.column) { continue }
-      first = side
+      if not differ(entry.value, if covered.has(diagonal) { mirror } else { 0.0 }) { continue }
+      if first is some(found)
+          and (found.entry.row, found.entry.column) < (entry.row, entry.column) {
+        continue
+      }
+
+      first = Loss { entry, mirror }
     }
   }
 
@@ -148,8 +151,8 @@ pub fn packed(pairs: [Pair], shape: Shape, layout: Layout, size: Size) -> List<F
 
   var values = List.filled(size, 0.0)
   for pair in pairs {
-    store(pair.entry(), shape, layout, edit values)
-    store(pair.flipped().entry(), shape, layout, edit values)
+    store(pair.upper_entry(), shape, layout, edit values)
+    store(pair.lower_entry(), shape, layout, edit values)
   }
 
   values
@@ -191,36 +194,42 @@ pub spec fn are_the_sums(pairs: [Pair], entries: [Entry], half: Half?) -> Bool {
 
 spec fn Pair.is_summed_from(self, entries: [Entry], half: Half?) -> Bool {
   @row <= @column
-    and identical(@value, summed_at(entries, half, @row, @column))
-    and identical(@mirror, summed_at(entries, half, @column, @row))
+    and identical(@upper, summed_at(entries, half, @row, @column))
+    and identical(@lower, summed_at(entries, half, @column, @row))
 }
 
 spec fn has_pair(pairs: [Pair], i: Int, j: Int) -> Bool {
   any pair in pairs { pair.row == min(i, j) and pair.column == max(i, j) }
 }
 
-spec fn has_side(pairs: [Pair], side: Pair) -> Bool {
-  any pair in pairs { identical(side, pair) or identical(side, pair.flipped()) }
+spec fn Pair.has_sums_of(self, loss: Loss) -> Bool {
+  (identical(loss.entry, @upper_entry()) and identical(loss.mirror, @lower))
+    or (identical(loss.entry, @lower_entry()) and identical(loss.mirror, @upper))
 }
 
 spec fn is_bandwidth(below: Int, above: Int, pairs: [Pair]) -> Bool {
   (every pair in pairs {
-    (pair.mirror == 0.0 or pair.column - pair.row <= below)
-      and (pair.value == 0.0 or pair.column - pair.row <= above)
+    (pair.lower == 0.0 or pair.column - pair.row <= below)
+      and (pair.upper == 0.0 or pair.column - pair.row <= above)
   })
-    and (below == 0 or any pair in pairs { pair.mirror != 0.0 and pair.column - pair.row == below })
-    and (above == 0 or any pair in pairs { pair.value != 0.0 and pair.column - pair.row == above })
+    and (below == 0 or any pair in pairs { pair.lower != 0.0 and pair.column - pair.row == below })
+    and (above == 0 or any pair in pairs { pair.upper != 0.0 and pair.column - pair.row == above })
 }
 
-spec fn Pair.is_lost_by(self, layout: Layout, shape: Shape) -> Bool {
-  is_covered = layouts.covered_band(layout, shape).has(@column - @row)
-  not layouts.stored_band(layout, shape).has(@column - @row)
-    and not reads_the_same(@value, if is_covered { @mirror } else { 0.0 })
+spec fn is_lost(entry: Entry, mirror: F64, layout: Layout, shape: Shape) -> Bool {
+  is_covered = layouts.covered_band(layout, shape).has(entry.column - entry.row)
+  not layouts.stored_band(layout, shape).has(entry.column - entry.row)
+    and not reads_the_same(entry.value, if is_covered { mirror } else { 0.0 })
 }
 
-spec fn Pair.is_not_lost_before(self, first: Pair?, layout: Layout, shape: Shape) -> Bool {
-  not @is_lost_by(layout, shape)
-    or (first is some(found) and (found.row, found.column) <= (@row, @column))
+spec fn is_reached_if_lost(
+  first: Loss?,
+  entry: Entry,
+  mirror: F64,
+  layout: Layout,
+  shape: Shape,
+) -> Bool {
+  not is_lost(entry, mirror, layout, shape) or is_reached_by(first, entry.row, entry.column)
 }
 
 // Whether each place that's stored has its pair's sum, and all the other values are 0.0.
@@ -235,8 +244,8 @@ spec fn is_packed(values: [F64], pairs: [Pair], shape: Shape, layout: Layout) ->
 
 spec fn is_value_from(pairs: [Pair], i: Int, j: Int, value: F64) -> Bool {
   (identical(value, 0.0) and not has_pair(pairs, i, j)) or any pair in pairs {
-    (pair.entry().is_at(i, j) and identical(value, pair.value))
-      or (pair.entry().is_at(j, i) and identical(value, pair.mirror))
+    (pair.upper_entry().is_at(i, j) and identical(value, pair.upper))
+      or (pair.lower_entry().is_at(i, j) and identical(value, pair.lower))
   }
 }
 

@@ -8,6 +8,10 @@ pub data Shape { rows: Size, columns: Size }
 
 pub data Entry { row: Size, column: Size, value: F64 }
 
+// An entry that wouldn't read the same in some layout, and the value across the main diagonal from
+// it. That's 0.0 if it's outside the matrix.
+pub data Loss { entry: Entry, mirror: F64 }
+
 // A number of diagonals on each side of the main one.
 pub data Band { below: Size, above: Size }
 
@@ -78,6 +82,11 @@ pub fn Layout.position(self, shape: Shape, row: Size, column: Size) -> Int? {
 }
 
 pub spec fn Entry.is_at(self, row: Int, column: Int) -> Bool { @row == row and @column == column }
+
+// Whether a search has found this entry, or one that comes before it, reading by rows.
+pub spec fn is_reached_by(found: Loss?, row: Int, column: Int) -> Bool {
+  found is some(loss) and (loss.entry.row, loss.entry.column) <= (row, column)
+}
 
 pub spec fn Shape.has(self, row: Int, column: Int) -> Bool {
   0 <= row < @rows and 0 <= column < @columns

@@ -32,8 +32,8 @@ fn Matrix.entries_in(self, region: Region) -> List<Entry> {
       }
 
       prove region.has(row, column)
-      entry = @entry(row, column)
-      if entry.value != 0.0 { entries.push(entry) }
+      value = @get(row, column)
+      if value != 0.0 { entries.push(Entry { row, column, value }) }
     }
   }
 

@@ -17,7 +17,7 @@ import ./kernels/scaling
 import ./kernels/scanning
 import ./kernels/small
 import ./kernels/views { Source, View, reads_the_same, value_at }
-import ./layouts { is_in_half }
+import ./layouts { Loss, is_in_half }
 import ./structures
 import ./sums { summed_at }
 
@@ -145,14 +145,7 @@ pub fn Matrix.from_entries(
   check_entries(shape, entries, half)
   size = size_of(layout, shape)
   pairs = assembly.add_up(entries, half)
-  if assembly.first_lost(pairs, shape, layout) is some(lost) {
-    if layouts.covered_band(layout, shape).has(lost.column - lost.row) {
-      fail :unequal_mirror(lost.entry(), lost.flipped().entry())
-    }
-
-    fail :nonzero(lost.entry())
-  }
-
+  check_no_loss(assembly.first_loss(pairs, shape, layout), layout, shape)
   Matrix { shape, layout, values: assembly.packed(pairs, shape, layout, size) }
 }
 
@@ -211,11 +204,8 @@ pub fn Matrix.half_entries(self, half: Half) -> List<Entry> fails Problem {
 
   // This isn't `check`, since a long band can be listed though its packed half has no size.
   layout = Layout.symmetric(half, :by_rows)
-  if not layout.suits(@shape) { fail :not_square(@shape) }
-  if losses.first_lost(@source(), @shape, layout) is some((row, column)) {
-    fail :unequal_mirror(@entry(row, column), @entry(column, row))
-  }
-
+  check_suits(layout, @shape)
+  @check_kept_by(layout)
   @entries_in(@source().covered().within(Region.stored_by(layout, @shape)))
 }
 
@@ -295,12 +285,7 @@ pub fn Matrix.check(self, layout: Layout) fails Problem {
   claim if fails problem { @is_refusal(layout, problem) }
 
   _ = size_of(layout, @shape)
-  (row, column) = losses.first_lost(@source(), @shape, layout) else return
-  if layouts.covered_band(layout, @shape).has(column - row) {
-    fail :unequal_mirror(@entry(row, column), @entry(column, row))
-  }
-
-  fail :nonzero(@entry(row, column))
+  @check_kept_by(layout)
 }
 
 // Returns the same matrix in another layout, or fails as `check` does. It allocates little but the
@@ -368,9 +353,8 @@ pub fn Matrix.scale_rows(self, factors: [F64]) -> Matrix fails Problem {
   }
 
   check_size(@shape.rows, factors.size)
-  source = @source()
-  if source.is_mirrored and scaling.first_unequal(source.mirror(), factors) is some((row, column)) {
-    fail :unequal_mirror(@scaled_entry(row, column, factors), @scaled_entry(column, row, factors))
+  if @layout.is_mirrored() {
+    check_no_loss(scaling.first_loss(@source().mirror(), factors), @layout, @shape)
   }
 
   values = scaling.scaled_values(@values, @shape, @layout, factors)
@@ -410,14 +394,6 @@ inline fn Matrix.set_product(self, x: [F64], edit y: [F64]) {
   products.set_product(@source(), x, edit y)
 }
 
-fn Matrix.entry(self, row: Size, column: Size) -> Entry {
-  Entry { row, column, value: @get(row, column) }
-}
-
-fn Matrix.scaled_entry(self, row: Size, column: Size, factors: [F64]) -> Entry {
-  Entry { row, column, value: scaling.scaled(@get(row, column), factors[row]) }
-}
-
 fn Matrix.source(self) -> Source {
   claim never panics
   claim result.is_valid(@shape)
@@ -426,8 +402,28 @@ fn Matrix.source(self) -> Source {
   Source { stored: View.of(@values, @layout, @shape), is_mirrored: @layout.is_mirrored() }
 }
 
-fn size_of(layout: Layout, shape: Shape) -> Size fails Problem {
+fn Matrix.check_kept_by(self, layout: Layout) fails Problem {
+  proved require layout.suits(@shape)
+
+  check_no_loss(losses.first_loss(@source(), @shape, layout), layout, @shape)
+}
+
+// The layout would read a lost entry from its mirror if it covers that diagonal, or else as a zero.
+fn check_no_loss(found: Loss?, layout: Layout, shape: Shape) fails Problem {
+  Loss { entry, mirror } = found else return
+  if layouts.covered_band(layout, shape).has(entry.column - entry.row) {
+    fail :unequal_mirror(entry, Entry { row: entry.column, column: entry.row, value: mirror })
+  }
+
+  fail :nonzero(entry)
+}
+
+fn check_suits(layout: Layout, shape: Shape) fails Problem {
   if not layout.suits(shape) { fail :not_square(shape) }
+}
+
+fn size_of(layout: Layout, shape: Shape) -> Size fails Problem {
+  check_suits(layout, shape)
   layout.size(shape) else fail :too_large(shape)
 }
 

@@ -1,5 +1,5 @@
 // Finds the entries that a layout would discard.
-import ../layouts { Layout, Shape }
+import ../layouts { Entry, Layout, Loss, Shape, is_reached_by }
 import ./mirrors
 import ./regions { Cell, Region, Span, earlier, is_found_by }
 import ./scanning
@@ -12,7 +12,29 @@ pub spec fn is_lost(source: Source, shape: Shape, target: Layout, i: Int, j: Int
 }
 
 // Returns the first entry, reading by rows, that wouldn't read the same in the target layout.
-pub fn first_lost(source: Source, shape: Shape, target: Layout) -> Cell? {
+pub fn first_loss(source: Source, shape: Shape, target: Layout) -> Loss? {
+  proved require source.is_valid(shape) and target.suits(shape)
+  claim never panics
+  claim if result is some(loss) {
+    Entry { row, column, value } = loss.entry
+    shape.has(row, column)
+      and is_lost(source, shape, target, row, column)
+      and identical(value, source.entry(row, column))
+      and identical(loss.mirror, source.entry(column, row))
+  }
+
+  claim every i: Int, j: Int {
+    if is_lost(source, shape, target, i, j) { is_reached_by(result, i, j) }
+  }
+
+  (row, column) = try search(source, shape, target)
+  Loss {
+    entry: Entry { row, column, value: source.get(row, column) },
+    mirror: source.get(column, row),
+  }
+}
+
+fn search(source: Source, shape: Shape, target: Layout) -> Cell? {
   proved require source.is_valid(shape) and target.suits(shape)
   claim never panics
   claim if result is some((i, j)) { shape.has(i, j) and is_lost(source, shape, target, i, j) }

@@ -95,6 +95,13 @@ pub spec fn Region.has(self, row: Int, column: Int) -> Bool {
   @rows.has(row) and @columns.has(column) and @diagonals.has(column - row)
 }
 
+// This is `has` for code.
+pub fn Region.contains(self, row: Size, column: Size) -> Bool {
+  @rows.start <= row < @rows.end
+    and @columns.start <= column < @columns.end
+    and @diagonals.start <= column - row < @diagonals.end
+}
+
 pub spec fn Region.is_inside(self, other: Region) -> Bool {
   @rows.is_inside(other.rows)
     and @columns.is_inside(other.columns)

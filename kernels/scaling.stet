@@ -1,5 +1,5 @@
 // Multiplies each row's entries by that row's factor.
-import ../layouts { Layout, Shape, line_of }
+import ../layouts { Entry, Layout, Loss, Shape, is_reached_by, line_of }
 import ../positions
 import ./goals { holds }
 import ./mirrors { differ }
@@ -7,7 +7,7 @@ import ./regions { Cell, Span, earlier, is_found_by }
 import ./views { View, reads_the_same, value_at }
 
 // A zero is left alone, since multiplying could flip its sign or make it a NaN.
-pub inline fn scaled(value: F64, factor: F64) -> F64 {
+inline fn scaled(value: F64, factor: F64) -> F64 {
   if value == 0.0 { value } else { value * factor }
 }
 
@@ -94,8 +94,31 @@ inline fn scale_line(view: View, line: Int, places: Span, factors: [F64], edit t
 }
 
 // The view is one half of a symmetric matrix. Returns the first of its entries, reading by rows,
-// that would differ from its mirror once both were scaled.
-pub fn first_unequal(half: View, factors: [F64]) -> Cell? {
+// that would differ from its mirror once both were scaled. The Loss has their scaled values.
+pub fn first_loss(half: View, factors: [F64]) -> Loss? {
+  proved require half.is_readable()
+  proved require half.region.rows.end <= factors.size and half.region.columns.end <= factors.size
+  claim never panics
+  claim if result is some(loss) {
+    Entry { row, column, value } = loss.entry
+    becomes_unequal(half, factors, row, column)
+      and identical(value, scaled(half.value(row, column), value_at(factors, row)))
+      and identical(loss.mirror, scaled(half.value(row, column), value_at(factors, column)))
+  }
+
+  claim every i: Int, j: Int {
+    if becomes_unequal(half, factors, i, j) { is_reached_by(result, i, j) }
+  }
+
+  (row, column) = try search(half, factors)
+  value = half.get(row, column)
+  Loss {
+    entry: Entry { row, column, value: scaled(value, factors[row]) },
+    mirror: scaled(value, factors[column]),
+  }
+}
+
+fn search(half: View, factors: [F64]) -> Cell? {
   proved require half.is_readable()
   proved require half.region.rows.end <= factors.size and half.region.columns.end <= factors.size
   claim never panics

@@ -125,6 +125,14 @@ pub inline fn View.position(self, row: Int, column: Int) -> Int {
   @lines.position(row, column)
 }
 
+pub fn View.get(self, row: Int, column: Int) -> F64 {
+  proved require @is_readable() and @region.has(row, column)
+  claim never panics
+  claim identical(result, @value(row, column))
+
+  @values[@position(row, column)]
+}
+
 pub spec fn View.has_run(self, line: Int, places: Span) -> Bool {
   outline = @region.along(@lines.order)
   outline.lines.has(line) and places.is_inside(outline.places)
@@ -201,6 +209,17 @@ pub spec fn Source.is_half_if_mirrored(self) -> Bool {
 pub spec fn Source.entry(self, row: Int, column: Int) -> F64 {
   if @stored.region.has(row, column) { return @stored.value(row, column) }
   if @is_mirrored and @stored.region.has(column, row) { return @stored.value(column, row) }
+  0.0
+}
+
+// This is `entry` for code.
+pub fn Source.get(self, row: Size, column: Size) -> F64 {
+  proved require @stored.is_readable()
+  claim never panics
+  claim identical(result, @entry(row, column))
+
+  if @stored.region.contains(row, column) { return @stored.get(row, column) }
+  if @is_mirrored and @stored.region.contains(column, row) { return @stored.get(column, row) }
   0.0
 }
 
