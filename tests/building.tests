@@ -1,16 +1,7 @@
-import matrixstore { Band, Entry, Half, Layout, Matrix, Problem, Shape, Structure }
+import matrixstore { Band, Entry, Half, Layout, Matrix, Shape, Structure }
 import sim
+import ./helpers { bits, words_and_bits }
 import ./model { entries }
-
-// These tell -0.0 from 0.0, and make any two NaNs equal.
-fn exactly(values: [F64]) -> List<u64?> {
-  values.map(value => if value.is_nan() { none } else { some(value.bits()) })
-}
-
-fn in_full(problem: Problem) -> (Text, List<u64?>) {
-  signs = if problem is :unequal_mirror(a, b) { exactly([a.value, b.value]) } else { [] }
-  ("{problem}", signs)
-}
 
 fn square(side: Size) -> Shape { Shape { rows: side, columns: side } }
 
@@ -22,19 +13,18 @@ fn expect_plain_builds(shape: Shape, list: [Entry], half: Half? = none) {
   expect structure == full.inspect()
   expect structure.bandwidth == dense.bandwidth() and structure.is_symmetric == dense.is_symmetric()
 
-  // Those of a square include the ones that another shape can't have.
-  for layout in model.layouts(square(1), [0, 1, 5]) {
+  for layout in model.all_layouts([0, 1, 5]) {
     expect structure.permits(layout) == (dense.refusal(layout) is none)
     if dense.refusal(layout) is some(plain) {
       expect Matrix.from_entries(shape, list, layout, half) fails problem
-        and in_full(problem) == in_full(plain)
-      expect full.convert(layout) fails problem and in_full(problem) == in_full(plain)
+        and words_and_bits(problem) == words_and_bits(plain)
+      expect full.convert(layout) fails problem and words_and_bits(problem) == words_and_bits(plain)
       continue
     }
 
     built = Matrix.from_entries(shape, list, layout, half)
     expect built.shape == shape and built.layout == layout
-    expect exactly(built.values) == exactly(dense.packed(layout, padding: 0.0))
+    expect bits(built.values) == bits(dense.packed(layout, padding: 0.0))
   }
 }
 
@@ -234,9 +224,9 @@ test "the first entry outside the shape is refused before the layout is, even if
 test "an empty list builds zeros, and a listed -0.0 keeps its sign" {
   shape = Shape { rows: 2, columns: 3 }
   empty = Matrix.from_entries(shape, [], :diagonal)
-  expect exactly(empty.values) == exactly([0.0, 0.0]) and empty.entries().is_empty()
+  expect bits(empty.values) == bits([0.0, 0.0]) and empty.entries().is_empty()
   signed = Matrix.from_entries(shape, entries([(1, 1, -0.0)]), :diagonal)
-  expect exactly(signed.values) == exactly([0.0, -0.0])
+  expect bits(signed.values) == bits([0.0, -0.0])
 }
 
 test "a vast shape is inspected, and its build is refused, in the memory of its list" {

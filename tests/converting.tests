@@ -1,5 +1,6 @@
 import matrixstore { Band, Layout, Matrix, Shape }
 import sim
+import ./helpers { bits }
 import ./model { Dense }
 
 // Expects each conversion to give the plain indexed copy, or to be refused if that loses an entry.
@@ -71,8 +72,7 @@ test "a stored value keeps its bits, however odd it is" {
   all = model.layouts(shape, [19]).filter(layout => dense.first_lost(layout) is none)
   for from in all {
     for to in all {
-      bits = dense.stored_as(from).convert(to).values.map(value => value.bits())
-      expect bits == dense.packed(to, padding: 0.0).map(value => value.bits())
+      expect bits(dense.stored_as(from).convert(to).values) == bits(dense.packed(to, padding: 0.0))
     }
   }
 }

@@ -1,18 +1,19 @@
-// Entries are compared as text, in which a NaN equals a NaN.
 import matrixstore { Band, Entry, Half, Layout, Matrix, Shape }
+import ./helpers { entry_bits, words_and_bits }
 import ./model { Dense, entries }
 
 fn expect_plain_lists(dense: Dense, layout: Layout) {
   matrix = dense.stored_as(layout)
-  expect "{matrix.entries()}" == "{dense.listed()}"
+  expect entry_bits(matrix.entries()) == entry_bits(dense.listed())
   for half in Half.all {
     if dense.shape.rows != dense.shape.columns {
       expect matrix.half_entries(half) fails :not_square(shape) and shape == dense.shape
     } else if dense.refusal(:symmetric(half, :by_columns)) is some(plain) {
-      expect matrix.half_entries(half) fails problem and "{problem}" == "{plain}"
+      expect matrix.half_entries(half) fails problem
+        and words_and_bits(problem) == words_and_bits(plain)
     } else {
       plain = dense.listed().filter(entry => model.is_in_half((entry.row, entry.column), half))
-      expect "{matrix.half_entries(half)}" == "{plain}"
+      expect entry_bits(matrix.half_entries(half)) == entry_bits(plain)
     }
   }
 }
@@ -57,14 +58,9 @@ test "a symmetric band lists its mirrors and NaNs, and not its padding or zeros"
   ])
 
   whole = entries([(0, 0, 2.0), (0, 1, -1.0), (1, 0, -1.0), (1, 2, nan), (2, 1, nan)])
-  expect "{matrix.entries()}" == "{whole}"
-  expect "{matrix.half_entries(:lower)}" == "{entries([(0, 0, 2.0), (1, 0, -1.0), (2, 1, nan)])}"
-}
-
-test "the half of a matrix that isn't symmetric is refused with the unequal pair" {
-  expect Matrix.from_rows([[1.0, 2.0], [3.0, 4.0]]).half_entries(:lower) fails problem
-    and "{problem}"
-      == "keeping one half would replace the 2 at row 0, column 1 with the 3 at row 1, column 0"
+  expect entry_bits(matrix.entries()) == entry_bits(whole)
+  expect entry_bits(matrix.half_entries(:lower))
+    == entry_bits(entries([(0, 0, 2.0), (1, 0, -1.0), (2, 1, nan)]))
 }
 
 test "a vast shape is listed without being walked" {

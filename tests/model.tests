@@ -50,8 +50,8 @@ fn band_slots(shape: Shape, below: Int, above: Int, order: BandOrder) -> List<Ce
   })
 }
 
-// Lists every layout that suits the shape, with each of the given numbers as a side of a band.
-pub fn layouts(shape: Shape, reaches: [Size]) -> List<Layout> {
+// Lists every layout, with each of the given numbers as a side of a band.
+pub fn all_layouts(reaches: [Size]) -> List<Layout> {
   var all: List<Layout> = [:diagonal, :full(:by_rows), :full(:by_columns)]
   for order in BandOrder.all {
     for below in reaches {
@@ -59,7 +59,6 @@ pub fn layouts(shape: Shape, reaches: [Size]) -> List<Layout> {
     }
   }
 
-  if shape.rows != shape.columns { return all }
   for half in Half.all {
     for order in Order.all {
       all.extend([:triangular(half, order), :symmetric(half, order)])
@@ -71,6 +70,16 @@ pub fn layouts(shape: Shape, reaches: [Size]) -> List<Layout> {
   }
 
   all
+}
+
+// Lists those that suit the shape.
+pub fn layouts(shape: Shape, reaches: [Size]) -> List<Layout> {
+  all_layouts(reaches).filter(layout => suits(layout, shape))
+}
+
+fn suits(layout: Layout, shape: Shape) -> Bool {
+  needs_square = layout is :triangular(_, _) | :symmetric(_, _) | :symmetric_banded(_, _, _)
+  shape.rows == shape.columns or not needs_square
 }
 
 // A matrix with all of its entries written out, by rows.
@@ -154,8 +163,7 @@ pub fn Dense.first_lost(self, layout: Layout) -> Cell? {
 }
 
 pub fn Dense.refusal(self, layout: Layout) -> Problem? {
-  needs_square = layout is :triangular(_, _) | :symmetric(_, _) | :symmetric_banded(_, _, _)
-  if needs_square and @shape.rows != @shape.columns { return :not_square(@shape) }
+  if not suits(layout, @shape) { return :not_square(@shape) }
   (i, j) = try @first_lost(layout)
   entry = Entry { row: i, column: j, value: @at(i, j) }
   ones = dense(@shape, (_, _) => 1.0)

@@ -1,10 +1,6 @@
-import matrixstore { Band, Entry, Layout, Matrix, Problem, Shape }
+import matrixstore { Band, Entry, Layout, Matrix, Shape }
+import ./helpers { refusal }
 import ./model
-
-fn refusal(matrix: Matrix, layout: Layout) -> Problem? {
-  matrix.check(layout) catch problem { return problem }
-  none
-}
 
 test "each small pair of layouts is refused exactly when it would lose an entry" {
   shape = Shape { rows: each(0, 1, 3, 4), columns: each(0, 1, 3, 4) }
@@ -13,7 +9,7 @@ test "each small pair of layouts is refused exactly when it would lose an entry"
   for from in all {
     dense = numbered.read_back(from)
     matrix = dense.stored_as(from)
-    for to in all { expect refusal(matrix, to) == dense.refusal(to) }
+    for to in all { expect refusal(() => matrix.check(to)) == dense.refusal(to) }
   }
 }
 
@@ -33,15 +29,15 @@ test "the first of a few stray entries is named" (
     .with_entry(strays.1.0, strays.1.1, 0.0)
     .read_back(source)
 
-  expect refusal(dense.stored_as(source), target) == dense.refusal(target)
+  expect refusal(() => dense.stored_as(source).check(target)) == dense.refusal(target)
 }
 
 test "a refusal says which entry would be lost" {
   matrix = Matrix.from_rows([[1.0, 2.0], [3.5, 4.0]])
-  expect refusal(matrix, :triangular(:upper, :by_rows))?.text()
+  expect refusal(() => matrix.check(:triangular(:upper, :by_rows)))?.text()
     == "that layout would discard the 3.5 at row 1, column 0"
 
-  expect refusal(matrix, :symmetric(:lower, :by_rows))?.text()
+  expect refusal(() => matrix.check(:symmetric(:lower, :by_rows)))?.text()
     == "keeping one half would replace the 2 at row 0, column 1 with the 3.5 at row 1, column 0"
 }
 

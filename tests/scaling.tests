@@ -1,13 +1,11 @@
 import matrixstore { Band, BandOrder, Half, Layout, Matrix, Mismatch, Shape }
 import random
 import sim
+import ./helpers { bits, words_and_bits }
 import ./model { Dense }
 
 const three_by_three = Shape { rows: 3, columns: 3 }
 const tridiagonal = Band { below: 1, above: 1 }
-
-// Compared in this way, a NaN equals a NaN, and -0.0 doesn't equal 0.0.
-fn bits(values: [F64]) -> List<u64> { values.map(value => value.bits()) }
 
 // Expects the plain scaled values, or the refusal that converting those to the layout would get.
 fn expect_plain_scaling(original: Dense, layout: Layout, factors: [F64]) {
@@ -15,7 +13,8 @@ fn expect_plain_scaling(original: Dense, layout: Layout, factors: [F64]) {
   (matrix, plain) = (dense.stored_as(layout), dense.scaled(factors))
   if plain.refusal(layout) is some(refusal) {
     expect layout.is_mirrored()
-    expect matrix.scale_rows(factors) fails problem and "{problem}" == "{refusal}"
+    expect matrix.scale_rows(factors) fails problem
+      and words_and_bits(problem) == words_and_bits(refusal)
     return
   }
 

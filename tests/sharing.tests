@@ -1,6 +1,7 @@
 // These matrices are large enough that their work is cut into parts, for several threads.
 import matrixstore { Band, BandOrder, Half, Layout, Matrix, Shape }
 import sim
+import ./helpers { refusal }
 import ./model { Cell }
 
 // Returns a shape and a reach, with each layout that's just wide enough for it or has no band.
@@ -107,12 +108,9 @@ test "a search in parts finds the plain bandwidth, symmetry and first lost entry
 }
 
 fn named_by(matrix: Matrix, target: Layout) -> Cell? {
-  matrix.check(target) catch problem {
-    if problem is :nonzero(entry) | :unequal_mirror(entry, _) { return (entry.row, entry.column) }
-    fail problem
-  }
-
-  none
+  problem = try refusal(() => matrix.check(target))
+  if problem is :nonzero(entry) | :unequal_mirror(entry, _) { return (entry.row, entry.column) }
+  fail problem
 }
 
 test "a conversion in parts matches the plain copy" {

@@ -1,5 +1,6 @@
 // What a refusal says has to be true of the call that gave it.
 import matrixstore { Band, Entry, Half, Layout, Matrix, Problem, Shape }
+import ./helpers { refusal }
 import ./model { entries }
 
 const needs_a_square = "a triangular or symmetric layout, or a list of one half, needs a square matrix, and this one is 2 x 3"
@@ -37,16 +38,11 @@ test "scaling that would make a symmetric layout unsymmetric is refused in those
       == "keeping one half would replace the -0.5 at row 0, column 1 with the -0.25 at row 1, column 0"
 }
 
-fn refusal(layout: Layout, call: fn(Layout) fails Problem) -> Text? {
-  call(layout) catch problem { return "{problem}" }
-  none
-}
-
 // Expects a refusal to name the real cause. That's the layout only if the same call is accepted
 // with a full one, so it never is for a call that ignores the layout.
 fn expect_true_words(shape: Shape, layout: Layout, half: Half?, call: fn(Layout) fails Problem) {
-  words = refusal(layout, call) else return
-  is_layout_the_cause = refusal(:full(:by_rows), call) is none
+  words = refusal(() => call(layout))?.text() else return
+  is_layout_the_cause = refusal(() => call(:full(:by_rows))) is none
   is_mirrored = layout is :symmetric(_, _) | :symmetric_banded(_, _, _)
 
   if words.contains("that layout") { expect is_layout_the_cause }
@@ -61,10 +57,9 @@ fn expect_true_words(shape: Shape, layout: Layout, half: Half?, call: fn(Layout)
   }
 }
 
-// Those of a square include the ones that another shape can't have. The last is too large.
-fn all_layouts() -> List<Layout> {
-  model.layouts(Shape { rows: 1, columns: 1 }, [0, 1])
-    + [Layout.banded(Band { below: 1 << 56, above: 0 }, :by_rows)]
+// The last is too large.
+fn layouts_to_try() -> List<Layout> {
+  model.all_layouts([0, 1]) + [Layout.banded(Band { below: 1 << 56, above: 0 }, :by_rows)]
 }
 
 type Side = Int where 0 <= it <= 3
@@ -78,7 +73,7 @@ test "whatever refuses a list names the real cause" (
   shape = Shape { rows, columns: columns else rows }
   list = places.map(((row, column)) => Entry { row, column, value: 1.0 })
   expect_true_words(shape, :diagonal, half, _ => { _ = Matrix.inspect_entries(shape, list, half) })
-  for layout in all_layouts() {
+  for layout in layouts_to_try() {
     expect_true_words(shape, layout, half, to => { _ = Matrix.from_entries(shape, list, to, half) })
   }
 }
@@ -87,7 +82,7 @@ test "whatever refuses a matrix names the real cause" {
   shape = Shape { rows: each(0..4), columns: each(0..4) }
   numbered = model.numbered(shape, each(0, 2), each(0, 2), is_symmetric: each(true, false))
   full = numbered.stored_as(:full(:by_rows))
-  for layout in all_layouts() {
+  for layout in layouts_to_try() {
     expect_true_words(shape, layout, none, to => full.check(to))
     expect_true_words(shape, layout, none, to => { _ = full.convert(to) })
     expect_true_words(shape, layout, none, to => { _ = Matrix.new(shape, to, full.values) })
