@@ -1,7 +1,7 @@
 // Checks the built code, with its real threads and vectors, against plain loops over `get`. The
 // matrices are generated: tiny, thin, large and narrow ones, in any layout, with a few stray
 // entries. Some have a NaN, an infinity or a -0.0 among their entries or in their vector.
-import matrixstore { Band, BandOrder, Half, Layout, Matrix, Order, Shape }
+import matrixstore { Band, BandOrder, Half, Layout, Matrix, Order, Problem, Shape }
 import random
 
 // This keeps the plain loops quick, and is well over what's shared among threads.
@@ -56,23 +56,20 @@ fn first_fault(seed: Int) -> Text? {
     else scaling_fault(matrix, any_factors(edit rng, rows))
 }
 
+fn conversion_fault(matrix: Matrix, layout: Layout) -> Text? {
+  fault = try copy_fault(matrix, layout, (i, j) => matrix.get(i, j), () => matrix.convert(layout))
+  "a conversion was {fault}"
+}
+
 fn scaling_fault(matrix: Matrix, factors: [F64]) -> Text? {
-  (shape, layout) = (matrix.shape, matrix.layout)
-  plain = filled(shape, layout, 0.0, (i, j) => scaled_entry(matrix, factors, i, j))
-  var lost: (Int, Int)? = none
-  each_cell(shape, reach_of(layout, shape), (i, j) => {
-    if lost is none and not reads_the_same(plain.get(i, j), scaled_entry(matrix, factors, i, j)) {
-      lost = (i, j)
-    }
-  })
+  fault = try copy_fault(
+    matrix,
+    matrix.layout,
+    (i, j) => scaled_entry(matrix, factors, i, j),
+    () => matrix.scale_rows(factors),
+  )
 
-  scaled = matrix.scale_rows(factors) catch problem {
-    if problem is :unequal_mirror(entry, _) and lost == (entry.row, entry.column) { return none }
-    return "wrongly refused to scale: {problem}"
-  }
-
-  is_plain = scaled.values.map(v => v.bits()) == plain.values.map(v => v.bits())
-  if lost is none and is_plain { none } else { "wrongly scaled" }
+  "a scaling was {fault}"
 }
 
 fn scaled_entry(matrix: Matrix, factors: [F64], i: Size, j: Size) -> F64 {
@@ -88,30 +85,39 @@ fn any_factors(edit rng: random.Rng, rows: Size) -> List<F64> {
   factors
 }
 
-fn conversion_fault(matrix: Matrix, layout: Layout) -> Text? {
-  shape = matrix.shape
-  plain = filled(shape, layout, 0.0, (i, j) => matrix.get(i, j))
-  band = reach_of(matrix.layout, shape)
+// Expects the call to give the plain copy of these entries in the layout, or else to be refused for
+// the first one that the copy loses. Wherever the original leaves out a zero, `entry` is zero too.
+fn copy_fault(
+  original: Matrix,
+  layout: Layout,
+  entry: fn(Size, Size) -> F64,
+  call: fn() -> Matrix fails Problem,
+) -> Text? {
+  shape = original.shape
+  plain = filled(shape, layout, 0.0, entry)
+  band = reach_of(original.layout, shape)
   widest = max(band.below, band.above)
-  var lost: (Int, Int)? = none
+  var lost: (Size, Size)? = none
   each_cell(
     shape,
     if layout.is_mirrored() { Band { below: widest, above: widest } } else { band },
     (i, j) => {
-      if lost is none and not reads_the_same(plain.get(i, j), matrix.get(i, j)) { lost = (i, j) }
+      if lost is none and not reads_the_same(plain.get(i, j), entry(i, j)) { lost = (i, j) }
     },
   )
 
-  converted = matrix.convert(layout) catch problem {
-    if problem is :nonzero(entry) | :unequal_mirror(entry, _)
-        and lost == (entry.row, entry.column) {
-      return none
+  answer = call() catch problem {
+    if lost is some((i, j))
+        and problem is :nonzero(named) | :unequal_mirror(named, _)
+        and (named.row, named.column) == (i, j) {
+      has_mirror = layout.is_mirrored() and layout.position(shape, j, i) is not none
+      if has_mirror == (problem is :unequal_mirror(_, _)) { return none }
     }
 
-    return "wrongly refused {layout}: {problem}"
+    return "wrongly refused as {layout}: {problem}"
   }
 
-  is_plain = converted.values.map(v => v.bits()) == plain.values.map(v => v.bits())
+  is_plain = answer.values.map(v => v.bits()) == plain.values.map(v => v.bits())
   if lost is none and is_plain { none } else { "wrong as {layout}" }
 }
 
