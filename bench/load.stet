@@ -10,8 +10,16 @@ const products = 20
 
 type Symmetry = symmetric | unsymmetric | spoiled  // Symmetric but for one late entry.
 
-// The matrices of a case take turns to be handed on, `count` times in all.
-data Case { title: Text, shape: Shape, band: Band, is_banded: Bool = false, count: Size }
+// A case has up to six kinds of matrix, which take turns to be handed on, `count` times in all.
+// Even kinds are symmetric and odd ones aren't, except for the one that's spoiled.
+data Case {
+  title: Text,
+  shape: Shape,
+  band: Band,
+  is_banded: Bool = false,
+  count: Size,
+  spoiled_kind: Size = 5,
+}
 
 type Tally {
   inspecting: Duration = 0s,
@@ -42,10 +50,13 @@ fn main() {
 
 fn cases() -> List<Case> {
   var all = List<Case>()
-  for (side, count) in [(200, 1200), (1000, 72), (4000, 3), (4096, 3)] {
+
+  // The two largest sizes only get to their first three kinds. One of them spoils its third, so
+  // that the load has a large dense matrix whose symmetry fails late.
+  for (side, count, spoiled_kind) in [(200, 1200, 5), (1000, 72, 5), (4000, 3, 5), (4096, 3, 2)] {
     for (name, above) in [("dense", side - 1), ("triangular", 0)] {
       band = Band { below: side - 1, above }
-      all.push(Case { title: "{name} {side}", shape: square(side), band, count })
+      all.push(Case { title: "{name} {side}", shape: square(side), band, count, spoiled_kind })
     }
   }
 
@@ -102,17 +113,15 @@ fn square(side: Size) -> Shape { Shape { rows: side, columns: side } }
 
 // Makes one of a case's six kinds of matrix. Entries are whole numbers, so products are exact.
 fn arriving(case: Case, kind: Size) -> Matrix {
-  symmetries: [Symmetry; 6] = [
-    :symmetric,
-    :unsymmetric,
-    :symmetric,
-    :unsymmetric,
-    :symmetric,
-    :spoiled,
-  ]
-
   shape = case.shape
-  symmetry = if shape.rows == 4096 and kind == 2 { Symmetry.spoiled } else { symmetries[kind] }
+  symmetry: Symmetry = if kind == case.spoiled_kind {
+    :spoiled
+  } else if kind % 2 == 0 {
+    :symmetric
+  } else {
+    :unsymmetric
+  }
+
   is_upper = case.band.above == 0 and kind % 2 == 1
   band = if is_upper { Band { below: 0, above: case.band.below } } else { case.band }
   layout: Layout = if case.is_banded {
