@@ -2,8 +2,7 @@
 //
 // A sum is kept together with its mirror's, so nothing here needs a search, or a walk of the shape.
 import parallel
-import ./kernels/mirrors { differ }
-import ./kernels/views { reads_the_same, value_at }
+import ./floats { differ, reads_the_same, value_at }
 import ./layouts { Band, Entry, Half, Layout, Loss, Shape, is_reached_by }
 import ./positions
 import ./structures { Structure }

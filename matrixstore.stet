@@ -8,6 +8,7 @@ pub module
 part listing, specs
 
 import ./assembly
+import ./floats { reads_the_same, value_at }
 import ./kernels/copying
 import ./kernels/losses
 import ./kernels/mirrors
@@ -16,7 +17,7 @@ import ./kernels/regions { Region, Span }
 import ./kernels/scaling
 import ./kernels/scanning
 import ./kernels/small
-import ./kernels/views { Source, View, reads_the_same, value_at }
+import ./kernels/views { Source, View }
 import ./layouts { Loss, is_in_half }
 import ./structures
 import ./sums { summed_at }

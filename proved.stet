@@ -1,5 +1,5 @@
 // Laws about several calls. This file is only here for its proofs, and users can't import it.
-import ./kernels/views { reads_the_same }
+import ./floats { reads_the_same }
 import ./layouts { Entry, Half, Layout, Shape }
 import ./matrixstore { Matrix }
 import ./positions

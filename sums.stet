@@ -1,5 +1,5 @@
 // What a list of entries means. This is for claims, and assembly.stet is the code that it checks.
-import ./kernels/views { reads_the_same }
+import ./floats { reads_the_same }
 import ./layouts { Band, Entry, Half, Shape, is_in_half }
 
 // Returns an entry of the plain full matrix that the list adds up to.

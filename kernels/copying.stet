@@ -1,13 +1,14 @@
 // Copies entries from one layout to another.
 import parallel
+import ../floats { holds, value_at }
 import ../layouts { BandOrder, Layout, Lines, Shape, line_of }
 import ../positions
-import ./goals { Goal, agrees_at, expects_entries, has_entries, holds, nears }
+import ./goals { Goal, agrees_at, expects_entries, has_entries, nears }
 import ./pairing { Piece }
 import ./regions { Outline, Region, Span }
 import ./sharing
 import ./vectors { lanes, load_transposed, store }
-import ./views { Source, View, value_at }
+import ./views { Source, View }
 
 // Returns the `size` values of a layout, with zeros wherever the source has no entry.
 pub fn converted(source: Source, shape: Shape, layout: Layout, size: Size) -> List<F64> {

@@ -1,4 +1,5 @@
 // Terms for the proof of copying. None of this is built.
+import ../floats { holds }
 import ../layouts { Layout, Lines, Shape, lines_of }
 import ../positions
 import ./regions { Region }
@@ -65,10 +66,6 @@ pub spec fn plain_copy(source: Source, shape: Shape, layout: Layout, size: Size)
   }
 
   values
-}
-
-pub spec fn holds(values: [F64], at: Int, value: F64) -> Bool {
-  0 <= at < values.size and identical(values[at], value)
 }
 
 pub spec fn agrees_at(goal: [F64], target: [F64], at: Int) -> Bool {

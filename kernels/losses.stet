@@ -1,9 +1,10 @@
 // Finds the entries that a layout would discard.
+import ../floats { reads_the_same }
 import ../layouts { Entry, Layout, Loss, Shape, is_reached_by }
 import ./mirrors
 import ./regions { Cell, Region, Span, earlier, is_found_by }
 import ./scanning
-import ./views { Source, reads_the_same }
+import ./views { Source }
 
 pub spec fn is_lost(source: Source, shape: Shape, target: Layout, i: Int, j: Int) -> Bool {
   if target.stores(shape, i, j) { return false }

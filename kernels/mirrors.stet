@@ -1,12 +1,13 @@
 // Searches for an entry that differs from its mirror.
 import parallel
+import ../floats { differ, reads_the_same, value_at }
 import ../layouts
 import ./pairing { Piece }
 import ./regions { Cell, Region, Span, earlier, is_found_by }
 import ./scanning
 import ./sharing
 import ./vectors { TileStarts, Vector, lanes, load, load_transposed }
-import ./views { View, reads_the_same, value_at }
+import ./views { View }
 
 // Returns the first such entry in the window, reading by rows. What the view leaves out is zero.
 pub fn first_unequal(view: View, window: Region) -> Cell? {
@@ -244,9 +245,6 @@ simd fn equals_its_transpose(view: View) -> Bool {
 
   true
 }
-
-// Two NaNs don't differ, since either can stand for the other.
-pub inline fn differ(a: F64, b: F64) -> Bool { (a != b) & (not (a.is_nan() & b.is_nan())) }
 
 inline fn runs_differ(a: [F64], b: [F64]) -> Bool {
   proved require a.size == b.size

@@ -1,10 +1,9 @@
 // Multiplies each row's entries by that row's factor.
+import ../floats { differ, holds, reads_the_same, value_at }
 import ../layouts { Entry, Layout, Loss, Shape, is_reached_by, line_of }
 import ../positions
-import ./goals { holds }
-import ./mirrors { differ }
 import ./regions { Cell, Span, earlier, is_found_by }
-import ./views { View, reads_the_same, value_at }
+import ./views { View }
 
 // A zero is left alone, since multiplying could flip its sign or make it a NaN.
 inline fn scaled(value: F64, factor: F64) -> F64 {

@@ -1,14 +1,10 @@
+import ../floats { value_at }
 import ../layouts { Layout, Lines, Shape }
 import ../positions
 import ./regions { Cell, Region, Span }
 
 // Some of a matrix's stored entries. A region never includes padding, so no kernel reads any.
 pub data View { values: [F64], lines: Lines, region: Region }
-
-pub spec fn reads_the_same(a: F64, b: F64) -> Bool { a == b or (a.is_nan() and b.is_nan()) }
-
-// Returns the value at an index. Reading one that's out of range panics, so the 0.0 is never seen.
-pub spec fn value_at(values: [F64], at: Int) -> F64 { values.get(at) else 0.0 }
 
 pub spec fn View.value(self, row: Int, column: Int) -> F64 {
   value_at(@values, @lines.at(row, column))
