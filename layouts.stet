@@ -41,7 +41,7 @@ Entry is Shown {
 // Whether the half that's left out reads as a mirror of the stored one, and not as zeros.
 pub fn Layout.is_mirrored(self) -> Bool { self is :symmetric(_, _) | :symmetric_banded(_, _, _) }
 
-internal fn Layout.is_band(self) -> Bool { self is :banded(_, _) | :symmetric_banded(_, _, _) }
+internal fn Layout.is_banded(self) -> Bool { self is :banded(_, _) | :symmetric_banded(_, _, _) }
 
 // Triangular and symmetric layouts are only for square matrices.
 pub fn Layout.suits(self, shape: Shape) -> Bool {

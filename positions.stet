@@ -65,7 +65,9 @@ pub proof fn are_in_order(layout: Layout, shape: Shape, a: (Size, Size), b: (Siz
 pub proof fn only_bands_have_padding(layout: Layout, shape: Shape, at: Int) {
   spec lines = lines_of(layout, shape)
 
-  require layout.size(shape) is not none, not layout.is_band(), 0 <= at < value_count(layout, shape)
+  require layout.size(shape) is not none,
+    not layout.is_banded(),
+    0 <= at < value_count(layout, shape)
 
   claim layout.has_entry_at(shape, at)
 

@@ -14,7 +14,7 @@ const height = count * lanes
 
 type Sums = [Vector; count]
 
-// Returns the part of `rows` that set_rows can take, which may be empty.
+// Returns the part of `rows` that set_middle can take, which may be empty.
 pub fn middle_of(source: Source, rows: Span) -> Span {
   proved require source.stored.is_readable() and source.is_half_if_mirrored() and rows.is_moderate()
   claim never panics
@@ -64,8 +64,8 @@ pub fn is_narrow(view: View) -> Bool {
   view.lines.diagonal_step() is not none and 0 < view.region.diagonals.size() <= widest
 }
 
-// Overwrites y with the products of the rows from `top`.
-pub simd fn set_rows(source: Source, x: [F64], edit y: [F64], top: Size) {
+// Overwrites y with the products of the rows from `top`, which are in the middle.
+pub simd fn set_middle(source: Source, x: [F64], edit y: [F64], top: Size) {
   proved require source.stored.is_readable() and source.stored.region.is_band()
   proved require source.is_half_if_mirrored() and source.stored.region.columns.end <= x.size
   proved require is_middle(source, top, top + y.size) and y.size >= height

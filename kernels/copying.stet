@@ -31,7 +31,7 @@ pub fn converted(source: Source, shape: Shape, layout: Layout, size: Size) -> Li
   is_unchanged = lines == source.stored.lines
     and region == source.stored.region
     and size == source.stored.values.size
-  if is_unchanged and not layout.is_band() and not is_shared {
+  if is_unchanged and not layout.is_banded() and not is_shared {
     prove every at in 0..size { layout.has_entry_at(shape, at) } by {
       positions.only_bands_have_padding(layout, shape, at)
     }
@@ -84,7 +84,7 @@ fn copy_in_parts(source: Source, region: Region, edit target: [F64], lines: Line
     }
 
     own = region.on_lines(lines.order, spans[k])
-    own_goal = goals.part_of(goal, bounds[k], bounds[k + 1])
+    own_goal = goals.slice_of(goal, bounds[k], bounds[k + 1])
     copy_region(source, own, edit part, lines.counted_from(bounds[k]), own_goal)
   })
 }

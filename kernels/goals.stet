@@ -9,7 +9,7 @@ import ./views { Source }
 // neither the order of the writes nor a repeated one matters.
 pub type Goal = ProofOnly<List<F64>>
 
-pub inline fn part_of(goal: Goal, start: Int, end: Int) -> Goal {
+pub inline fn slice_of(goal: Goal, start: Int, end: Int) -> Goal {
   proved require 0 <= start <= end <= goal.size
   claim identical(result, goal[start..end])
 

@@ -49,14 +49,14 @@ fn set_part(source: Source, shape: ProofOnly<Shape>, x: [F64], edit y: [F64], to
   claim never panics
 
   middle = bands.middle_of(source, Span { start: top, end: top + y.size })
-  if middle.is_empty() { return set_rows(source, shape, x, edit y, top) }
-  set_rows(source, shape, x, edit y[..middle.start - top], top)
-  bands.set_rows(source, x, edit y[middle.start - top..middle.end - top], middle.start)
-  set_rows(source, shape, x, edit y[middle.end - top..], middle.end)
+  if middle.is_empty() { return set_other_rows(source, shape, x, edit y, top) }
+  set_other_rows(source, shape, x, edit y[..middle.start - top], top)
+  bands.set_middle(source, x, edit y[middle.start - top..middle.end - top], middle.start)
+  set_other_rows(source, shape, x, edit y[middle.end - top..], middle.end)
 }
 
 // The same, for rows that aren't the middle of a narrow band.
-fn set_rows(source: Source, shape: ProofOnly<Shape>, x: [F64], edit y: [F64], top: Int) {
+fn set_other_rows(source: Source, shape: ProofOnly<Shape>, x: [F64], edit y: [F64], top: Int) {
   proved require source.is_valid(shape) and x.size == shape.columns
   proved require 0 <= top and top + y.size <= shape.rows <= 1 << 48
   claim never panics
