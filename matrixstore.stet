@@ -16,8 +16,7 @@ import ./kernels/products
 import ./kernels/regions { Region, Span }
 import ./kernels/scaling
 import ./kernels/scanning
-import ./kernels/small
-import ./kernels/views { Source, View }
+import ./kernels/views { Source }
 import ./layouts { Loss, is_in_half }
 import ./structures
 import ./sums { summed_at }
@@ -371,7 +370,7 @@ pub fn Matrix.multiply(self, x: [F64]) -> List<F64> fails Problem {
 
   check_size(@shape.columns, x.size)
   var y = List.filled(@shape.rows, 0.0)
-  @set_product(x, edit y)
+  products.set_product(@values, @layout, @shape, x, edit y)
   y
 }
 
@@ -384,15 +383,7 @@ pub fn Matrix.multiply_into(self, x: [F64], edit y: [F64]) fails Problem {
 
   check_size(@shape.columns, x.size)
   check_size(@shape.rows, y.size)
-  @set_product(x, edit y)
-}
-
-inline fn Matrix.set_product(self, x: [F64], edit y: [F64]) {
-  proved require x.size == @shape.columns and y.size == @shape.rows
-  claim never panics
-
-  if small.set_product(@values, @layout, @shape, x, edit y) { return }
-  products.set_product(@source(), x, edit y)
+  products.set_product(@values, @layout, @shape, x, edit y)
 }
 
 fn Matrix.source(self) -> Source {
@@ -400,7 +391,7 @@ fn Matrix.source(self) -> Source {
   claim result.is_valid(@shape)
   claim every i: Int, j: Int { identical(result.entry(i, j), @at(i, j)) }
 
-  Source { stored: View.of(@values, @layout, @shape), is_mirrored: @layout.is_mirrored() }
+  Source.of(@values, @layout, @shape)
 }
 
 fn Matrix.check_kept_by(self, layout: Layout) fails Problem {

@@ -1,35 +1,60 @@
 // Multiplies by a vector, with the kernel and the division among threads that suit the layout.
-import ../layouts { Shape }
+//
+// - small.stet takes the whole of a small square matrix.
+// - panels.stet takes the whole of a large one whose lines each add to much of y.
+// - Otherwise each thread owns some rows. bands.stet takes those of a narrow band, and strips.stet
+//   the rest.
+import ../layouts { Layout, Shape }
 import ./bands
 import ./panels
-import ./regions { Span }
+import ./regions { Region, Span }
 import ./sharing
+import ./small
 import ./strips { Sheet }
 import ./vectors { lanes }
 import ./views { Source, View }
 
-// Overwrites y with the source times x.
-pub fn set_product(source: Source, x: [F64], edit y: [F64]) {
+// Overwrites y with the matrix times x.
+pub inline fn set_product(values: [F64], layout: Layout, shape: Shape, x: [F64], edit y: [F64]) {
+  proved require layout.size(shape) == values.size
+  proved require x.size == shape.columns and y.size == shape.rows
+  claim never panics
+
+  if small.suits(layout, shape) { return small.set_product(values, layout, shape, x, edit y) }
+  set_in_parts(Source.of(values, layout, shape), x, edit y)
+}
+
+fn set_in_parts(source: Source, x: [F64], edit y: [F64]) {
   proved require source.is_valid(Shape { rows: y.size, columns: x.size })
   claim never panics
 
-  view = source.stored
   shape: ProofOnly<Shape> = proof_only(Shape { rows: y.size, columns: x.size })
-  parts = sharing.parts_of(view.region)
+  parts = sharing.parts_of(source.stored.region)
   if parts == 1 { return set_part(source, shape, x, edit y, 0) }
-
-  // Each part could own some rows. But it would then read short pieces of the long lines that cross
-  // those rows, which are slow to fetch, and another part would read a folded line's pieces again.
-  sheet = if is_folded(source) { folded(view) } else { Sheet.of(view) }
-  is_whole_matrix = is_folded(source) or not source.is_mirrored
-  is_wide = view.region.diagonals.size() > view.region.rows.size() / sharing.most_parts
-    and sheet.outline.lines.size() >= panels.fewest_lines
-  if is_wide and is_whole_matrix and sheet.role.is_spread {
-    return panels.set_product(sheet, x, edit y)
-  }
+  if sheet_for_panels(source) is some(sheet) { return panels.set_product(sheet, x, edit y) }
 
   size = y.size.ceil_div(parts).round_up(lanes)
   y.parallel_chunks(size, (top, edit part) => set_part(source, shape, x, edit part, top))
+}
+
+// Returns the whole matrix as a sheet, if its parts should own some lines and not some rows. A part
+// that owned rows would read short pieces of the long lines that cross them, which are slow to
+// fetch, and another part would read a folded line's pieces again.
+inline fn sheet_for_panels(source: Source) -> Sheet? {
+  proved require source.stored.is_readable()
+
+  // Few of a narrow band's lines cross from one part's rows to another's.
+  Region { rows, diagonals, .. } = source.stored.region
+  if diagonals.size() <= rows.size() / sharing.most_parts { return none }
+
+  // Mirrored diagonals can't be folded, so no one sheet has all of their entries.
+  if source.is_mirrored and not is_folded(source) { return none }
+  sheet = if is_folded(source) { folded(source.stored) } else { Sheet.of(source.stored) }
+
+  // Lines that are plain rows cross no others.
+  if not sheet.role.is_spread { return none }
+  if sheet.outline.lines.size() < panels.fewest_lines { return none }
+  sheet
 }
 
 fn is_folded(source: Source) -> Bool {

@@ -1,5 +1,8 @@
 // Multiplies square matrices that are so small that all of x and y fit in registers. The general
 // kernels would spend most of their time here on finding where each line starts and ends.
+//
+// So this kernel alone takes a layout, and not a View. Each layout that it suits gets its own copy
+// of the loops, in which the lines' extent and role are constants.
 import ../layouts { Band, Layout, Shape }
 import ./regions { Span }
 import ./strips { Role }
@@ -16,21 +19,21 @@ table Extent | has_before: Bool | has_after: Bool {
   shrinking  | false            | true
 }
 
-// Overwrites y with the product, or returns false if the matrix is one for the general kernels.
-pub inline fn set_product(
-  values: [F64],
-  layout: Layout,
-  shape: Shape,
-  x: [F64],
-  edit y: [F64],
-) -> Bool {
-  proved require layout.size(shape) == values.size
-    and x.size == shape.columns
-    and y.size == shape.rows
+pub inline fn suits(layout: Layout, shape: Shape) -> Bool {
+  shape.rows == shape.columns and Side.of(shape.rows) is not none and has_loops_for(layout)
+}
+
+inline fn has_loops_for(layout: Layout) -> Bool {
+  layout is :full(_) | :triangular(_, _) | :symmetric(_, _) | :banded(_, :by_diagonals)
+}
+
+// Overwrites y with the product.
+pub inline fn set_product(values: [F64], layout: Layout, shape: Shape, x: [F64], edit y: [F64]) {
+  proved require suits(layout, shape) and layout.size(shape) == values.size
+  proved require x.size == shape.columns and y.size == shape.rows
   claim never panics
 
-  if shape.rows != shape.columns { return false }
-  side = Side.of(shape.rows) else return false
+  side = Side(shape.rows)
   match (side + lanes - 1) / lanes {
     1 => set_vectors<1>(values, layout, side, x, edit y)
     2 => set_vectors<2>(values, layout, side, x, edit y)
@@ -39,15 +42,10 @@ pub inline fn set_product(
   }
 }
 
-simd fn set_vectors<count>(
-  values: [F64],
-  layout: Layout,
-  side: Side,
-  x: [F64],
-  edit y: [F64],
-) -> Bool {
+simd fn set_vectors<count>(values: [F64], layout: Layout, side: Side, x: [F64], edit y: [F64]) {
   require (count - 1) * lanes < side <= count * lanes, x.size == side, y.size == side
   proved require layout.size(Shape { rows: side, columns: side }) == values.size
+  proved require has_loops_for(layout)
   claim never panics
 
   sums = match layout {
@@ -62,7 +60,7 @@ simd fn set_vectors<count>(
     :symmetric(:upper, :by_rows) | :symmetric(:lower, :by_columns) =>
       along_lines<count>(values, :shrinking, :folded, side, x)
     :banded(band, :by_diagonals) => along_diagonals<count>(values, band, side, x)
-    :banded(_, _) | :symmetric_banded(_, _, _) | :diagonal => return false
+    else => panic("has_loops_for rules out any other layout")
   }
 
   if count == 1 {
@@ -72,8 +70,6 @@ simd fn set_vectors<count>(
     store(edit y, side - lanes, sums[count - 1])
     for v in 0..count - 1 { store(edit y, v * lanes, sums[v]) }
   }
-
-  true
 }
 
 // Returns the first place of a line's vector. The last one is moved back to end with the line.

@@ -172,6 +172,14 @@ pub fn View.on_diagonals(self, diagonals: Span) -> View {
 // A whole matrix, as the kernels see it.
 pub data Source { stored: View, is_mirrored: Bool }
 
+pub fn Source.of(values: [F64], layout: Layout, shape: Shape) -> Source {
+  proved require layout.size(shape) == values.size
+  claim never panics
+  claim result.is_valid(shape)
+
+  Source { stored: View.of(values, layout, shape), is_mirrored: layout.is_mirrored() }
+}
+
 // It stores a band of the shape. If it's mirrored or packed, that's on one side of the main
 // diagonal.
 pub spec fn Source.is_valid(self, shape: Shape) -> Bool {
