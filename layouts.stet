@@ -2,6 +2,7 @@
 //
 // Rows and columns count from 0. Diagonal d holds the entries whose column - row is d, so the main
 // diagonal is 0, and those above it are positive.
+import ./bounds { max_distance, max_packed_side, max_size, max_term }
 import ./positions
 
 pub data Shape { rows: Size, columns: Size }
@@ -174,26 +175,29 @@ pub fn Starts.of_line(self, line: Int) -> Int {
 
 // These bounds hold for the lines of any layout whose size is a Size.
 pub spec fn Starts.is_moderate_on(self, first: Int, end: Int) -> Bool {
-  -(1 << 57) <= @origin <= 1 << 57
-    and -(3 << 56) <= @stride <= 3 << 56
+  -2 * max_size <= @origin <= 2 * max_size
+    and -3 * max_size <= @stride <= 3 * max_size
     and (@growth == 0
-      or (-1 <= @growth <= 1 and 0 <= @stride <= 1 << 30 and 0 <= first and end <= 1 << 30))
+      or (-1 <= @growth <= 1
+        and 0 <= @stride <= max_packed_side
+        and 0 <= first
+        and end <= max_packed_side))
 }
 
 // Whether `of_line` can't overflow.
 pub spec fn Starts.is_safe_at(self, line: Int) -> Bool {
   @is_moderate_on(line, line + 1)
-    and -(1 << 57) <= line <= 1 << 57
-    and -(1 << 58) <= @at(line) <= 1 << 58
+    and -2 * max_size <= line <= 2 * max_size
+    and -max_distance <= @at(line) <= max_distance
 }
 
 pub proof fn a_safe_start_fits(starts: Starts, line: Int) {
   require starts.is_safe_at(line)
 
-  claim -(1 << 60) <= starts.stride * line <= 1 << 60
-  claim -(1 << 30) <= starts.growth * line <= 1 << 30
-  claim -(1 << 60) <= starts.growth * line * (line + 1) <= 1 << 60
-  claim -(1 << 30) <= starts.growth * (line + 1) <= 1 << 30
+  claim -max_term <= starts.stride * line <= max_term
+  claim -max_packed_side <= starts.growth * line <= max_packed_side
+  claim -max_term <= starts.growth * line * (line + 1) <= max_term
+  claim -max_packed_side <= starts.growth * (line + 1) <= max_packed_side
 }
 
 // Returns the distance from a line's start to the next one's.
@@ -228,19 +232,19 @@ pub spec fn Lines.comes_before(self, i: Int, j: Int, row: Int, column: Int) -> B
 // These bounds hold for any layout whose size is a Size, and for its transpose.
 pub spec fn Lines.is_moderate(self) -> Bool {
   Starts { origin, stride, growth } = @starts
-  -(1 << 57) <= origin <= 1 << 57
+  -2 * max_size <= origin <= 2 * max_size
     and (if @order is :by_diagonals {
-      -(1 << 56) - 1 <= stride <= 1 << 56
+      -max_size - 1 <= stride <= max_size
     } else {
-      0 <= stride <= 1 << 57
+      0 <= stride <= 2 * max_size
     })
-    and (growth == 0 or (-1 <= growth <= 1 and stride < 1 << 30))
+    and (growth == 0 or (-1 <= growth <= 1 and stride < max_packed_side))
 }
 
 // Whether `position` can't overflow.
 pub spec fn Lines.is_safe_at(self, row: Int, column: Int) -> Bool {
-  -(1 << 57) <= row <= 1 << 57
-    and -(1 << 57) <= column <= 1 << 57
+  -2 * max_size <= row <= 2 * max_size
+    and -2 * max_size <= column <= 2 * max_size
     and @starts.is_safe_at(line_of(@order, row, column))
 }
 
@@ -295,7 +299,7 @@ pub proof fn unpacked_steps_are_even(lines: Lines, row: Int, column: Int) {
 
 // Returns the lines of the values that start at an index.
 pub fn Lines.counted_from(self, at: Int) -> Lines {
-  proved require @is_moderate() and 0 <= @starts.origin and 0 <= at <= 1 << 56
+  proved require @is_moderate() and 0 <= @starts.origin and 0 <= at <= max_size
   claim never panics
   claim every i: Int, j: Int { result.at(i, j) == @at(i, j) - at }
 
@@ -323,7 +327,8 @@ pub inline fn lines_within_size(layout: Layout, shape: Shape) -> Lines {
   claim never panics
   claim result == lines_of(layout, shape)
   claim result.is_moderate() and result.starts.origin >= 0
-  claim result.starts.growth == 0 or (shape.rows < 1 << 30 and shape.columns < 1 << 30)
+  claim result.starts.growth == 0
+    or (shape.rows < max_packed_side and shape.columns < max_packed_side)
 
   lines_of(layout, shape)
 }

@@ -1,5 +1,6 @@
 // Multiplies narrow bands. Their middle rows all have every diagonal, so no time goes on finding
 // where each line starts and ends, and each item of y is written just once.
+import ../bounds { max_distance, max_items, max_size }
 import ../layouts { Lines, Shape }
 import ./regions { Distance, Region, Span }
 import ./vectors { Vector, lanes, load, store }
@@ -185,10 +186,12 @@ proof fn first_row_is_near(view: View, top: Int, lowest: Int, down: Int) {
   require view.is_readable() and view.lines.has_diagonal_step(down) and -widest < lowest <= 1
   require view.region.has(top, top + lowest) and view.region.has(top + 1, top + 1 + lowest)
 
-  claim -(1 << 56) - (1 << 49) <= view.lines.at(0, lowest + 1) - view.lines.at(0, lowest) <= 1 << 57
-  claim -(1 << 58) <= view.lines.at(0, lowest) <= 1 << 58
-  claim -(1 << 58) <= view.lines.starts.stride * lowest <= 1 << 58
-  claim -(1 << 59) <= view.lines.starts.stride * (lowest + 1) <= 1 << 59
+  claim -max_size - 2 * max_items
+    <= view.lines.at(0, lowest + 1) - view.lines.at(0, lowest)
+    <= 2 * max_size
+  claim -max_distance <= view.lines.at(0, lowest) <= max_distance
+  claim -max_distance <= view.lines.starts.stride * lowest <= max_distance
+  claim -2 * max_distance <= view.lines.starts.stride * (lowest + 1) <= 2 * max_distance
 
   prove view.is_in_range(top, top + lowest) and view.is_in_range(top + 1, top + 1 + lowest)
 }

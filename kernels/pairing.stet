@@ -1,5 +1,6 @@
 // Walks a region in two layouts at once, in pieces that suit vector instructions. Copying and
 // comparing both use it.
+import ../bounds { max_size }
 import ../layouts { Lines, Starts, line_of }
 import ./regions { Distance, Outline, Region, Span, StripStarts, are_safe }
 import ./vectors { TileStarts, lanes }
@@ -181,7 +182,7 @@ inline fn walk_runs<J: Job>(
     outline.has(l, outline.first_place(l))
   }
 
-  proved require 0 <= outline.places.start and outline.places.end <= 1 << 56
+  proved require 0 <= outline.places.start and outline.places.end <= max_size
   proved require every l: Int, p: Int {
     if outline.has(l, p) { job.allows(first.at(l) + p, second.at(l) + p) }
   }

@@ -4,6 +4,7 @@
 // - panels.stet takes the whole of a large one whose lines each add to much of y.
 // - Otherwise each thread owns some rows. bands.stet takes those of a narrow band, and strips.stet
 //   the rest.
+import ../bounds { max_items }
 import ../layouts { Layout, Shape }
 import ./bands
 import ./panels
@@ -70,7 +71,7 @@ fn folded(half: View) -> Sheet {
 // Overwrites y with the products of the rows from `top`.
 fn set_part(source: Source, shape: ProofOnly<Shape>, x: [F64], edit y: [F64], top: Int) {
   proved require source.is_valid(shape) and x.size == shape.columns
-  proved require 0 <= top and top + y.size <= shape.rows <= 1 << 48
+  proved require 0 <= top and top + y.size <= shape.rows <= max_items
   claim never panics
 
   middle = bands.middle_of(source, Span { start: top, end: top + y.size })
@@ -83,7 +84,7 @@ fn set_part(source: Source, shape: ProofOnly<Shape>, x: [F64], edit y: [F64], to
 // The same, for rows that aren't the middle of a narrow band.
 fn set_other_rows(source: Source, shape: ProofOnly<Shape>, x: [F64], edit y: [F64], top: Int) {
   proved require source.is_valid(shape) and x.size == shape.columns
-  proved require 0 <= top and top + y.size <= shape.rows <= 1 << 48
+  proved require 0 <= top and top + y.size <= shape.rows <= max_items
   claim never panics
 
   if y.is_empty() { return }
@@ -121,7 +122,7 @@ const grouped_values = 1 << 14
 fn add_view(view: View, x: [F64], edit y: [F64], top: Int) {
   proved require view.is_readable() and view.region.columns.end <= x.size
   proved require 0 <= top <= view.region.rows.start
-    and view.region.rows.end <= top + y.size <= 1 << 48
+    and view.region.rows.end <= top + y.size <= max_items
   claim never panics
 
   rows = view.region.rows

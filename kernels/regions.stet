@@ -1,5 +1,7 @@
 // The parts of a matrix that the kernels work on.
+import ../bounds { max_distance, max_items, max_packed_side, max_size }
 import ../layouts { Band, BandOrder, Layout, Lines, Shape, Starts }
+import ./vectors { lanes }
 
 // The numbers in start..end. It's empty unless start < end.
 pub data Span { start: Int, end: Int }
@@ -17,16 +19,15 @@ pub fn Span.is_empty(self) -> Bool { @end <= @start }
 
 // Whether both ends are a Size or the negative of one.
 pub fn Span.is_within_sizes(self) -> Bool {
-  -(1 << 56) <= @start <= 1 << 56 and -(1 << 56) <= @end <= 1 << 56
+  -max_size <= @start <= max_size and -max_size <= @end <= max_size
 }
 
 // Whether both ends are small enough that a few sums of them can't overflow.
 pub spec fn Span.is_moderate(self) -> Bool {
-  -(1 << 58) < @start <= 1 << 58 and -(1 << 58) < @end <= 1 << 58
+  -max_distance < @start <= max_distance and -max_distance < @end <= max_distance
 }
 
-// This has room for the sum or difference of a few Sizes.
-pub type Distance = Int where -(1 << 58) <= it <= 1 << 58
+pub type Distance = Int where -max_distance <= it <= max_distance
 
 pub fn Span.within(self, other: Span) -> Span {
   Span { start: max(@start, other.start), end: min(@end, other.end) }
@@ -80,7 +81,7 @@ pub spec fn is_found_by(found: Cell?, i: Int, j: Int) -> Bool {
 }
 
 pub spec fn is_moderate_if_found(found: Cell?) -> Bool {
-  if found is some((row, _)) { 0 <= row < 1 << 56 } else { true }
+  if found is some((row, _)) { 0 <= row < max_size } else { true }
 }
 
 // Returns whichever comes first, reading by rows.
@@ -134,9 +135,9 @@ pub spec fn Region.is_sound(self) -> Bool {
   @is_trimmed()
     and @is_moderate()
     and 0 <= @rows.start
-    and @rows.end <= 1 << 56
+    and @rows.end <= max_size
     and 0 <= @columns.start
-    and @columns.end <= 1 << 56
+    and @columns.end <= max_size
 }
 
 // Whether it's a band around the main diagonal, each of whose diagonals starts in row or column 0.
@@ -318,9 +319,10 @@ pub fn Region.along(self, order: BandOrder) -> Outline {
 pub spec fn Region.has_positions(self, lines: Lines) -> Bool {
   @is_sound()
     and lines.is_moderate()
-    and (lines.starts.growth == 0 or (@rows.end < 1 << 30 and @columns.end < 1 << 30))
+    and (lines.starts.growth == 0
+      or (@rows.end < max_packed_side and @columns.end < max_packed_side))
     and every i: Int, j: Int {
-      if @has(i, j) { 0 <= lines.at(i, j) < 1 << 48 }
+      if @has(i, j) { 0 <= lines.at(i, j) < max_items }
     }
 }
 
@@ -348,7 +350,7 @@ pub proof fn lines_start_nearby(region: Region, lines: Lines) {
   require region.has_positions(lines)
 
   claim every line in span.start..span.end {
-    lines.starts.is_safe_at(line) and -(1 << 56) <= lines.starts.at(line) <= 1 << 48
+    lines.starts.is_safe_at(line) and -max_size <= lines.starts.at(line) <= max_items
   } by {
     Region { rows, columns, diagonals } = region
     (i, j) = match lines.order {
@@ -358,7 +360,7 @@ pub proof fn lines_start_nearby(region: Region, lines: Lines) {
         (max(rows.start, columns.start - line), max(rows.start + line, columns.start))
     }
 
-    prove region.has(i, j) and 0 <= lines.at(i, j) < 1 << 48
+    prove region.has(i, j) and 0 <= lines.at(i, j) < max_items
   }
 }
 
@@ -368,7 +370,7 @@ pub data StripStarts { first: Distance, step: Distance, growth: Int where -1 <= 
 pub inline fn StripStarts.of(starts: Starts, top: Int) -> StripStarts {
   proved require starts.is_safe_at(top)
   claim never panics
-  claim every r in 0..8 { result.at(r) == starts.at(top + r) }
+  claim every r in 0..lanes { result.at(r) == starts.at(top + r) }
 
   StripStarts { first: starts.of_line(top), step: starts.step_after(top), growth: starts.growth }
 }

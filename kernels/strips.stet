@@ -1,5 +1,6 @@
 // Multiplies along long lines. A strip is a few lines that are taken together, and share their
 // loads of x and y.
+import ../bounds { max_items }
 import ../layouts { Starts }
 import ./regions { Distance, Outline, Span, StripStarts }
 import ./vectors { Vector, lanes, load, store }
@@ -35,8 +36,7 @@ spec fn Sheet.can_read_from(self, start: Int) -> Bool {
   0 <= start + @outline.places.start and start + @outline.places.end <= @values.size
 }
 
-// No slice is longer than 2^48.
-spec fn is_small(span: Span) -> Bool { -(1 << 48) <= span.start <= span.end <= 1 << 48 }
+spec fn is_small(span: Span) -> Bool { -max_items <= span.start <= span.end <= max_items }
 
 // Whether x has an item for everything that the sheet multiplies by, and y for all that it adds to.
 pub spec fn Sheet.suits(self, x_size: Int, y_size: Int, dots_at: Int) -> Bool {
@@ -52,7 +52,7 @@ pub fn Sheet.of(view: View) -> Sheet {
 
   proved require view.is_readable()
   claim never panics
-  claim if rows.start < rows.end <= 1 << 48 and view.region.columns.end <= 1 << 48 {
+  claim if rows.start < rows.end <= max_items and view.region.columns.end <= max_items {
     result.is_readable()
   }
 

@@ -1,3 +1,4 @@
+import ../bounds { max_term }
 import ./regions { Distance, Span }
 
 // Eight values fill a cache line, and take one register with AVX-512 or two with AVX2.
@@ -35,7 +36,7 @@ pub inline fn store(edit values: [F64], at: Int, vector: Vector) {
 
 // Returns first, first + 1 and so on.
 pub inline fn counting_from(first: Int) -> [Int; lanes] {
-  require -(1 << 60) <= first <= 1 << 60
+  require -max_term <= first <= max_term
 
   var numbers = [0; lanes]
   for k in 0..lanes { numbers[k] = first + k }
@@ -91,7 +92,7 @@ pub type Tile = [Vector; lanes]
 
 // Where each of a tile's vectors is. The range has room for the sum of a strip's Distances.
 pub type TileStarts = [TileStart; lanes]
-pub type TileStart = Int where -(1 << 62) <= it <= 1 << 62
+pub type TileStart = Int where -4 * max_term <= it <= 4 * max_term
 
 // This compiles to eight loads and a network of shuffles.
 pub inline fn load_transposed(values: [F64], starts: TileStarts) -> Tile {

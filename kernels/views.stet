@@ -1,3 +1,4 @@
+import ../bounds { max_packed_side, max_size }
 import ../floats { value_at }
 import ../layouts { Layout, Lines, Shape }
 import ../positions
@@ -40,7 +41,7 @@ pub spec fn View.is_readable(self) -> Bool {
   @region.is_sound()
     and @lines.is_moderate()
     and (@lines.starts.growth == 0
-      or (@region.rows.end < 1 << 30 and @region.columns.end < 1 << 30))
+      or (@region.rows.end < max_packed_side and @region.columns.end < max_packed_side))
     and every i: Int, j: Int {
       if @spans(i, j) { @is_in_range(i, j) }
     }
@@ -101,7 +102,7 @@ pub fn View.on_rows(self, rows: Span) -> View {
 }
 
 pub fn View.on_row(self, row: Int) -> View {
-  proved require @is_readable() and 0 <= row < 1 << 56
+  proved require @is_readable() and 0 <= row < max_size
 
   @on_rows(Span { start: row, end: row + 1 })
 }
