@@ -6,12 +6,25 @@ import ./regions { Distance, Region, Span }
 import ./vectors { Vector, lanes, load, store }
 import ./views { Source, View }
 
-// In a band with more diagonals than this, lines are long enough for the general kernel.
+// Tuned. In a band with more diagonals than this, lines are long enough for the general kernel.
 const widest = 64
 
-// The vectors of rows that are taken at a time.
+// Tuned. With this many diagonals or more, masked vectors are quicker than `add_ends`. It's
+// independent of `pairing.narrow`, which is about copying and comparing.
+const fewest_masked = 12
+
+// Tuned. A block is this many vectors of rows, whose sums stay in registers.
 const count = 4
 const height = count * lanes
+
+// Tuned. A middle with fewer rows than this isn't worth setting up. Where a diagonal's entries are
+// next to each other in memory, plain loops down it stay quicker for longer.
+const shortest_middle = 2 * height
+const shortest_middle_by_diagonals = 16 * height
+
+// Tuned. How many values ahead to prefetch: four blocks along each diagonal, or else 16 KB.
+const ahead_by_diagonals = 4 * height
+const ahead = 2048
 
 type Sums = [Vector; count]
 
@@ -25,7 +38,7 @@ pub fn middle_of(source: Source, rows: Span) -> Span {
       and is_middle(source, result.start, result.end))
 
   region = source.stored.region
-  if rows.size() < 2 * height or not is_narrow(source.stored) {
+  if rows.size() < shortest_middle or not is_narrow(source.stored) {
     return Span { ..rows, end: rows.start }
   }
 
@@ -36,8 +49,8 @@ pub fn middle_of(source: Source, rows: Span) -> Span {
     end: min(region.rows.end, region.columns.end - covered.end) - lanes,
   })
 
-  // Plain loops down short diagonals that are next to each other in memory are quicker.
-  least = if source.stored.lines.diagonal_step() == 1 { 16 * height } else { 2 * height }
+  is_by_diagonals = source.stored.lines.diagonal_step() == 1
+  least = if is_by_diagonals { shortest_middle_by_diagonals } else { shortest_middle }
   if middle.size() < least { return Span { ..rows, end: rows.start } }
   Span { ..middle, end: middle.end - middle.size() % height }
 }
@@ -93,11 +106,11 @@ pub simd fn set_middle(source: Source, x: [F64], edit y: [F64], top: Size) {
   }
 }
 
-// Whether add_ends suits the view. With more diagonals, masked vectors are quicker.
+// Whether add_ends suits the view.
 pub fn has_short_lines(view: View) -> Bool {
   proved require view.is_readable()
 
-  is_narrow(view) and view.region.diagonals.size() < 12
+  is_narrow(view) and view.region.diagonals.size() < fewest_masked
 }
 
 // Adds the products of the rows from `top` to y, a diagonal at a time. It's for the rows outside
@@ -234,11 +247,11 @@ inline fn prefetch_after(values: [F64], band: Diagonals, top: Size) {
   if band.down == 1 {
     for n in 0..band.width {
       at = Size(first + n * band.across)
-      for v in 0..count { values.prefetch(at + 4 * height + v * lanes) }
+      for v in 0..count { values.prefetch(at + ahead_by_diagonals + v * lanes) }
     }
   } else {
     for n in 0..band.width {
-      for v in 0..count { values.prefetch(first + 2048 + (n * count + v) * lanes) }
+      for v in 0..count { values.prefetch(first + ahead + (n * count + v) * lanes) }
     }
   }
 }

@@ -197,19 +197,19 @@ fn spans_in_memory_order(
   spans
 }
 
-// Where the source's lines cross the target's, a part with few lines still has to fetch much of
-// the source, and one with less than a tile's worth copies singly. That's only worth doing for a
-// narrow band, which is often copied singly anyway.
+// Tuned. Where the source's lines cross the target's, a part with few lines still has to fetch much
+// of the source. So a target with fewer than `many_lines` gets at most `few_parts`.
+const many_lines = 512
+const few_parts = 4
+
 fn parts_for(source: Source, order: BandOrder, lines: Int) -> sharing.Parts {
-  if source.stored.lines.order == order and not source.is_mirrored { return sharing.most_parts }
-  if order is :by_diagonals and lines < 2 * lanes { return 4 }
-  if lines < 4 * lanes {
-    max(lines / lanes, 1)
-  } else if lines < 512 {
-    4
-  } else {
-    sharing.most_parts
-  }
+  are_crossed = source.stored.lines.order != order or source.is_mirrored
+  if not are_crossed or lines >= many_lines { return sharing.most_parts }
+
+  // A part with less than a tile's worth of lines copies singly. That's only worth doing for a band
+  // too narrow for two such parts, which is often copied singly anyway.
+  if order is :by_diagonals and lines < 2 * lanes { return few_parts }
+  (lines / lanes).clamp(1, few_parts)
 }
 
 fn copy_region(source: Source, region: Region, edit target: [F64], lines: Lines, goal: Goal) {

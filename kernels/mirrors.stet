@@ -49,7 +49,7 @@ spec fn is_unpacked(view: View) -> Bool {
   view.lines.starts.growth == 0 or every i: Int, j: Int { not view.region.has(i, j) }
 }
 
-// Up to this many rows and columns, setting up tiles takes longer than comparing singly.
+// Tuned. Up to this many rows and columns, setting up tiles takes longer than comparing singly.
 const few = 32
 
 fn first_unequal_pair(view: View) -> Cell? {

@@ -62,13 +62,13 @@ pub spec fn Piece.end_pairs(self, holds: fn(Int, Int) -> Bool) -> Bool {
   }
 }
 
-// A band with fewer diagonals than this has little room for runs or tiles.
+// Tuned. A band with fewer diagonals than this has little room for runs or tiles.
 const narrow = 12
 
-// How much of each line is taken at a time, so that both layouts' parts stay in the cache.
+// Tuned. How much of each line is taken at a time, so that both layouts' parts stay in the cache.
 const panel = 256
 
-// The same, for the diagonals of a narrow band, which all come back to the same cache lines.
+// Tuned. The same, for the diagonals of a narrow band, which all come back to the same cache lines.
 const diagonal_panel = 128
 
 // Visits every entry of the region. Tiles overlap at the edges, so it may visit one twice.

@@ -6,11 +6,19 @@ import ./regions { Outline }
 import ./sharing
 import ./strips { Sheet }
 
-// The most places in a panel.
+// Tuned. The most places in a panel, which sets how much stack a product takes.
 const widest = 4096
 
-// With fewer lines than this, clearing and adding up the copies costs more than it saves.
+// Tuned. With fewer lines than this, clearing and adding up the copies costs more than it saves.
 pub const fewest_lines = 256
+
+// Tuned. Every part has a copy to clear and add up, so there are fewer than `sharing.most_parts`.
+// A sheet that's narrow enough has fewer still, whose copies all fit in the room of one.
+const wide_parts = 8
+const narrow_parts = 4
+
+// Each part needs a sum for each of the panel's places, and for its own share of the lines.
+const wide_room = wide_parts * widest + widest
 
 spec fn is_panel(sheet: Sheet, x_size: Int, y_size: Int) -> Bool {
   sheet.is_readable()
@@ -28,7 +36,9 @@ pub fn set_product(sheet: Sheet, x: [F64], edit y: [F64]) {
 
   y.fill(0.0)
   Outline { lines, places, .. } = sheet.outline
-  if places.size() <= widest / 4 { return add_panel<4, widest>(sheet, x, edit y) }
+  if places.size() <= widest / narrow_parts {
+    return add_panel<narrow_parts, widest>(sheet, x, edit y)
+  }
 
   // A folded sheet is square, and its panels are too, which bounds the room for dot products.
   across = places.size().ceil_div(widest)
@@ -42,13 +52,10 @@ pub fn set_product(sheet: Sheet, x: [F64], edit y: [F64]) {
       proof regions.pieces_are_even(lines, i, down, widest)
       proof regions.pieces_are_even(places, j, across, widest)
       if outline.lines.is_empty() { continue }
-      add_panel<8, room_for_8>(Sheet { ..sheet, outline }, x, edit y)
+      add_panel<wide_parts, wide_room>(Sheet { ..sheet, outline }, x, edit y)
     }
   }
 }
-
-// Each part needs a sum for each of the panel's places, and for its own share of the lines.
-const room_for_8 = 8 * widest + widest
 
 // A simd function is never inlined, so only the products that come here take this much stack.
 simd fn add_panel<parts, room>(panel: Sheet, x: [F64], edit y: [F64]) {

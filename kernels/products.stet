@@ -15,6 +15,9 @@ import ./strips { Sheet }
 import ./vectors { lanes }
 import ./views { Source, View }
 
+// Tuned. A group of mirrored diagonals has about this many values, which is 128 KB of the cache.
+const grouped_values = 1 << 14
+
 // Overwrites y with the matrix times x.
 pub inline fn set_product(values: [F64], layout: Layout, shape: Shape, x: [F64], edit y: [F64]) {
   proved require layout.size(shape) == values.size
@@ -115,8 +118,6 @@ fn set_other_rows(source: Source, shape: ProofOnly<Shape>, x: [F64], edit y: [F6
     }
   }
 }
-
-const grouped_values = 1 << 14
 
 // Adds the view times x to y, whose first item is for the row `top`.
 fn add_view(view: View, x: [F64], edit y: [F64], top: Int) {

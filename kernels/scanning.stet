@@ -270,6 +270,7 @@ simd fn search_lines(view: View) -> Cell? {
   first
 }
 
+// Tuned. A long run is tested this many values at a time, with one branch for them all.
 const block = 4 * lanes
 
 inline fn find_nonzero(run: [F64]) -> Int? {

@@ -3,12 +3,20 @@
 import ./regions { Outline, Region, Span }
 import ./vectors { lanes }
 
+// Tuned. There are more parts than most machines have cores, so that a slow part holds up few.
 pub const most_parts = 16
 
 pub type Parts = Int where 1 <= it <= most_parts
 
-// With fewer entries than this, handing them out costs more than it saves.
+// Tuned. With fewer entries than this, handing them out costs more than it saves.
 const least_shared = 1 << 17
+
+// Tuned. Until each of `most_parts` would have `least_shared` entries, there are only this many.
+const fewer_parts = 8
+
+// Tuned. `cut` weighs about this many groups of lines for each part. More would make the parts more
+// even, and the cutting slower.
+const samples_per_part = 16
 
 // Returns how many parts to make of a pass over the region.
 pub fn parts_of(region: Region) -> Parts {
@@ -20,7 +28,8 @@ pub fn parts_of(region: Region) -> Parts {
   // how many entries there are.
   (a, b, c) = (region.rows.size(), region.columns.size(), region.diagonals.size())
   entries = i128(min(min(a, b), c)) * max(min(a, b), min(max(a, b), c))
-  if entries < least_shared { 1 } else if entries < 16 * least_shared { 8 } else { most_parts }
+  if entries < least_shared { return 1 }
+  if entries < most_parts * least_shared { fewer_parts } else { most_parts }
 }
 
 // Part k is cuts[k]..cuts[k + 1]. Those after the last part are empty.
@@ -47,7 +56,7 @@ pub fn cut(outline: Outline, parts: Parts) -> Cuts {
   }
 
   lines = outline.lines
-  samples = 16 * parts
+  samples = samples_per_part * parts
   step = if lines.size() <= samples { 1 } else { lines.size().ceil_div(samples).round_up(lanes) }
   var total = 0.0
   for first in lines.start..lines.end by step { total += weight(outline, first, step) }

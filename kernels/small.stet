@@ -8,6 +8,8 @@ import ./regions { Span }
 import ./strips { Role }
 import ./vectors { Vector, lanes, load, load_up_to, store }
 
+// Tuned. With longer lines, x and the sums would crowd the registers. `set_product` has an arm for
+// each number up to this.
 const most_vectors = 4
 
 type Side = Int where 1 <= it <= most_vectors * lanes

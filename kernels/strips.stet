@@ -217,8 +217,8 @@ inline fn add_strips(sheet: Sheet, role: Role, x: [F64], edit y: [F64], dots_at:
   }
 }
 
-// A matrix with no more values than this is likely to be in the core's own cache. In a larger one,
-// each line is prefetched a few vectors ahead.
+// Tuned. A matrix with no more values than this is likely to be in the core's own cache. In a
+// larger one, each line is prefetched a few vectors ahead.
 const cached = 1 << 17
 const ahead = 4 * lanes
 

@@ -109,6 +109,10 @@ pub inline fn load_transposed(values: [F64], starts: TileStarts) -> Tile {
   transposed
 }
 
+// Tuned. How many values ahead to prefetch: two vectors along a line, and 8 KB in a band.
+const ahead_on_line = 2 * lanes
+const ahead_in_band = 1024
+
 // A walk by tiles jumps between too many lines for the processor to predict. These two hints halve
 // the time to transpose a matrix that's larger than the cache.
 
@@ -120,8 +124,8 @@ pub inline fn prefetch_across(values: [F64], starts: TileStarts) {
 
 // Asks for later places on the same lines.
 pub inline fn prefetch_along(values: [F64], starts: TileStarts) {
-  for row in 0..lanes { values.prefetch(starts[row] + 2 * lanes) }
+  for row in 0..lanes { values.prefetch(starts[row] + ahead_on_line) }
 }
 
-// Asks for what's 8 KB further on, which in a band is a few lines or blocks later.
-pub inline fn prefetch_ahead(values: [F64], at: Int) { values.prefetch(at + 1024) }
+// Asks for what's a few lines or blocks later in a band.
+pub inline fn prefetch_ahead(values: [F64], at: Int) { values.prefetch(at + ahead_in_band) }
