@@ -354,7 +354,14 @@ pub fn Matrix.scale_rows(self, factors: [F64]) -> Matrix fails Problem {
 
   check_size(@shape.rows, factors.size)
   if @layout.is_mirrored() {
-    check_no_loss(scaling.first_loss(@source().mirror(), factors), @layout, @shape)
+    mirror = @source().mirror()
+
+    // The kernel searches just the half that's left out, which is all that scaling can lose.
+    prove every i: Int, j: Int {
+      scaling.becomes_unequal(mirror, factors, i, j) == @scaling_loses(factors, i, j)
+    }
+
+    check_no_loss(scaling.first_loss(mirror, factors), @layout, @shape)
   }
 
   values = scaling.scaled_values(@values, @shape, @layout, factors)
