@@ -218,7 +218,7 @@ pub spec fn Source.entry(self, row: Int, column: Int) -> F64 {
 }
 
 // This is `entry` for code.
-pub fn Source.get(self, row: Size, column: Size) -> F64 {
+pub inline fn Source.get(self, row: Size, column: Size) -> F64 {
   proved require @stored.is_readable()
   claim never panics
   claim identical(result, @entry(row, column))
