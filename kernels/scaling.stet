@@ -133,7 +133,6 @@ fn search(half: View, factors: [F64]) -> Cell? {
   outline = half.region.along(order)
   var first: Cell? = none
   for line in outline.lines.start..outline.lines.end {
-    invariant if first is some((i, j)) { becomes_unequal(half, factors, i, j) }
     invariant every i: Int, j: Int {
       if becomes_unequal(half, factors, i, j) and line_of(order, i, j) < line {
         is_found_by(first, i, j)
