@@ -198,7 +198,7 @@ The rest is only tested, mostly against the plain indexed version in tests/model
 - A tie for the recommendation goes to the simpler layout.
 - A refusal's words blame a layout only where the layout is the cause.
 
-Four scripts check the built code on real threads, the first three with and without AVX-512:
+Four scripts build the programs in checks/ and run them on real threads, the first three with and without AVX-512:
 - test/large.sh tries matrices of up to 34 million values.
 - test/generated.sh tries generated ones of every layout, with NaNs, infinities and -0.0 among their entries and in their vectors.
 - test/rounding.sh expects products of fractions to have the same bits with `STET_CORES` at 1, 2, 3 and 8, and in a build with no vector code. It only tries the processor that it runs on.

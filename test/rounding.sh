@@ -2,9 +2,9 @@
 # Neither the number of cores nor the width of the vectors may change a product, even by rounding.
 # The build for development uses no vector instructions at all.
 set -e
-stet build test/programs/rounding.stet -o tmp/rounding
-stet build test/programs/rounding.stet --no-avx512 -o tmp/rounding-avx2
-stet build test/programs/rounding.stet --dev -o tmp/rounding-scalar
+stet build checks/rounding.stet -o tmp/rounding
+stet build checks/rounding.stet --no-avx512 -o tmp/rounding-avx2
+stet build checks/rounding.stet --dev -o tmp/rounding-scalar
 STET_CORES=1 tmp/rounding-scalar > tmp/rounding.expected
 test -s tmp/rounding.expected
 for program in tmp/rounding tmp/rounding-avx2; do
